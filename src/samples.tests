@@ -1,8 +1,10 @@
 // Inputs that the tests of several modules share.
+import random { Rng }
 import vectors { vec2, vec3 }
 import extra/space { Mat3 }
-import ./cells { Cell }
-import ./integers { Basis, identity, steps }
+import ./cells { Cell, Vector }
+import ./integers { Basis, identity, nearest_int, steps }
+import ./structures { Atom, Structure, whole_cell }
 
 pub type Small = Int where -2 <= it <= 2
 
@@ -32,4 +34,54 @@ pub fn turned(cell: Cell, angle: F64) -> Cell {
   turn = Mat3.from_axis_cos_sin(vec3(1.0, 2.0, 3.0), vec2(angle.cos(), angle.sin()))
     else panic("the axis has a length")
   turn.times(cell)
+}
+
+pub fn atom_at(element: Int, position: Vector) -> Atom {
+  exact = position * F64(whole_cell)
+  Atom { element, x: nearest_int(exact.x), y: nearest_int(exact.y), z: nearest_int(exact.z) }
+}
+
+pub fn made(cell: Cell, atoms: List<Atom>) -> Structure {
+  Structure.new("sample", cell, atoms) catch e { panic("{e.reason}") }
+}
+
+pub fn random_vector(edit rng: Rng) -> Vector { vec3(rng.float(), rng.float(), rng.float()) }
+
+// Up to six atoms of two elements, which are at least 1.5 Å apart.
+pub fn random_structure(edit rng: Rng) -> Structure {
+  lengths = random_vector(edit rng) * 3.0 + 3.5
+  tilts = random_vector(edit rng) * 2.0 - 1.0
+  cell = Mat3 {
+    x: vec3(lengths.x, 0.0, 0.0),
+    y: vec3(tilts.x, lengths.y, 0.0),
+    z: vec3(tilts.y, tilts.z, lengths.z),
+  }
+
+  var atoms = List<Atom>()
+  for _ in 0..1 + rng.below(6) {
+    position = random_vector(edit rng)
+    if atoms.all(
+      atom => cell.apply((atom.position() - position).map(n => n - n.round())).length() > 1.5
+    ) {
+      atoms.push(atom_at(if rng.chance(0.5) { 8 } else { 14 }, position))
+    }
+  }
+
+  made(cell, atoms)
+}
+
+// Moves the origin exactly, and writes some atoms in a neighboring cell.
+pub fn shifted(structure: Structure, edit rng: Rng) -> Structure {
+  (x, y, z) = (rng.below(whole_cell), rng.below(whole_cell), rng.below(whole_cell))
+  atoms = structure.atoms.map(atom => {
+    Atom { ..atom, x: atom.x + x - rng.below(3) * whole_cell, y: atom.y + y, z: atom.z - z }
+  })
+
+  made(structure.cell, atoms)
+}
+
+pub fn reordered(structure: Structure, edit rng: Rng) -> Structure {
+  var atoms: List<Atom> = copy structure.atoms
+  rng.shuffle(edit atoms)
+  made(structure.cell, atoms)
 }

@@ -1,0 +1,131 @@
+// A standard form for a crystal's atoms, which is the same whatever their order and origin. The
+// search sees only this form, so neither can sway a verdict, even by a rounding error.
+import vectors { vec3 }
+import ./cells { Vector }
+import ./elements { Element }
+import ./structures { Atom, Atoms, whole_cell }
+
+pub type Fraction = Int where 0 <= it < whole_cell
+
+// An atom, measured from some origin and brought inside the cell.
+pub data Site { element: Element, x: Fraction, y: Fraction, z: Fraction }
+
+Site is Ordered
+
+pub fn Site.position(self) -> Vector { vec3(F64(@x), F64(@y), F64(@z)) / F64(whole_cell) }
+
+pub fn site(atom: Atom, origin: Atom) -> Site {
+  Site {
+    element: atom.element,
+    x: (atom.x - origin.x).floor_mod(whole_cell),
+    y: (atom.y - origin.y).floor_mod(whole_cell),
+    z: (atom.z - origin.z).floor_mod(whole_cell),
+  }
+}
+
+// The crystal as it looks from one of its atoms.
+pub fn view(atoms: [Atom], origin: Atom) -> List<Site> {
+  atoms.map(atom => site(atom, origin)).sorted()
+}
+
+// Of the lightest element's atoms, picks the one whose view sorts first.
+pub fn origin_of(atoms: Atoms) -> Atom {
+  claim atoms.has(result)
+  claim every atom in atoms { result.element <= atom.element }
+  claim every atom in atoms {
+    if atom.element == result.element { not view(atoms, atom) < view(atoms, result) }
+  }
+
+  var best = atoms.min_by(atom => atom.element) else panic("there is an atom")
+  var best_view = view(atoms, best)
+  for at, atom in atoms {
+    invariant best_view == view(atoms, best)
+    invariant every done in atoms[..at] {
+      if done.element == best.element { not view(atoms, done) < best_view }
+    }
+
+    if atom.element != best.element { continue }
+    seen = view(atoms, atom)
+    if seen < best_view { (best, best_view) = (atom, seen) }
+  }
+
+  best
+}
+
+pub fn sites(atoms: Atoms) -> List<Site> { view(atoms, origin_of(atoms)) }
+
+// `after` is `before` moved by (x, y, z), give or take whole cells.
+pub spec fn is_moved(before: Atom, after: Atom, x: Int, y: Int, z: Int) -> Bool {
+  after.element == before.element
+    and (after.x - before.x - x) % whole_cell == 0
+    and (after.y - before.y - y) % whole_cell == 0
+    and (after.z - before.z - z) % whole_cell == 0
+}
+
+// Moving every atom by the same amount, and then listing them in any order, changes nothing.
+pub proof fn order_and_origin_are_ignored(
+  atoms: Atoms,
+  moved: [Atom],
+  reordered: Atoms,
+  x: Int,
+  y: Int,
+  z: Int,
+) {
+  require moved.size == atoms.size
+  require every at, atom in atoms { is_moved(atom, moved[at], x, y, z) }
+  require is_permutation(reordered, moved)
+
+  claim sites(reordered) == sites(atoms)
+
+  // Each list's best view is among the other's views, so neither sorts before the other.
+  first = origin_of(atoms)
+  second = origin_of(reordered)
+  first_at = atoms.find(first) else return
+  second_at = moved.find(second) else return
+  prove reordered.has(moved[first_at])
+  views_agree(atoms, moved, reordered, first_at, x, y, z)
+  views_agree(atoms, moved, reordered, second_at, x, y, z)
+  prove first.element == second.element
+  prove not view(atoms, atoms[second_at]) < view(atoms, first)
+  prove not view(reordered, moved[first_at]) < view(reordered, second)
+}
+
+proof fn views_agree(
+  atoms: Atoms,
+  moved: [Atom],
+  reordered: Atoms,
+  from: Int,
+  x: Int,
+  y: Int,
+  z: Int,
+) {
+  require moved.size == atoms.size, 0 <= from < atoms.size
+  require every at, atom in atoms { is_moved(atom, moved[at], x, y, z) }
+  require is_permutation(reordered, moved)
+
+  claim view(reordered, moved[from]) == view(atoms, atoms[from])
+
+  prove every at in 0..atoms.size {
+    site(moved[at], moved[from]) == site(atoms[at], atoms[from])
+  } by {
+    sites_agree(atoms[at], moved[at], atoms[from], moved[from], x, y, z)
+  }
+
+  prove moved.map(atom => site(atom, moved[from])) == atoms.map(atom => site(atom, atoms[from]))
+
+  permutation_map(reordered, moved, atom => site(atom, moved[from]))
+}
+
+proof fn sites_agree(
+  atom: Atom,
+  moved: Atom,
+  origin: Atom,
+  moved_origin: Atom,
+  x: Int,
+  y: Int,
+  z: Int,
+) {
+  require is_moved(atom, moved, x, y, z), is_moved(origin, moved_origin, x, y, z)
+
+  claim site(moved, moved_origin) == site(atom, origin)
+}
