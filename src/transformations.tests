@@ -1,0 +1,76 @@
+import vectors { vec3 }
+import ./integers { identity, steps }
+import ./samples { atom_at, box, made }
+
+const tolerance = Tolerance { distance: 0.1, strain: 0.03 }
+
+// Caesium chloride, and the same doubled along x, with its origin moved and one atom 0.08 Å off.
+fn single(edge: F64) -> Structure {
+  made(box(4.0, 4.0, edge), [atom_at(55, vec3(0.0, 0.0, 0.0)), atom_at(17, vec3(0.5, 0.5, 0.5))])
+}
+
+fn doubled() -> Structure {
+  made(box(8.0, 4.0, 4.0), [
+    atom_at(17, vec3(0.0, 0.0, 0.0)),
+    atom_at(17, vec3(0.51, 0.0, 0.0)),
+    atom_at(55, vec3(0.25, 0.5, 0.5)),
+    atom_at(55, vec3(0.75, 0.5, 0.5)),
+  ])
+}
+
+fn pair_of(predicted: Int, reference: Int, cell: Steps) -> Pair {
+  Pair {
+    predicted: Placed { atom: predicted, cell: integers.no_steps },
+    reference: Placed { atom: reference, cell },
+  }
+}
+
+fn by_hand() -> Transformation {
+  Transformation {
+    predicted_axes: identity,
+    reference_axes: Basis { ..identity, a: steps(2, 0, 0) },
+    shift: vec3(0.25, 0.5, 0.5),
+    pairs: [
+      pair_of(0, 1, steps(0, 0, 0)),
+      pair_of(1, 1, steps(1, 0, 0)),
+      pair_of(2, 0, steps(1, 1, 1)),
+      pair_of(3, 0, steps(2, 1, 1)),
+    ],
+  }
+}
+
+test "a transformation that was worked out by hand passes" {
+  expect by_hand().passes_check(doubled(), single(4.0), tolerance)
+  expect by_hand().distance(by_hand().pairs[1], doubled(), single(4.0)).is_near(0.08, 1e-9)
+  expect by_hand().strain(doubled(), single(4.08)).is_near(0.02, 1e-9)
+}
+
+test "too great a distance or strain is refused" {
+  expect not by_hand()
+    .passes_check(doubled(), single(4.0), Tolerance { ..tolerance, distance: 0.079 })
+  expect not by_hand().passes_check(doubled(), single(4.13), tolerance)
+  expect not Transformation { ..by_hand(), shift: vec3(F64.nan(), 0.5, 0.5) }.passes_check(
+    doubled(),
+    single(4.0),
+    tolerance,
+  )
+}
+
+type Mistake = dropped | used_twice | used_twice_a_cell_apart | wrong_element | no_such_atom | empty
+
+test "a wrong pairing is refused, however loose the tolerance" {
+  var wrong = by_hand()
+  match each(Mistake.all) {
+    :dropped => wrong.pairs.truncate(3)
+    :used_twice => wrong.pairs[1].predicted.atom = 0
+    :used_twice_a_cell_apart => wrong.pairs[1].reference.cell = steps(2, 5, 0)
+    :wrong_element => (wrong.pairs[0].predicted.atom, wrong.pairs[2].predicted.atom) = (2, 0)
+    :no_such_atom => wrong.pairs[1].reference.atom = 2
+    :empty => {
+      flat = Basis { ..identity, a: integers.no_steps }
+      wrong = Transformation { ..wrong, predicted_axes: flat, reference_axes: flat, pairs: [] }
+    }
+  }
+
+  expect not wrong.passes_check(doubled(), single(4.0), Tolerance { distance: 1000.0, strain: 1.0 })
+}
