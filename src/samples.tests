@@ -3,7 +3,9 @@ import random { Rng }
 import vectors { vec2, vec3 }
 import extra/space { Mat3 }
 import ./cells { Cell, Vector }
+import ./crystals { Crystal }
 import ./integers { Basis, identity, nearest_int, steps }
+import ./standard
 import ./structures { Atom, Structure, whole_cell }
 
 pub type Small = Int where -2 <= it <= 2
@@ -83,5 +85,32 @@ pub fn shifted(structure: Structure, edit rng: Rng) -> Structure {
 pub fn reordered(structure: Structure, edit rng: Rng) -> Structure {
   var atoms: List<Atom> = copy structure.atoms
   rng.shuffle(edit atoms)
+  made(structure.cell, atoms)
+}
+
+pub fn crystal_of(structure: Structure) -> Crystal {
+  Crystal.new(structure.cell, standard.sites(structure.atoms))
+}
+
+// The same crystal, written with other axes.
+pub fn repeated(structure: Structure, axes: Basis) -> Structure {
+  var atoms = List<Atom>()
+  for cell in axes.cells() {
+    for atom in structure.atoms {
+      position = axes.inverse().apply(atom.position() + cell.floats())
+      atoms.push(atom_at(atom.element, position.map(n => n - n.floor())))
+    }
+  }
+
+  made(structure.cell.times(axes.floats()), atoms)
+}
+
+// Moves each atom `distance` Å, in a direction of its own.
+pub fn shaken(structure: Structure, distance: F64, edit rng: Rng) -> Structure {
+  atoms = structure.atoms.map(atom => {
+    move = (random_vector(edit rng) - 0.5).normalize_or_zero() * distance
+    atom_at(atom.element, atom.position() + cells.inverse(structure.cell).apply(move))
+  })
+
   made(structure.cell, atoms)
 }

@@ -1,0 +1,29 @@
+// A crystal as the search sees it. It's made from a cell and the atoms' standard form, and so knows
+// nothing of the order or the origin that they were written with.
+import ./cells { Cell }
+import ./elements { Element }
+import ./integers { Basis }
+import ./neighbors { Grid, Spot }
+import ./standard { Site }
+
+pub type Crystal {
+  pub readonly axes: Basis,        // The shortest axes, in steps along the written ones.
+  pub readonly cell: Cell,         // The cell that those give.
+  pub readonly spots: List<Spot>,  // One for each site, in that cell.
+  // The spots of the rarest element, which give the fewest shifts.
+  pub readonly anchors: List<Int>,
+  pub readonly grid: Grid,
+}
+
+pub fn Crystal.new(written: Cell, sites: [Site]) -> Crystal {
+  axes = cells.shortest_basis(written, integers.identity)
+  cell = written.times(axes.floats())
+  from_written = axes.inverse()
+  spots =
+    sites.map(site => Spot { element: site.element, position: from_written.apply(site.position()) })
+
+  var by_element = Map<Element, List<Int>>()
+  for at, site in sites { by_element.get_or_insert(site.element, []).push(at) }
+  anchors = by_element.values().min_by(group => group.size) else panic("there is an atom")
+  Crystal { axes, cell, grid: Grid.new(cell, spots), spots, anchors }
+}

@@ -1,0 +1,149 @@
+// Pairs the atoms of two crystals, once their cells have been lined up.
+import graph
+import extra/space { Mat3 }
+import ./balls
+import ./cells { Vector }
+import ./crystals { Crystal }
+import ./integers { Basis, Steps, nearest_int }
+import ./neighbors { Neighbor, Spot }
+import ./transformations { Placed }
+
+// New axes for each crystal, which give two repeated cells of nearly the same shape.
+pub data Alignment { predicted_axes: Basis, reference_axes: Basis }
+
+pub data Link { predicted: Placed, partner: Neighbor }
+
+// `shift` is in fractions of the reference's own cell, and leaves no gap wider than `distance`.
+pub data Pairing { alignment: Alignment, links: List<Link>, shift: Vector, distance: F64 }
+
+// The predicted crystal's repeated cell, laid over the reference.
+pub type Overlay {
+  predicted: read Crystal,
+  reference: read Crystal,
+  alignment: Alignment,
+  to_reference: Mat3<F64>,
+  copies: List<Steps>,
+}
+
+pub fn Overlay.new(predicted: Crystal, reference: Crystal, alignment: Alignment) -> Overlay {
+  Overlay {
+    predicted,
+    reference,
+    alignment,
+    to_reference: alignment.reference_axes.floats().times(alignment.predicted_axes.inverse()),
+    copies: alignment.predicted_axes.cells(),
+  }
+}
+
+// Finds the pairing whose widest gap is least, if that's no more than `limit`. One atom has to be
+// paired with some atom of its element, so it tries each of those.
+pub fn Overlay.best_pairing(self, limit: F64) -> Pairing? {
+  var best: Pairing? = none
+  var is_tried = List.filled(@reference.spots.size, false)
+  for target in @reference.anchors {
+    if is_tried[target] { continue }
+    widest = limit_after(best, limit) else break
+    pairing = @pairing_at(target, widest) else continue
+
+    // The partners of the anchor's other copies would give this pairing again.
+    for link in pairing.links {
+      if link.predicted.atom == @predicted.anchors[0] { is_tried[link.partner.placed.atom] = true }
+    }
+
+    if pairing.distance <= widest { best = pairing }
+  }
+
+  best
+}
+
+// A pairing has to be closer by this many Å to be worth looking for.
+const least_gain = 0.0005
+
+// The limit for the next try, or none if `best` can't be bettered.
+pub fn limit_after(best: Pairing?, limit: F64) -> F64? {
+  some(known) = best else return limit
+  if known.distance > least_gain { known.distance - least_gain } else { none }
+}
+
+// Puts the predicted crystal's first anchor on `target`, and pairs the rest. If some shift brings
+// every pair within `limit`, then this one brings them within twice that. The result may be wider.
+pub fn Overlay.pairing_at(self, target: Int, limit: F64) -> Pairing? {
+  anchor = @predicted.spots[@predicted.anchors[0]]
+  shift = @reference.spots[target].position - @to_reference.apply(anchor.position)
+  reach = 2.0 * limit
+
+  var links = List<Link>()
+  for cell in @copies {
+    for atom in 0..@predicted.spots.size {
+      predicted = Placed { atom, cell }
+      partner = try @reference.grid.nearest(@landing(predicted, shift), reach)
+      links.push(Link { predicted, partner })
+    }
+  }
+
+  if @slots(links).1 < links.size { links = try @untangled(links, shift, reach) }
+  ball = balls.smallest_around(links.map(link => link.partner.gap))
+  Pairing {
+    alignment: @alignment,
+    links,
+    shift: shift + cells.inverse(@reference.cell).apply(ball.center),
+    distance: ball.radius,
+  }
+}
+
+fn Overlay.landing(self, placed: Placed, shift: Vector) -> Spot {
+  spot = @predicted.spots[placed.atom]
+  Spot { ..spot, position: @to_reference.apply(spot.position + placed.cell.floats()) + shift }
+}
+
+// Numbers the atoms of the reference's repeated cell that the links lead to. Returns each link's
+// number, and how many different ones there are.
+fn Overlay.slots(self, links: [Link]) -> (List<Int>, Int) {
+  inverse = @alignment.reference_axes.scaled_inverse()
+  count = @alignment.reference_axes.cell_count()
+  var numbers = Map<Placed, Int>(), slots = List<Int>()
+  for link in links {
+    placed = link.partner.placed
+    key = Placed { ..placed, cell: inverse.apply(placed.cell).map(n => n.floor_mod(count)) }
+    next = numbers.size
+    slots.push(numbers.get_or_insert(key, next))
+  }
+
+  (slots, numbers.size)
+}
+
+// When two atoms have the same nearest partner, this finds the one-to-one pairing within reach that
+// has the least sum of squared gaps.
+fn Overlay.untangled(self, links: [Link], shift: Vector, reach: F64) -> List<Link>? {
+  var choices = List<Link>(), choosers = List<Int>()
+  for at, link in links {
+    @reference.grid.each_near(@landing(link.predicted, shift), reach, partner => {
+      choices.push(Link { ..link, partner })
+      choosers.push(at)
+    })
+  }
+
+  size = links.size
+  (slots, slot_count) = @slots(choices)
+  if slot_count < size { return none }
+
+  // One unit flows from the source to each predicted atom, and on through its partner to the sink.
+  (source, sink) = (2 * size, 2 * size + 1)
+  var edges = List.filled_by(choices.size, at => (choosers[at], size + slots[at]))
+  var costs = choices.map(choice => {
+    u32(nearest_int(1e9 * choice.partner.gap.length_squared() / (reach * reach)))
+  })
+
+  for at in 0..size { edges.extend([(source, at), (size + at, sink)]) }
+  costs.grow_to(edges.size, 0)
+  network = graph.Network.from_edges(2 * size + 2, edges) else panic("too many atoms to pair")
+  flow = network.min_cost_flow(source, sink, List.filled(edges.size, u32(1)), costs, size)
+  if flow.total < size { return none }
+
+  var chosen = List<Link>()
+  for at, choice in choices {
+    if flow.edge_flows[at] > 0 { chosen.push(choice) }
+  }
+
+  chosen
+}
