@@ -23,14 +23,14 @@ pub fn have_same_ratio(first: [Atom], second: [Atom]) -> Bool {
 }
 
 // How many atoms there are of each element, in the order that the elements first appear.
-pub fn tally(atoms: [Atom]) -> Map<Element, Int> {
+fn tally(atoms: [Atom]) -> Map<Element, Int> {
   var counts = Map<Element, Int>()
   for atom in atoms { counts.increment(atom.element) }
   counts
 }
 
 // How many times the formula goes into the atoms.
-pub fn formula_units(atoms: [Atom]) -> Int {
+fn formula_units(atoms: [Atom]) -> Int {
   var units = 0
   for _, count in tally(atoms) { units = units.gcd(count) }
   units

@@ -12,6 +12,7 @@ pub type Crystal {
   pub readonly spots: List<Spot>,  // One for each site, in that cell.
   // The spots of the rarest element, which give the fewest shifts.
   pub readonly anchors: List<Int>,
+  pub readonly formula_units: Int,  // No tile goes into the cell more times than this.
   pub readonly grid: Grid,
 }
 
@@ -25,5 +26,7 @@ pub fn Crystal.new(written: Cell, sites: [Site]) -> Crystal {
   var by_element = Map<Element, List<Int>>()
   for at, site in sites { by_element.get_or_insert(site.element, []).push(at) }
   anchors = by_element.values().min_by(group => group.size) else panic("there is an atom")
-  Crystal { axes, cell, grid: Grid.new(cell, spots), spots, anchors }
+  var formula_units = 0
+  for _, group in by_element { formula_units = formula_units.gcd(group.size) }
+  Crystal { axes, cell, grid: Grid.new(cell, spots), spots, anchors, formula_units }
 }

@@ -5,8 +5,10 @@ import extra/space { Mat3 }
 import ./cells { Cell, Vector }
 import ./crystals { Crystal }
 import ./integers { Basis, identity, nearest_int, steps }
+import ./search { Settings }
 import ./standard
 import ./structures { Atom, Structure, whole_cell }
+import ./transformations { Tolerance }
 
 pub type Small = Int where -2 <= it <= 2
 
@@ -113,4 +115,14 @@ pub fn shaken(structure: Structure, distance: F64, edit rng: Rng) -> Structure {
   })
 
   made(structure.cell, atoms)
+}
+
+pub const usual = Settings {
+  close: Tolerance { distance: 0.1, strain: 0.03 },
+  near: Tolerance { distance: 0.3, strain: 0.09 },
+  max_repeat: 8,
+}
+
+pub fn diagonal(a: Int, b: Int, c: Int) -> Basis {
+  Basis { a: steps(a, 0, 0), b: steps(0, b, 0), c: steps(0, 0, c) }
 }

@@ -11,14 +11,14 @@ pub data Tile { cell: Cell, whole: Basis, atom_count: Int }
 
 // Lists the crystal's own cell, and the smallest that it repeats to within each limit, in Å. The
 // smallest comes first, and none comes twice.
-pub fn tiles_of(crystal: Crystal, formula_units: Int, limits: [F64]) -> List<Tile> {
+pub fn tiles_of(crystal: Crystal, limits: [F64]) -> List<Tile> {
   onto_itself =
     Overlay.new(crystal, crystal, Alignment { predicted_axes: identity, reference_axes: identity })
   var tile = Tile { cell: crystal.cell, whole: identity, atom_count: crystal.spots.size }
   var found: List<Tile> = [tile]
   for limit in limits {
     for target in crystal.anchors {
-      if tile.whole.cell_count() == formula_units { break }
+      if tile.whole.cell_count() == crystal.formula_units { break }
       if is_known_move(crystal, tile, target, limit) { continue }
       moved = onto_itself.pairing_at(target, limit) else continue
       if moved.distance > limit { continue }
@@ -27,7 +27,7 @@ pub fn tiles_of(crystal: Crystal, formula_units: Int, limits: [F64]) -> List<Til
       // noise.
       var total = integers.no_steps
       for link in moved.links { total = total.plus(link.partner.placed.cell) }
-      tile = divided(crystal, tile, total, formula_units) else continue
+      tile = divided(crystal, tile, total) else continue
     }
 
     if tile.atom_count < found[0].atom_count { found.insert(0, tile) }
@@ -45,11 +45,11 @@ fn is_known_move(crystal: Crystal, tile: Tile, target: Int, limit: F64) -> Bool 
 
 // Returns the largest tile that also repeats after a move of `total` divided by the number of
 // atoms, or none if no such tile could hold whole formulas.
-fn divided(crystal: Crystal, tile: Tile, total: Steps, formula_units: Int) -> Tile? {
+fn divided(crystal: Crystal, tile: Tile, total: Steps) -> Tile? {
   // Each row of `whole` counts the tiles that a move crosses, and has to give a whole number.
   rows = tile.whole.transpose().restricted(total, crystal.spots.size)
   rough = cells.shortest_basis(cells.inverse(crystal.cell).transpose(), rows).transpose()
-  if formula_units % rough.cell_count() != 0 { return none }
+  if crystal.formula_units % rough.cell_count() != 0 { return none }
 
   shortest = cells.shortest_basis(crystal.cell.times(rough.inverse()), identity)
   whole = shortest.scaled_inverse().times(rough)

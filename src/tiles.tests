@@ -1,6 +1,5 @@
 import random
 import vectors { vec3 }
-import ./composition
 import ./integers { steps }
 import ./samples {
   SmallBasis, atom_at, box, crystal_of, made, random_structure, repeated, shaken, triclinic,
@@ -8,8 +7,7 @@ import ./samples {
 import ./structures { Structure }
 
 fn sizes(structure: Structure, limits: [F64]) -> List<Int> {
-  tiles_of(crystal_of(structure), composition.formula_units(structure.atoms), limits)
-    .map(tile => tile.atom_count)
+  tiles_of(crystal_of(structure), limits).map(tile => tile.atom_count)
 }
 
 test "a repeated cell is divided again, exact or shaken" (

@@ -1,0 +1,108 @@
+// Tries a bounded set of ways to line two crystals up, and keeps the one that pairs them best.
+import ./cells { Cell }
+import ./crystals { Crystal }
+import ./fitting
+import ./integers { Basis, identity, nearest_int }
+import ./pairing { Alignment, Overlay, Pairing }
+import ./standard { Site }
+import ./tiles { Tile }
+import ./transformations { Tolerance }
+
+// `max_repeat` is how many of one crystal's tiles may make up one of the other's.
+pub data Settings { close: Tolerance, near: Tolerance, max_repeat: Int }
+
+// A repeat that's exact but for the rounding of its coordinates is within this many Å.
+const exact = 0.001
+
+// Lets a distance or a strain that's exactly at the tolerance pass. It's less than the check
+// allows.
+const slack = transformations.rounding / 100.0
+
+pub data Prepared { crystal: Crystal, tiles: List<Tile> }
+
+pub fn prepare(cell: Cell, sites: [Site], settings: Settings) -> Prepared {
+  crystal = Crystal.new(cell, sites)
+
+  // If each atom is within some distance of a repeating crystal, it repeats to within twice that.
+  limits = [exact, 2.0 * settings.close.distance, 2.0 * settings.near.distance]
+  Prepared { tiles: tiles.tiles_of(crystal, limits), crystal }
+}
+
+// `is_complete` is false if two cells had too many fits to try them all.
+pub data Outcome { best: Pairing?, is_complete: Bool }
+
+pub fn search(
+  predicted: Prepared,
+  reference: Prepared,
+  tolerance: Tolerance,
+  max_repeat: Int,
+) -> Outcome {
+  var maps = Set<CellMap>(), is_complete = true
+  for ours in predicted.tiles {
+    for theirs in reference.tiles {
+      is_ours_larger = ours.atom_count >= theirs.atom_count
+      (small, large) = if is_ours_larger { (theirs, ours) } else { (ours, theirs) }
+      count = large.atom_count / small.atom_count
+      if large.atom_count % small.atom_count != 0 or count > max_repeat { continue }
+
+      fits = fitting.fits(small.cell, large.cell, count, tolerance.strain + slack)
+      is_complete = is_complete and fits.is_complete
+      for fit in fits.bases {
+        _ = maps.add(
+          if is_ours_larger {
+            CellMap.new(fit.times(ours.whole), theirs.whole)
+          } else {
+            CellMap.new(ours.whole, fit.times(theirs.whole))
+          }
+        )
+      }
+    }
+  }
+
+  var best: Pairing? = none
+  for alignment in simplest_first(maps.keys(), predicted.crystal.cell, reference.crystal.cell) {
+    limit = pairing.limit_after(best, tolerance.distance + slack) else break
+    best =
+      Overlay.new(predicted.crystal, reference.crystal, alignment).best_pairing(limit) else continue
+  }
+
+  Outcome { best, is_complete }
+}
+
+// The predicted cell's axes in steps along the reference's, as fractions in their lowest terms.
+data CellMap { numerators: Basis, denominator: Int }
+
+// Takes both crystals' axes, in steps along a tile that they share.
+fn CellMap.new(predicted: Basis, reference: Basis) -> CellMap {
+  raw = reference.scaled_inverse().times(predicted)
+  common = reference.cell_count().gcd(raw.a.gcd()).gcd(raw.b.gcd()).gcd(raw.c.gcd())
+  CellMap { numerators: divided(raw, common), denominator: reference.cell_count() / common }
+}
+
+fn divided(basis: Basis, divisor: Int) -> Basis { basis.map(axis => axis.map(n => n / divisor)) }
+
+// The smallest cell that's a repeat of both crystals' cells.
+fn CellMap.alignment(self, predicted: Cell) -> Alignment {
+  rows = @numerators.transpose()
+  var axes = identity
+  for row in [rows.a, rows.b, rows.c] {
+    axes = cells.shortest_basis(predicted, axes.restricted(row, @denominator))
+  }
+
+  Alignment { predicted_axes: axes, reference_axes: divided(@numerators.times(axes), @denominator) }
+}
+
+// Of two alignments that pair equally well, the first is reported. So this puts the smallest cell
+// first, then the least strain, and then the axes that are most nearly as they were.
+fn simplest_first(maps: [CellMap], predicted: Cell, reference: Cell) -> List<Alignment> {
+  var ranked = maps.map(map => {
+    alignment = map.alignment(predicted)
+    strain =
+      cells.strain(predicted, reference.times(map.numerators.floats()) / F64(map.denominator))
+    trace = map.numerators.a.x + map.numerators.b.y + map.numerators.c.z
+    ((alignment.predicted_axes.cell_count(), nearest_int(strain * 1e6), -trace), alignment)
+  })
+
+  ranked.sort_by(((rank, _)) => rank)
+  ranked.map(((_, alignment)) => alignment)
+}
