@@ -126,3 +126,20 @@ pub const usual = Settings {
 pub fn diagonal(a: Int, b: Int, c: Int) -> Basis {
   Basis { a: steps(a, 0, 0), b: steps(0, b, 0), c: steps(0, 0, c) }
 }
+
+// Gives the atoms another cell, at the same fractional positions.
+pub fn with_cell(structure: Structure, cell: Cell) -> Structure { made(cell, structure.atoms) }
+
+// The same crystal, repeated, turned, shifted and reordered.
+pub fn disguised(structure: Structure, axes: Basis, edit rng: Rng) -> Structure {
+  large = repeated(structure, axes)
+  reordered(shifted(with_cell(large, turned(large.cell, rng.float() * 6.0)), edit rng), edit rng)
+}
+
+// One atom of each element, at these fractions of the way along a face-centered cube's diagonal.
+pub fn face_centered(edge: F64, atoms: [(Int, F64)]) -> Structure {
+  cell = Mat3 { x: vec3(0.0, 0.5, 0.5), y: vec3(0.5, 0.0, 0.5), z: vec3(0.5, 0.5, 0.0) } * edge
+  made(cell, atoms.map(((element, along)) => atom_at(element, vec3(along, along, along))))
+}
+
+pub fn rock_salt(edge: F64) -> Structure { face_centered(edge, [(11, 0.0), (17, 0.5)]) }

@@ -1,0 +1,146 @@
+// Compares one predicted structure with one reference, and gives checked evidence for a match.
+import ./cells { Vector }
+import ./composition { shares_are_equal }
+import ./integers { Basis, Steps, identity, nearest_int, steps }
+import ./pairing { Pairing }
+import ./search { Prepared, Settings }
+import ./standard
+import ./structures { Atom, Structure, whole_cell }
+import ./transformations { Pair, Placed, Tolerance, Transformation }
+
+pub table Closeness | label: Str {
+  matched           | "match"
+  near              | "near match"
+}
+
+pub fn Closeness.tolerance(self, settings: Settings) -> Tolerance {
+  match self {
+    :matched => settings.close
+    :near => settings.near
+  }
+}
+
+// A structure that's ready to be compared with many others.
+pub type Subject { pub readonly structure: Structure, origin: Atom, prepared: Prepared }
+
+pub fn Subject.new(structure: Structure, settings: Settings) -> Subject {
+  claim identical(result.structure, structure)
+
+  origin = standard.origin_of(structure.atoms)
+  sites = standard.view(structure.atoms, origin)
+  Subject { structure, origin, prepared: search.prepare(structure.cell, sites, settings) }
+}
+
+// `distance` is the widest gap between paired atoms, in Å.
+pub data Likeness {
+  closeness: Closeness,
+  distance: F64,
+  strain: F64,
+  transformation: Transformation,
+}
+
+// What a match or a near match promises about the two structures.
+pub spec fn Likeness.is_sound(
+  self,
+  predicted: Structure,
+  reference: Structure,
+  settings: Settings,
+) -> Bool {
+  shares_are_equal(predicted.atoms, reference.atoms)
+    and @transformation.is_sound(predicted, reference, @closeness.tolerance(settings))
+}
+
+// `is_complete` is false if some ways to line the cells up were left untried.
+pub data Comparison { likeness: Likeness?, is_complete: Bool }
+
+pub fn compare(predicted: Subject, reference: Subject, settings: Settings) -> Comparison {
+  claim if result.likeness is some(likeness) {
+    likeness.is_sound(predicted.structure, reference.structure, settings)
+  }
+
+  if not composition.have_same_ratio(predicted.structure.atoms, reference.structure.atoms) {
+    return Comparison { likeness: none, is_complete: true }
+  }
+
+  (found, is_complete) = judge(predicted.prepared, reference.prepared, settings)
+  some((closeness, best)) = found else return Comparison { likeness: none, is_complete }
+  transformation = as_written(best, predicted, reference)
+  tolerance = closeness.tolerance(settings)
+  if not transformation.passes_check(predicted.structure, reference.structure, tolerance) {
+    panic("the search found a transformation that fails its check")
+  }
+
+  strain = transformation.strain(predicted.structure, reference.structure)
+  Comparison {
+    likeness: Likeness { closeness, distance: best.distance, strain, transformation },
+    is_complete,
+  }
+}
+
+fn judge(
+  predicted: Prepared,
+  reference: Prepared,
+  settings: Settings,
+) -> ((Closeness, Pairing)?, Bool) {
+  close = search.search(predicted, reference, settings.close, settings.max_repeat)
+  if close.best is some(best) { return ((:matched, best), close.is_complete) }
+  near = search.search(predicted, reference, settings.near, settings.max_repeat)
+  (near.best.map(best => (Closeness.near, best)), close.is_complete and near.is_complete)
+}
+
+// Restates a pairing in terms of the axes, origins and atom order that the user wrote.
+fn as_written(best: Pairing, predicted: Subject, reference: Subject) -> Transformation {
+  reference_basis = reference.prepared.crystal.axes
+  (predicted_axes, reference_axes) = tidied(
+    predicted.prepared.crystal.axes.times(best.alignment.predicted_axes),
+    reference_basis.times(best.alignment.reference_axes),
+  )
+
+  moved = reference_basis.floats().apply(best.shift) + reference.corner().position()
+  shift = reference_axes.inverse().apply(moved)
+    - predicted_axes.inverse().apply(predicted.corner().position())
+  whole_shift = steps(nearest_int(shift.x), nearest_int(shift.y), nearest_int(shift.z))
+
+  (ours, theirs) = (predicted.written_sites(), reference.written_sites())
+  var pairs = best.links.map(link => {
+    partner = reference.written(theirs, link.partner.placed)
+    Pair {
+      predicted: predicted.written(ours, link.predicted),
+      reference: Placed { ..partner, cell: partner.cell.minus(reference_axes.apply(whole_shift)) },
+    }
+  })
+
+  pairs.sort_by(pair => pair.predicted.atom)
+  Transformation { predicted_axes, reference_axes, shift: shift - whole_shift.floats(), pairs }
+}
+
+// Keeps the predicted axes as written if they needn't be repeated, which is easier to read. Axes
+// that are sheared by many cells would cost the check its precision, so those stay shortened.
+fn tidied(predicted: Basis, reference: Basis) -> (Basis, Basis) {
+  is_sheared = [predicted.a, predicted.b, predicted.c].any(axis => axis.dot(axis) > 25)
+  if predicted.cell_count() > 1 or is_sheared { return (predicted, reference) }
+  (identity, reference.times(predicted.scaled_inverse()))
+}
+
+// The standard form's origin, inside the written cell.
+fn Subject.corner(self) -> standard.Site {
+  standard.site(@origin, Atom { ..@origin, x: 0, y: 0, z: 0 })
+}
+
+// For each site of the standard form, the written atom that it stands for.
+fn Subject.written_sites(self) -> List<Placed> {
+  corner = @corner()
+  atoms = @structure.atoms
+  var placed = List.filled_by(atoms.size, at => {
+    offset = steps(atoms[at].x - corner.x, atoms[at].y - corner.y, atoms[at].z - corner.z)
+    Placed { atom: at, cell: offset.map(n => -n.floor_div(whole_cell)) }
+  })
+
+  placed.sort_by(one => standard.site(atoms[one.atom], @origin))
+  placed
+}
+
+fn Subject.written(self, sites: [Placed], spot: Placed) -> Placed {
+  site = sites[spot.atom]
+  Placed { ..site, cell: site.cell.plus(@prepared.crystal.axes.apply(spot.cell)) }
+}
