@@ -31,12 +31,13 @@ pub fn Subject.new(structure: Structure, settings: Settings) -> Subject {
   Subject { structure, origin, prepared: search.prepare(structure.cell, sites, settings) }
 }
 
-// `distance` is the widest gap between paired atoms, in Å.
-pub data Likeness {
-  closeness: Closeness,
-  distance: F64,
-  strain: F64,
-  transformation: Transformation,
+// Only `compare` can make one of these, so nothing can be reported that hasn't passed its check.
+pub type Likeness {
+  pub readonly reference: Text,  // Its name.
+  pub readonly closeness: Closeness,
+  pub readonly distance: F64,  // The widest gap between paired atoms, in Å.
+  pub readonly strain: F64,
+  pub readonly transformation: Transformation,
 }
 
 // What a match or a near match promises about the two structures.
@@ -46,7 +47,8 @@ pub spec fn Likeness.is_sound(
   reference: Structure,
   settings: Settings,
 ) -> Bool {
-  shares_are_equal(predicted.atoms, reference.atoms)
+  @reference == reference.name
+    and shares_are_equal(predicted.atoms, reference.atoms)
     and @transformation.is_sound(predicted, reference, @closeness.tolerance(settings))
 }
 
@@ -72,7 +74,13 @@ pub fn compare(predicted: Subject, reference: Subject, settings: Settings) -> Co
 
   strain = transformation.strain(predicted.structure, reference.structure)
   Comparison {
-    likeness: Likeness { closeness, distance: best.distance, strain, transformation },
+    likeness: Likeness {
+      reference: reference.structure.name,
+      closeness,
+      distance: best.distance,
+      strain,
+      transformation,
+    },
     is_complete,
   }
 }

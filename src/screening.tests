@@ -1,0 +1,61 @@
+import random
+import ./samples {
+  diagonal, face_centered, random_structure, repeated, rock_salt, shaken, usual, with_cell,
+}
+
+// Names each structure by its position.
+fn numbered(structures: [Structure]) -> List<Structure> {
+  List.filled_by(structures.size, at => {
+    Structure.new("{at}", structures[at].cell, structures[at].atoms) catch _ {
+      panic("it was valid")
+    }
+  })
+}
+
+test "candidates are narrowed, and the closest finding comes first" {
+  references = [
+    rock_salt(6.0),
+    rock_salt(5.7),
+    face_centered(5.64, [(19, 0.0), (17, 0.5)]),
+    face_centered(5.64, [(11, 0.0), (17, 0.25)]),
+    repeated(rock_salt(5.65), diagonal(2, 1, 1)),
+    rock_salt(7.0),
+  ]
+
+  results = screen(
+    [rock_salt(5.64), face_centered(3.6, [(29, 0.0)]), rock_salt(6.3)],
+    numbered(references),
+    usual,
+  )
+  expect results.map(one => one.verdict()) == [some(:matched), none, some(:near)]
+  expect results[0].findings.map(finding => finding.reference) == ["4", "1", "0"]
+  expect results.map(one => (one.same_composition, one.compared)) == [(5, 4), (0, 0), (5, 1)]
+}
+
+test "narrowing keeps a reference that's stretched to the limit all three ways" {
+  expect screen([rock_salt(5.45)], [rock_salt(5.0)], usual)[0].verdict() == :near
+  expect screen([rock_salt(5.0)], [rock_salt(5.45)], usual)[0].verdict() == :near
+}
+
+test "narrowing finds all that comparing with every reference does" (seed: u32) {
+  var rng = random.new(seed)
+  predicted = random_structure(edit rng)
+  var references = List<Structure>()
+  for _ in 0..6 {
+    base = if rng.chance(0.7) { predicted } else { random_structure(edit rng) }
+    rough = shaken(repeated(base, diagonal(1, 1 + rng.below(2), 1)), rng.float() * 0.3, edit rng)
+    references.push(with_cell(rough, rough.cell * (0.89 + rng.float() * 0.22)))
+  }
+
+  subject = Subject.new(predicted, usual)
+  var expected = List<Text>()
+  for at, reference in references {
+    outcome = comparison.compare(subject, Subject.new(reference, usual), usual)
+    if outcome.likeness is not none { expected.push("{at}") }
+  }
+
+  expect screen([predicted], numbered(references), usual)[0].findings
+      .map(one => one.reference)
+      .sorted()
+    == expected
+}
