@@ -1,0 +1,95 @@
+// These tests run the real main on a simulated machine.
+import server/scenarios { CommandResult, run_command, write_file }
+
+const known: [u8] = embed "../examples/known.jsonl"
+const predicted: [u8] = embed "../examples/predicted.jsonl"
+
+fn with_tool(scene: fn()) {
+  scenarios.run(main, autostart: false, () => {
+    write_file("known.jsonl", known)
+    write_file("predicted.jsonl", predicted)
+    scene()
+  })
+}
+
+// The line of the report that starts with this name.
+fn verdict_line(arguments: Str, name: Str) -> Text {
+  report = run_command("known.jsonl predicted.jsonl {arguments}").stdout
+  "{report.lines().first_where(line => line.starts_with(name)) else "none"}"
+}
+
+test "the examples give a match, a near match and two with none" with scenarios {
+  with_tool(() => {
+    expect run_command("known.jsonl predicted.jsonl") == CommandResult {
+      stdout: """
+        run-1 (ClNa): match
+          match with rock salt: atoms within 0.011 Å, strain 0.89%
+            axes (a, b, c) -> (a-b+c, -a+b+c, -a-b+c), shift (-0.1000, 0.0000, 0.4980), 8 pairs
+        run-2 (BaO3Ti): near match
+          near match with cubic perovskite: atoms within 0.140 Å, strain 5.00%
+            axes (a, b, c) -> (a, b, c), shift (0.0000, 0.0000, 0.0050), 5 pairs
+        run-3 (Cu): no match found (compared with 1 reference)
+        run-4 (ClCs): no match found (no reference has this composition)
+
+        """,
+      stderr: "crystal-new: 1 matched, 1 nearly matched, 2 with no match found\n",
+    }
+  })
+}
+
+test "options move the lines between verdicts" with scenarios {
+  with_tool(() => {
+    expect verdict_line("--tolerance 0.15 --strain 5", "run-2") == "run-2 (BaO3Ti): match"
+    expect verdict_line("--tolerance 0.15", "run-2") == "run-2 (BaO3Ti): near match"
+    expect verdict_line("--strain 5", "run-2") == "run-2 (BaO3Ti): near match"
+    expect verdict_line("--near 1", "run-2")
+      == "run-2 (BaO3Ti): no match found (compared with 1 reference)"
+    expect verdict_line("--strain 0.1", "run-1")
+      == "run-1 (ClNa): no match found (no reference of this composition is close in volume per atom)"
+    expect verdict_line("--pairs", "      Ti") == "      Ti 1 -> 1"
+    expect run_command("known.jsonl predicted.jsonl --tolerance 0").exit_code == 2
+    expect run_command("known.jsonl").exit_code == 2
+  })
+}
+
+test "a prediction that can't be read is reported, and the rest are screened" with scenarios {
+  with_tool(() => {
+    write_file("mixed.jsonl", concat(["\n", predicted.replace(`"Cs"`, `"Xx"`)]))
+    result = run_command("known.jsonl mixed.jsonl missing.jsonl")
+    expect result.exit_code == 1
+      and result.stdout.contains("run-3")
+      and not result.stdout.contains("run-4")
+    expect result.stderr == """
+      crystal-new: mixed.jsonl:5: "Xx" isn't an element
+      crystal-new: missing.jsonl: no such file or folder
+      crystal-new: 1 matched, 1 nearly matched, 1 with no match found, 2 unreadable
+
+      """
+  })
+}
+
+test "nothing is called new against a damaged or empty collection" with scenarios {
+  with_tool(() => {
+    write_file("bad.jsonl", each(known[..known.size - 9], "".bytes))
+    result = run_command("bad.jsonl predicted.jsonl")
+    expect result.exit_code == 2 and result.stdout == ""
+    expect result.stderr.contains("nothing was screened")
+  })
+}
+
+test "a name can't forge a line of the report" with scenarios {
+  with_tool(() => {
+    write_file("odd.jsonl", predicted.replace("run-4", `x\nrun-5`))
+    expect run_command("known.jsonl odd.jsonl").stdout.contains("x\u{FFFD}run-5 (ClCs)")
+  })
+}
+
+test "a search that was cut short says so" with scenarios {
+  with_tool(() => {
+    needle =
+      `{"id":"needle","cell":[[2,0,0],[0,2,0],[0,0,2000]],"atoms":[["C",0,0,0],["O",0,0,0.1]]}`
+    write_file("one.jsonl", needle)
+    write_file("other.jsonl", needle.replace("0.1", "0.2"))
+    expect run_command("one.jsonl other.jsonl").stdout.contains("the search was cut short")
+  })
+}
