@@ -5,6 +5,7 @@ import cli
 import io
 import printf
 import ./inputs { Batch }
+import ./json_report
 import ./screening
 import ./search { Settings }
 import ./text_report
@@ -19,6 +20,7 @@ data Options {
   near: Factor = 3.0,         // a near match is within this many times both of those
   max_repeat: Repeat = 8,     // how many of one crystal's smallest cells may make up the other's
   pairs: Bool,                // list which atom is paired with which
+  json: Bool,                 // print a line of JSON for each structure, with its pairs
 }
 
 type Files = List<cli.File> where it.size > 0
@@ -69,7 +71,13 @@ fn main() -> u8 {
   screenings = screening.screen(predicted.structures, references.structures, options.settings())
   io.with_stdout(
     add => for at, structure in predicted.structures {
-      add(text_report.entry(structure, screenings[at], options.pairs))
+      add(
+        if options.json {
+          json_report.entry(structure, screenings[at])
+        } else {
+          text_report.entry(structure, screenings[at], options.pairs)
+        }
+      )
     }
   ) catch e {
     tell("the report is incomplete: {e}")

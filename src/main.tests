@@ -93,3 +93,14 @@ test "a search that was cut short says so" with scenarios {
     expect run_command("one.jsonl other.jsonl").stdout.contains("the search was cut short")
   })
 }
+
+test "--json gives a line for each prediction" with scenarios {
+  with_tool(() => {
+    report = run_command("known.jsonl predicted.jsonl --json").stdout
+    lines = report.lines()
+    expect lines.size == 4 and lines[0].contains(`"verdict":"match"`)
+    expect lines[1].contains(`"reference":"cubic perovskite","verdict":"near match"`)
+    expect lines[2]
+      == `{"id":"run-3","formula":"Cu","verdict":"no match found","same_composition":1,"compared":1,"search_complete":true,"findings":[]}`
+  })
+}

@@ -1,0 +1,121 @@
+"""Makes crystals for the scripts, and checks a transformation by the recipe in README.md."""
+import itertools
+import json
+import math
+import os
+import subprocess
+from collections import Counter
+from fractions import Fraction
+
+
+def cross(u, v):
+    return [u[1] * v[2] - u[2] * v[1], u[2] * v[0] - u[0] * v[2], u[0] * v[1] - u[1] * v[0]]
+
+
+def determinant(m):
+    return sum(x * y for x, y in zip(m[0], cross(m[1], m[2])))
+
+
+def inverse(m):
+    size = determinant(m)
+    columns = [cross(m[1], m[2]), cross(m[2], m[0]), cross(m[0], m[1])]
+    return [[column[i] / size for column in columns] for i in range(3)]
+
+
+def exact_inverse(m):
+    return inverse([[Fraction(n) for n in row] for row in m])
+
+
+def apply(row, m):
+    return [row[0] * m[0][i] + row[1] * m[1][i] + row[2] * m[2][i] for i in range(3)]
+
+
+def times(a, b):
+    return [apply(row, b) for row in a]
+
+
+def plus(u, v):
+    return [x + y for x, y in zip(u, v)]
+
+
+def random_crystal(rng, name, symbols):
+    """About 15 cubic angstroms for each atom."""
+    edge = (15 * len(symbols)) ** (1 / 3)
+    cell = [[edge * ((i == j) + rng.uniform(-0.15, 0.15)) for j in range(3)] for i in range(3)]
+    atoms = [[symbol] + [round(rng.random(), 8) for _ in range(3)] for symbol in symbols]
+    return {"id": name, "cell": cell, "atoms": atoms}
+
+
+def random_axes(rng, most):
+    while True:
+        axes = [[rng.randint(-2, 2) for _ in range(3)] for _ in range(3)]
+        if 1 <= abs(determinant(axes)) <= most:
+            return axes
+
+
+def repeated(crystal, axes):
+    exact, to_new = exact_inverse(axes), inverse(axes)
+    corners, edge = {(0, 0, 0)}, [(0, 0, 0)]
+    for corner in edge:
+        for step in exact:
+            neighbor = tuple(n % 1 for n in plus(corner, step))
+            if neighbor not in corners:
+                corners.add(neighbor)
+                edge.append(neighbor)
+    atoms = [
+        [atom[0]] + [float(n) % 1 for n in plus(apply(atom[1:], to_new), corner)]
+        for corner in edge
+        for atom in crystal["atoms"]
+    ]
+    return {**crystal, "cell": times(axes, crystal["cell"]), "atoms": atoms}
+
+
+def disguised(rng, crystal, noise=0):
+    """Moves each atom by up to `noise` angstroms, shifts the origin and shuffles the atoms."""
+    to_fractions, shift = inverse(crystal["cell"]), [rng.random() for _ in range(3)]
+    atoms = []
+    for symbol, *position in crystal["atoms"]:
+        move = [rng.uniform(-1, 1) * noise / math.sqrt(3) for _ in range(3)]
+        atoms.append([symbol] + plus(plus(position, shift), apply(move, to_fractions)))
+    rng.shuffle(atoms)
+    return {**crystal, "atoms": atoms}
+
+
+def screen(references, predictions):
+    """Runs the built program, and returns its entries."""
+    for name, crystals in [("known.jsonl", references), ("predicted.jsonl", predictions)]:
+        with open(name, "w") as file:
+            file.writelines(json.dumps(crystal) + "\n" for crystal in crystals)
+    command = [os.environ["PROGRAM"], "known.jsonl", "predicted.jsonl", "--json"]
+    output = subprocess.run(command, check=True, stdout=subprocess.PIPE).stdout
+    entries = [json.loads(line) for line in output.splitlines()]
+    assert [entry["id"] for entry in entries] == [crystal["id"] for crystal in predictions]
+    return entries
+
+
+def check_finding(predicted, reference, finding):
+    tolerance, strain = {"match": (0.1, 0.03), "near match": (0.3, 0.09)}[finding["verdict"]]
+    places, cells, symbols = {}, {}, {}
+    for side, crystal in [("predicted", predicted), ("reference", reference)]:
+        axes = finding[side + "_axes"]
+        exact, to_new = exact_inverse(axes), inverse(axes)
+        used = [(pair[side], pair[side + "_cell"]) for pair in finding["pairs"]]
+        slots = {(atom, *(n % 1 for n in apply(cell, exact))) for atom, cell in used}
+        assert len(slots) == len(used) == len(crystal["atoms"]) * abs(determinant(axes))
+        assert set(Counter(atom for atom, _ in used).values()) == {abs(determinant(axes))}
+        symbols[side] = [crystal["atoms"][atom][0] for atom, _ in used]
+        places[side] = [apply(plus(crystal["atoms"][atom][1:], cell), to_new) for atom, cell in used]
+        cells[side] = times(axes, crystal["cell"])
+
+    assert symbols["predicted"] == symbols["reference"]
+    widest = max(
+        math.dist(apply(plus(ours, finding["shift"]), cells["reference"]), apply(theirs, cells["reference"]))
+        for ours, theirs in zip(places["predicted"], places["reference"])
+    )
+    assert widest <= tolerance + 1e-6 and abs(widest - finding["distance"]) < 1e-6
+
+    assert finding["strain_percent"] / 100 <= strain + 1e-6
+    for direction in itertools.product([-1, 0, 1], repeat=3):
+        if any(direction):
+            lengths = [math.hypot(*apply(direction, cell)) for cell in cells.values()]
+            assert max(lengths) / min(lengths) <= 1 + finding["strain_percent"] / 100 + 1e-6
