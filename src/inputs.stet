@@ -1,19 +1,40 @@
-// Reads the structures in the files that the user named.
+// Reads the structures in the files and folders that the user named.
 import io
 import parallel
 import ./json_line
+import ./poscar
 import ./structures { Structure }
 
 // Whatever can't be read is listed in `problems`, with where it is and why.
 pub data Batch { structures: List<Structure> = [], problems: List<Text> = [] }
 
-pub fn Batch.add_file(edit self, path: Path, name: Str) {
-  contents = io.read(path) catch e {
-    @problems.push(e.unquoted())
-    return
+// A folder stands for everything in it that isn't hidden. Nothing is skipped for its name's sake,
+// since a structure in a format that can't be read has to be reported.
+pub fn Batch.add(edit self, path: Path, name: Str) {
+  found = io.stat(path) catch e { return @problems.push(e.unquoted()) }
+  if found?.kind is not some(:folder) { return @add_file(path, name) }
+
+  entries = io.list_names(path) catch e { return @problems.push(e.unquoted()) }
+  for entry in entries {
+    if not entry.starts_with(".") {
+      @add_file("{path}/{entry}", "{name.trim_suffix("/")}/{entry}")
+    }
+  }
+}
+
+fn Batch.add_file(edit self, path: Path, name: Str) {
+  contents = io.read(path) catch e { return @problems.push(e.unquoted()) }
+
+  // A pipe's name says nothing of its format.
+  if name.ends_with(".jsonl") or contents.trim_start().starts_with("\{") {
+    return @add_json_lines(contents, name)
   }
 
-  @add_json_lines(contents, name)
+  structure = poscar.parse(contents.utf8_lossy(), name) catch e {
+    return @problems.push("{name}: read as a POSCAR: {e.reason}")
+  }
+
+  @structures.push(structure)
 }
 
 type Parsed = blank | valid(Structure) | invalid(Text)

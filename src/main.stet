@@ -13,14 +13,14 @@ import ./transformations { Tolerance }
 
 // Matches predicted crystal structures against a known collection.
 data Options {
-  reference: cli.File,        // the known collection
-  predicted: Files,           // the structures to look for in it
+  reference: cli.File,  // the known collection: a JSON Lines file, a POSCAR or a folder of those
+  predicted: Files,  // the structures to look for in it
   tolerance: Distance = 0.1,  // how far an atom may be from its partner, in Å
-  strain: Percent = 3.0,      // how much a cell may stretch in any direction, in percent
-  near: Factor = 3.0,         // a near match is within this many times both of those
-  max_repeat: Repeat = 8,     // how many of one crystal's smallest cells may make up the other's
-  pairs: Bool,                // list which atom is paired with which
-  json: Bool,                 // print a line of JSON for each structure, with its pairs
+  strain: Percent = 3.0,  // how much a cell may stretch in any direction, in percent
+  near: Factor = 3.0,  // a near match is within this many times both of those
+  max_repeat: Repeat = 8,  // how many of one crystal's smallest cells may make up the other's
+  pairs: Bool,  // list which atom is paired with which
+  json: Bool,  // print a line of JSON for each structure, with its pairs
 }
 
 type Files = List<cli.File> where it.size > 0
@@ -51,7 +51,7 @@ fn tell(message: Str) {
 
 fn read_all(files: [cli.File]) -> Batch {
   var batch = Batch {}
-  for file in files { batch.add_file(file.path(), file.text()) }
+  for file in files { batch.add(file.path(), file.text()) }
   for problem in batch.problems { tell(problem) }
   batch
 }

@@ -104,3 +104,29 @@ test "--json gives a line for each prediction" with scenarios {
       == `{"id":"run-3","formula":"Cu","verdict":"no match found","same_composition":1,"compared":1,"search_complete":true,"findings":[]}`
   })
 }
+
+const copper = "fcc\n3.63\n0 .5 .5\n.5 0 .5\n.5 .5 0\nCu\n1\nDirect\n0.3 0.1 0.2\n"
+
+test "a folder may mix formats, and what isn't a structure is reported" with scenarios {
+  with_tool(() => {
+    write_file("runs/CONTCAR", copper)
+    write_file("runs/more", predicted)
+    write_file("runs/.hidden", "skipped")
+    write_file("runs/quartz.cif", "data_quartz\n_cell_length_a 4.9 4.9\n")
+    write_file("runs/deeper/POSCAR", copper)
+    result = run_command("known.jsonl runs/")
+    expect result.exit_code == 1 and result.stdout.starts_with("runs/CONTCAR (Cu): match\n")
+    expect result.stderr.contains("deeper")
+      and result.stderr.contains("runs/quartz.cif: read as a POSCAR: line 2")
+    expect result.stderr.ends_with(
+      "2 matched, 1 nearly matched, 2 with no match found, 2 unreadable\n"
+    )
+  })
+}
+
+test "the collection may be a folder" with scenarios {
+  with_tool(() => {
+    write_file("known/copper.vasp", copper)
+    expect run_command("known known.jsonl").stdout.contains("  match with known/copper.vasp: ")
+  })
+}

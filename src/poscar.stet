@@ -1,0 +1,121 @@
+// Reads VASP's POSCAR and CONTCAR files, which hold one structure each.
+import vectors { vec3 }
+import ./cells { Cell, Vector }
+import ./elements { Element }
+import ./structures { Atom, Invalid, Structure, parse_coordinate, parse_element }
+
+type Reader { lines: List<Str>, done: Int = 0 }
+
+pub fn parse(text: Str, name: Str) -> Structure {
+  var reader = Reader { lines: text.lines() }
+  (cell, atoms) = reader.cell_and_atoms() catch e {
+    fail Invalid { reason: "line {reader.done}: {e.reason}" }
+  }
+
+  Structure.new(name, cell, atoms)
+}
+
+fn Reader.cell_and_atoms(edit self) -> (Cell, List<Atom>) {
+  _ = @words("a comment")
+  factors = @words("a scale").filter_map(word => word.to_float())
+  scale_line = Scale.of(factors)
+  unscaled = Cell { x: @vector("an axis"), y: @vector("an axis"), z: @vector("an axis") }
+  scale = Cell.from_scale(scale_line.factors(unscaled))
+  cell = scale.times(unscaled)
+  structures.check_cell(cell)
+
+  groups = @groups()
+  is_cartesian = @is_cartesian()
+  var atoms = List<Atom>()
+  for (element, count) in groups {
+    for _ in 0..count {
+      atoms.push(
+        if is_cartesian {
+          at = cells.inverse(cell).apply(scale.apply(@vector("a position")))
+          atom(element, ["{at.x}", "{at.y}", "{at.z}"])
+        } else {
+          atom(element, @words("a position"))
+        }
+      )
+    }
+  }
+
+  @check_rest()
+  (cell, atoms)
+}
+
+fn expected(what: Str) -> Invalid { Invalid { reason: "expected {what}" } }
+
+// The words of the next line, up to any comment.
+fn Reader.words(edit self, what: Str) -> List<Text> {
+  @done += 1
+  line = @lines.get(@done - 1) else fail expected(what)
+  line.cut('!').0.cut('#').0.words().map(word => "{word}")
+}
+
+fn Reader.vector(edit self, what: Str) -> Vector {
+  numbers = @words(what).first_items(3).filter_map(word => word.to_float())
+  [x, y, z] = numbers else fail expected(what)
+  vec3(x, y, z)
+}
+
+type Scale = each_way(Vector) | to_volume(F64)
+
+fn Scale.of(numbers: [F64]) -> Scale {
+  match numbers {
+    [factor] if factor > 0.0 => :each_way(vec3(factor, factor, factor))
+    [negated] if negated < 0.0 => :to_volume(-negated)
+    [x, y, z] if x > 0.0 and y > 0.0 and z > 0.0 => :each_way(vec3(x, y, z))
+    else => fail expected("a scale")
+  }
+}
+
+fn Scale.factors(self, unscaled: Cell) -> Vector {
+  match self {
+    :each_way(factors) => factors
+    :to_volume(volume) => vec3(1.0, 1.0, 1.0) * (volume / cells.volume(unscaled)).cbrt()
+  }
+}
+
+// The line of elements and the line of their counts.
+fn Reader.groups(edit self) -> List<(Element, Int)> {
+  // VASP 6 writes its potential's name, as in Na_pv/6a2f546d.
+  kinds = @words("the elements").map(word => parse_element(word.cut('/').0.cut('_').0))
+  counts = @words("a count for each element")
+  if counts.size != kinds.size { fail expected("a count for each element") }
+  var groups = List<(Element, Int)>()
+  for at, element in kinds {
+    count = counts[at].parse_digits(10) else fail expected("a count for each element")
+    groups.push((element, count))
+  }
+
+  groups
+}
+
+// As in VASP, only the first letter of each of these lines counts.
+fn Reader.is_cartesian(edit self) -> Bool {
+  var mode = @words("Direct or Cartesian").join("").lower_ascii()
+  if mode.starts_with("s") { mode = @words("Direct or Cartesian").join("").lower_ascii() }
+  if mode.starts_with("d") { return false }
+  if mode.starts_with("c") or mode.starts_with("k") { return true }
+  fail expected("Direct or Cartesian")
+}
+
+fn atom(element: Element, words: [Text]) -> Atom {
+  [x, y, z, ..] = words else fail expected("a position")
+  Atom { element, x: parse_coordinate(x), y: parse_coordinate(y), z: parse_coordinate(z) }
+}
+
+// Velocities may follow, after a blank line or a heading. An uncounted atom or a second structure
+// mustn't be passed over.
+fn Reader.check_rest(edit self) {
+  var is_past_atoms = false
+  while @done < @lines.size {
+    first = @words("velocities").first() else ""
+    if ["", "lattice", "cartesian", "direct"].has(first.lower_ascii()) {
+      is_past_atoms = true
+    } else if not is_past_atoms or first.to_float() is none {
+      fail Invalid { reason: "there is more after the last atom that was counted" }
+    }
+  }
+}
