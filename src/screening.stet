@@ -47,9 +47,13 @@ fn screen_one(
   var screening = Screening { findings: [], same_composition: 0, compared: 0, is_complete: true }
   candidates = by_formula.get(formula(predicted.atoms)) else return screening
   screening.same_composition = candidates.size
+  if not candidates.any(reference => is_close_in_volume(predicted, reference.structure, settings)) {
+    return screening  // This saves preparing a cell that has collapsed, which is slow.
+  }
+
   subject = Subject.new(predicted, settings)
   for reference in candidates {
-    if not is_close_in_volume(predicted, reference.structure, settings.near.strain) { continue }
+    if not is_close_in_volume(predicted, reference.structure, settings) { continue }
 
     screening.compared += 1
     outcome = comparison.compare(subject, reference, settings)
@@ -62,9 +66,9 @@ fn screen_one(
 }
 
 // A strain changes the volume most when it stretches all three ways at once.
-fn is_close_in_volume(first: Structure, second: Structure, strain: F64) -> Bool {
+fn is_close_in_volume(first: Structure, second: Structure, settings: Settings) -> Bool {
   ratio = first.volume_per_atom() / second.volume_per_atom()
-  max(ratio, 1.0 / ratio) <= (1.0 + strain + transformations.rounding).powi(3)
+  max(ratio, 1.0 / ratio) <= (1.0 + settings.near.strain + transformations.rounding).powi(3)
 }
 
 // Distances that print alike count as equal, so that the strain decides and not a rounding error.
