@@ -1,5 +1,6 @@
 // Compares one predicted structure with one reference, and gives checked evidence for a match.
-import ./cells { Vector }
+part invariance
+
 import ./composition { shares_are_equal }
 import ./integers { Basis, Steps, identity, nearest_int, steps }
 import ./pairing { Pairing }
@@ -25,6 +26,10 @@ pub type Subject { pub readonly structure: Structure, origin: Atom, prepared: Pr
 
 pub fn Subject.new(structure: Structure, settings: Settings) -> Subject {
   claim identical(result.structure, structure)
+  claim identical(
+    result.prepared,
+    search.prepare(structure.cell, standard.sites(structure.atoms), settings),
+  )
 
   origin = standard.origin_of(structure.atoms)
   sites = standard.view(structure.atoms, origin)
@@ -60,6 +65,14 @@ pub fn compare(predicted: Subject, reference: Subject, settings: Settings) -> Co
     likeness.is_sound(predicted.structure, reference.structure, settings)
   }
 
+  // The verdict depends on nothing but the ratio and the standard forms.
+  claim result.likeness?.closeness == verdict_on(
+    shares_are_equal(predicted.structure.atoms, reference.structure.atoms),
+    predicted.prepared,
+    reference.prepared,
+    settings,
+  )
+
   if not composition.have_same_ratio(predicted.structure.atoms, reference.structure.atoms) {
     return Comparison { likeness: none, is_complete: true }
   }
@@ -82,6 +95,20 @@ pub fn compare(predicted: Subject, reference: Subject, settings: Settings) -> Co
       transformation,
     },
     is_complete,
+  }
+}
+
+spec fn verdict_on(
+  is_same_ratio: Bool,
+  predicted: Prepared,
+  reference: Prepared,
+  settings: Settings,
+) -> Closeness? {
+  opaque
+  if is_same_ratio and judge(predicted, reference, settings).0 is some((closeness, _)) {
+    closeness
+  } else {
+    none
   }
 }
 
