@@ -1,0 +1,32 @@
+#!/usr/bin/env python3
+"""Runs the built program on a large collection, and on cells with a thousand atoms."""
+import random
+import sys
+
+sys.dont_write_bytecode = True
+from crystals import check_finding, disguised, random_crystal, repeated, screen
+
+rng = random.Random(2)
+metals = "Li Na K Mg Ca Sr Ba Ti Zr V Nb Cr Mn Fe Co Ni Cu Zn Al Ga".split()
+collection = [
+    random_crystal(rng, f"known-{n}", (rng.sample(metals, 2) + ["O"] * 3) * rng.choice([1, 2, 4]))
+    for n in range(30_000)
+]
+doubled = [[1, 1, 0], [-1, 1, 0], [0, 0, 1]]
+predictions = [disguised(rng, repeated(crystal, doubled), 0.05) for crystal in collection[:2000]]
+for entry in screen(collection, predictions):
+    assert entry["verdict"] == "match" and entry["findings"][0]["reference"] == entry["id"]
+
+copper = {
+    "id": "copper",
+    "cell": [[0, 1.8, 1.8], [1.8, 0, 1.8], [1.8, 1.8, 0]],
+    "atoms": [["Cu", 0, 0, 0]],
+}
+block = repeated(copper, [[10, 0, 0], [0, 10, 0], [0, 0, 10]])
+column = repeated(copper, [[1, 0, 0], [0, 1, 0], [0, 0, 1000]])
+with_vacancy = {**block, "atoms": block["atoms"][1:]}
+predictions = [disguised(rng, crystal, 0.09) for crystal in [block, column, with_vacancy]]
+entries = screen([copper], predictions)
+assert [entry["verdict"] for entry in entries] == ["match", "match", "no match found"]
+for crystal, entry in zip(predictions[:2], entries):
+    check_finding(crystal, copper, entry["findings"][0])
