@@ -15,3 +15,23 @@
 4. A known crystal isn't called new because its axes are reordered or its cell is repeated.
 5. Narrowing by composition and volume never throws away a reference that would have matched.
 6. A crystal that couldn't be read is never passed over in silence.
+
+## Other rules
+- Every reference that matches or nearly matches is listed: matches first, then by distance, then by
+  strain. Each comes with the closest pairing that was found, to within 0.0005 Å.
+- A distance or a strain that's exactly at a tolerance is within it.
+- Predictions are compared with the collection, and not with each other. Names needn't be unique,
+  and a POSCAR is named by its path.
+- A formula lists its symbols in alphabetical order. Only the 118 element symbols are accepted, with
+  no charges, isotopes or partly occupied sites.
+- A structure is refused if it has no atoms, an axis over 10,000 Å, a cell that repeats in under
+  0.5 Å, a volume under 1/100,000 of its edges' product, or a coordinate beyond ±1,000. A repeat of
+  under 0.5 Å inside a larger cell isn't looked for.
+- Coordinates are rounded to 15 decimal places, after any conversion from a Cartesian POSCAR.
+- A file is JSON Lines if its name ends in .jsonl or it starts with `{`, and otherwise a POSCAR.
+- Everything in a folder is read, except names that start with a dot. A folder inside it, or a link
+  that leads out of it, is reported as unreadable.
+- The summary and all problems go to standard error. A file that can't be read counts as one
+  unreadable prediction.
+- `--tolerance` may be from 0.001 to 1, `--strain` from 0.01 to 10, `--near` from 1 to 4, and
+  `--max-repeat` from 1 to 64.
