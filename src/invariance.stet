@@ -46,7 +46,6 @@ pub proof fn order_and_origin_never_change_a_verdict(
   standard.order_and_origin_are_ignored(
     before.atoms, moved, after.atoms, offset.x, offset.y, offset.z,
   )
-  prove identical(standard.sites(after.atoms), standard.sites(before.atoms))
   prove if Subject.new(before, settings) returns first
       and Subject.new(after, settings) returns second {
     identical(first.prepared, second.prepared)

@@ -82,7 +82,6 @@ pub proof fn order_and_origin_are_ignored(
   second = origin_of(reordered)
   first_at = atoms.find(first) else return
   second_at = moved.find(second) else return
-  prove reordered.has(moved[first_at])
   views_agree(atoms, moved, reordered, first_at, x, y, z)
   views_agree(atoms, moved, reordered, second_at, x, y, z)
   prove first.element == second.element
