@@ -31,7 +31,7 @@ The first argument is the collection, and the rest are predictions. Each is a fi
 
 The exit code is 0 if everything was screened, whatever the verdicts, and 1 if some predictions
 couldn't be read. It's 2 for a wrong option, or a collection that's empty or can't all be read, and
-then nothing is screened.
+then nothing is screened. It's 3 if the report couldn't be written.
 
 ## Input
 
