@@ -1,6 +1,8 @@
 import random
+import vectors { vec3 }
 import ./samples {
-  diagonal, face_centered, random_structure, repeated, rock_salt, shaken, usual, with_cell,
+  atom_at, box, made, diagonal, face_centered, random_structure, repeated, rock_salt, shaken, usual,
+  with_cell,
 }
 
 // Names each structure by its position.
@@ -30,6 +32,15 @@ test "candidates are narrowed, and the closest finding comes first" {
   expect results.map(one => one.verdict()) == [some(:matched), none, some(:near)]
   expect results[0].findings.map(finding => finding.reference) == ["4", "1", "0"]
   expect results.map(one => (one.same_composition, one.compared)) == [(5, 4), (0, 0), (5, 1)]
+}
+
+// Swapping b and c would line the first two up in a smaller cell, at a strain of 2%.
+test "an exact copy has no strain, and comes before a crystal that's only close" {
+  original = made(box(4.0, 5.0, 5.1), [atom_at(8, vec3(0.0, 0.0, 0.0))])
+  references = [with_cell(original, box(4.04, 5.0, 5.1)), repeated(original, diagonal(1, 1, 2))]
+  results = screen([repeated(original, diagonal(1, 2, 1))], numbered(references), usual)
+  expect results[0].findings.map(one => (one.reference, one.strain.round_to(9)))
+    == [("1", 0.0), ("0", 0.01)]
 }
 
 test "narrowing keeps a reference that's stretched to the limit all three ways" {

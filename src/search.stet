@@ -14,6 +14,9 @@ pub data Settings { close: Tolerance, near: Tolerance, max_repeat: Int }
 // A repeat that's exact but for the rounding of its coordinates is within this many Å.
 const exact = 0.001
 
+// A strain under this is only the rounding of a cell's axes, and prints as 0.00%.
+const no_strain = 0.00005
+
 // Lets a distance or a strain that's exactly at the tolerance pass. It's less than the check
 // allows.
 const slack = transformations.rounding / 100.0
@@ -92,15 +95,16 @@ fn CellMap.alignment(self, predicted: Cell) -> Alignment {
   Alignment { predicted_axes: axes, reference_axes: divided(@numerators.times(axes), @denominator) }
 }
 
-// Of two alignments that pair equally well, the first is reported. So this puts the smallest cell
-// first, then the least strain, and then the axes that are most nearly as they were.
+// Of two alignments that pair equally well, the first is reported. So this puts any with no strain
+// first, then the smallest cell, the least strain, and the axes that are most nearly as they were.
 fn simplest_first(maps: [CellMap], predicted: Cell, reference: Cell) -> List<Alignment> {
   var ranked = maps.map(map => {
     alignment = map.alignment(predicted)
     strain =
       cells.strain(predicted, reference.times(map.numerators.floats()) / F64(map.denominator))
     trace = map.numerators.a.x + map.numerators.b.y + map.numerators.c.z
-    ((alignment.predicted_axes.cell_count(), nearest_int(strain * 1e6), -trace), alignment)
+    size = alignment.predicted_axes.cell_count()
+    ((strain >= no_strain, size, nearest_int(strain * 1e6), -trace), alignment)
   })
 
   ranked.sort_by(((rank, _)) => rank)
