@@ -30,6 +30,7 @@
   under 0.5 Å inside a larger cell isn't looked for.
 - Coordinates are rounded to 15 decimal places, after any conversion from a Cartesian POSCAR.
 - A file is JSON Lines if its name ends in .jsonl or it starts with `{`, and otherwise a POSCAR.
+  Only velocities may follow a POSCAR's atoms, so an XDATCAR with several structures is refused.
 - Everything in a folder is read, except names that start with a dot. A folder inside it, or a link
   that leads out of it, is reported as unreadable.
 - The summary and all problems go to standard error. A file that can't be read counts as one

@@ -106,15 +106,17 @@ fn atom(element: Element, words: [Text]) -> Atom {
   Atom { element, x: parse_coordinate(x), y: parse_coordinate(y), z: parse_coordinate(z) }
 }
 
+const velocity_headings: List<Text> = ["", "cartesian", "direct", "lattice velocities and vectors"]
+
 // Velocities may follow, after a blank line or a heading. An uncounted atom or a second structure
-// mustn't be passed over.
+// mustn't be passed over, and an XDATCAR starts each of its structures with "Direct configuration".
 fn Reader.check_rest(edit self) {
   var is_past_atoms = false
   while @done < @lines.size {
-    first = @words("velocities").first() else ""
-    if ["", "lattice", "cartesian", "direct"].has(first.lower_ascii()) {
+    words = @words("velocities")
+    if velocity_headings.has(words.join(" ").lower_ascii()) {
       is_past_atoms = true
-    } else if not is_past_atoms or first.to_float() is none {
+    } else if not is_past_atoms or words[0].to_float() is none {
       fail Invalid { reason: "there is more after the last atom that was counted" }
     }
   }

@@ -29,6 +29,8 @@ test "other ways to write it give the same structure" {
       direct.replace("Direct", "Cartesian").replace("0.5 0.25 0.5", "1.125 0.5 2.0"),
       direct.replace("\n", "\r\n"),
       direct + "\n\n0.1E-01 0.0 0.0\n0.0 0.0 0.0\n",
+      direct + "\nCartesian\n0.1E-01 0.0 0.0\n0.0 0.0 0.0\n",
+      direct + "\nLattice velocities and vectors\n1\n" + "0.0 0.0 0.0\n".repeat(6),
     ),
     "POSCAR",
   )
@@ -51,6 +53,13 @@ expect refusal(direct + "\n0.1 0.1 0.1")
 
 expect refusal(direct + "\n\n" + direct)
   == "line 12: there is more after the last atom that was counted"
+
+test "a trajectory's later structures aren't taken for velocities" {
+  first = direct.replace("Direct", "Direct configuration=     1")
+  expect refusal(first) == "accepted"
+  expect refusal(first + "\nDirect configuration=     2\n0.0 0.0 0.0\n0.5 0.5 0.1\n")
+    == "line 11: there is more after the last atom that was counted"
+}
 
 test "a damaged file is read or refused, and never panics" (at: u8, byte: u8?, is_cartesian: Bool) {
   var damaged = copy direct.replace("Direct", if is_cartesian { "Cart" } else { "Direct" }).bytes
