@@ -1,6 +1,8 @@
 // Which elements a crystal has, and in what ratio.
+part lowest_terms
+
 import ./elements { Element }
-import ./structures { Atom }
+import ./structures { Atom, Atoms }
 
 // Each element makes up exactly the same share of both lists.
 pub spec fn shares_are_equal(first: [Atom], second: [Atom]) -> Bool {
@@ -22,26 +24,60 @@ pub fn have_same_ratio(first: [Atom], second: [Atom]) -> Bool {
   true
 }
 
-// How many atoms there are of each element, in the order that the elements first appear.
-fn tally(atoms: [Atom]) -> Map<Element, Int> {
-  var counts = Map<Element, Int>()
-  for atom in atoms { counts.increment(atom.element) }
+// Each element that's there, by atomic number, and how many of its atoms are in one formula.
+pub type Ratio = List<(Int, Int)>
+
+pub fn ratio(atoms: Atoms) -> Ratio {
+  claim result == lowest_terms(atoms)
+
+  counts = tally(atoms)
+  units = formula_units(counts)
+  var terms = Ratio()
+  for element in 1..119 {
+    invariant terms == terms_below(counts, units, element)
+
+    if counts[element] > 0 { terms.push((element, counts[element] / units)) }
+  }
+
+  terms
+}
+
+// How many atoms there are of each element, by atomic number.
+fn tally(atoms: [Atom]) -> [Size; 119] {
+  claim result[..] == counts_of(atoms)
+
+  var counts: [Size; 119] = [0; 119]
+  for at, atom in atoms {
+    invariant every element in 0..119 {
+      counts[element] == atoms[..at].count(one => one.element == element)
+    }
+
+    counts[atom.element] += 1
+  }
+
   counts
 }
 
 // How many times the formula goes into the atoms.
-fn formula_units(atoms: [Atom]) -> Int {
+fn formula_units(counts: [Size; 119]) -> Int {
+  claim result == divisor_below(counts, 119)
+
   var units = 0
-  for _, count in tally(atoms) { units = units.gcd(count) }
+  for element in 1..119 {
+    invariant units == divisor_below(counts, element) and 0 <= units <= 1 << 56
+
+    proof euclid_is_gcd(units, counts[element])
+    if counts[element] > 0 { units = units.gcd(counts[element]) }
+  }
+
   units
 }
 
-// The ratio in its lowest terms, with the symbols in alphabetical order, as in "O2Si".
-pub fn formula(atoms: [Atom]) -> Text {
-  units = formula_units(atoms)
-  terms = tally(atoms).map((element, count) => {
+// The ratio with its symbols in alphabetical order, as in "O2Si".
+pub fn formula(atoms: Atoms) -> Text {
+  terms = ratio(atoms).map(((element, count)) => {
     symbol = elements.symbol(element)
-    if count == units { "{symbol}" } else { "{symbol}{count / units}" }
+    if count == 1 { "{symbol}" } else { "{symbol}{count}" }
   })
 
   terms.sorted().join("")

@@ -6,6 +6,7 @@ fn atoms_of(symbols: Str) -> List<Atom> {
 }
 
 expect formula(atoms_of("Si O O Si O O")) == "O2Si"
+expect ratio(atoms_of("Og H H H Og H H H")) == [(1, 3), (118, 1)]
 expect formula(atoms_of("Co C O")) == "CCoO"
 expect formula(atoms_of("Cu Cu Cu Cu")) == "Cu"
 
@@ -23,8 +24,13 @@ fn mixture(counts: Counts) -> List<Atom> {
   atoms_of("C ".repeat(counts[0]) + "O ".repeat(counts[1] + 1) + "Co ".repeat(counts[2]))
 }
 
-test "formulas are equal just when the ratios are" (first: Counts, second: Counts, copies: Few) {
+test "ratios and formulas are equal just when the shares are" (
+  first: Counts,
+  second: Counts,
+  copies: Few,
+) {
   (a, b) = (mixture(first), mixture(second))
+  expect (ratio(a) == ratio(b)) == have_same_ratio(a, b)
   expect (formula(a) == formula(b)) == have_same_ratio(a, b)
   expect formula(a.repeat(copies + 1).reversed()) == formula(a)
 }

@@ -1,7 +1,7 @@
 // Screens predicted structures against a collection: narrows the candidates, and compares the rest.
 import parallel
 import ./comparison { Closeness, Likeness, Subject }
-import ./composition { formula }
+import ./composition { Ratio, ratio }
 import ./search { Settings }
 import ./structures { Structure }
 import ./transformations
@@ -23,29 +23,29 @@ pub fn screen(
 ) -> List<Screening> {
   claim result.size == predicted.size
 
-  // Only the references that share a formula with some prediction are worth preparing.
-  wanted = Set.of(parallel.map(predicted, structure => formula(structure.atoms)))
+  // Only the references that share a ratio with some prediction are worth preparing.
+  wanted = Set.of(parallel.map(predicted, structure => ratio(structure.atoms)))
   subjects = parallel.map(references, reference => subject_if_wanted(reference, wanted, settings))
-  var by_formula = Map<Text, List<Subject>>()
+  var by_ratio = Map<Ratio, List<Subject>>()
   for subject in take subjects {
     some(known) = take subject else continue
-    by_formula.get_or_insert(formula(known.structure.atoms), []).push(known)
+    by_ratio.get_or_insert(ratio(known.structure.atoms), []).push(known)
   }
 
-  parallel.map(predicted, structure => screen_one(structure, by_formula, settings))
+  parallel.map(predicted, structure => screen_one(structure, by_ratio, settings))
 }
 
-fn subject_if_wanted(reference: Structure, wanted: Set<Text>, settings: Settings) -> Subject? {
-  if wanted.has(formula(reference.atoms)) { Subject.new(reference, settings) } else { none }
+fn subject_if_wanted(reference: Structure, wanted: Set<Ratio>, settings: Settings) -> Subject? {
+  if wanted.has(ratio(reference.atoms)) { Subject.new(reference, settings) } else { none }
 }
 
 fn screen_one(
   predicted: Structure,
-  by_formula: Map<Text, List<Subject>>,
+  by_ratio: Map<Ratio, List<Subject>>,
   settings: Settings,
 ) -> Screening {
   var screening = Screening { findings: [], same_composition: 0, compared: 0, is_complete: true }
-  candidates = by_formula.get(formula(predicted.atoms)) else return screening
+  candidates = by_ratio.get(ratio(predicted.atoms)) else return screening
   screening.same_composition = candidates.size
   if not candidates.any(reference => is_close_in_volume(predicted, reference.structure, settings)) {
     return screening  // This saves preparing a cell that has collapsed, which is slow.
@@ -67,8 +67,8 @@ fn screen_one(
 
 // A strain changes the volume most when it stretches all three ways at once.
 fn is_close_in_volume(first: Structure, second: Structure, settings: Settings) -> Bool {
-  ratio = first.volume_per_atom() / second.volume_per_atom()
-  max(ratio, 1.0 / ratio) <= (1.0 + settings.near.strain + transformations.rounding).powi(3)
+  growth = first.volume_per_atom() / second.volume_per_atom()
+  max(growth, 1.0 / growth) <= (1.0 + settings.near.strain + transformations.rounding).powi(3)
 }
 
 // Distances that print alike count as equal, so that the strain decides and not a rounding error.
