@@ -1,7 +1,10 @@
 // The evidence for a match, and the check that it has to pass. The check works from the structures
 // as they were written, and uses nothing that the search worked out.
+part slots
+
 import ./cells { Cell, Vector }
 import ./integers { Basis, Steps }
+import ./soundness { Repeats, cells_in, is_same_atom, leads, lists_each_once }
 import ./structures { Structure }
 
 // How far an atom may be from its partner, in Å, and how far the cell may stretch, as a fraction.
@@ -51,18 +54,10 @@ fn position(structure: Structure, axes: Basis, placed: Placed) -> Vector {
 // Says which atom of the repeated cell this is. Two that are whole repeated cells apart are the
 // same.
 pub fn Placed.slot(self, axes: Basis) -> (Int, Steps) {
+  claim result.0 == @atom and is_remainder(result.1, @cell, axes)
+
   count = axes.cell_count()
   (@atom, axes.scaled_inverse().apply(@cell).map(n => n.floor_mod(count)))
-}
-
-// The list has as many atoms as the repeated cell, and none twice, so it has each exactly once.
-pub spec fn lists_each_once(placed: [Placed], structure: Structure, axes: Basis) -> Bool {
-  placed.size > 0
-    and placed.size == structure.atoms.size * axes.cell_count()
-    and every one in placed { 0 <= one.atom < structure.atoms.size }
-    and every later in 0..placed.size {
-      every earlier in 0..later { placed[earlier].slot(axes) != placed[later].slot(axes) }
-    }
 }
 
 // Atoms are paired one to one, element for element, within the tolerance.
@@ -103,9 +98,30 @@ fn has_each_once(placed: [Placed], structure: Structure, axes: Basis) -> Bool {
 
   if placed.is_empty() or placed.size != structure.atoms.size * axes.cell_count() { return false }
   var seen = Set<(Int, Steps)>()
-  for one in placed {
+  for at, one in placed {
+    invariant every done in placed[..at] { 0 <= done.atom < structure.atoms.size }
+    invariant every done in 0..at {
+      any slot in seen {
+        slot.0 == placed[done].atom and is_remainder(slot.1, placed[done].cell, axes)
+      }
+    }
+
+    invariant every later in 0..at {
+      every earlier in 0..later { not is_same_atom(placed[earlier], placed[later], axes) }
+    }
+
     slot = one.slot(axes)
     if not 0 <= one.atom < structure.atoms.size or seen.has(slot) { return false }
+    prove every earlier in 0..at { not is_same_atom(placed[earlier], one, axes) } by {
+      prove every other in seen {
+        if other.0 == placed[earlier].atom and is_remainder(other.1, placed[earlier].cell, axes) {
+          not is_same_atom(placed[earlier], one, axes)
+        }
+      } by {
+        same_atoms_share_a_slot(placed[earlier], other.1, one, slot.1, axes)
+      }
+    }
+
     _ = seen.add(slot)
   }
 
