@@ -5,6 +5,7 @@ import ./composition { shares_are_equal }
 import ./integers { Basis, Steps, identity, nearest_int, steps }
 import ./pairing { Pairing }
 import ./search { Prepared, Settings }
+import ./soundness
 import ./standard
 import ./structures { Atom, Structure, whole_cell }
 import ./transformations { Pair, Placed, Tolerance, Transformation }
@@ -54,7 +55,12 @@ pub spec fn Likeness.is_sound(
 ) -> Bool {
   @reference == reference.name
     and shares_are_equal(predicted.atoms, reference.atoms)
-    and @transformation.is_sound(predicted, reference, @closeness.tolerance(settings))
+    and soundness.is_sound(
+      @transformation,
+      predicted,
+      reference,
+      if @closeness == :matched { settings.close } else { settings.near },
+    )
 }
 
 // `is_complete` is false if some ways to line the cells up were left untried.

@@ -28,27 +28,7 @@ pub data Transformation {
 }
 
 pub fn Transformation.strain(self, predicted: Structure, reference: Structure) -> F64 {
-  cells.strain(
-    predicted.cell.times(@predicted_axes.floats()),
-    reference.cell.times(@reference_axes.floats()),
-  )
-}
-
-// How far apart a pair's atoms end up, measured in the reference's cell.
-pub fn Transformation.distance(
-  self,
-  pair: Pair,
-  predicted: Structure,
-  reference: Structure,
-) -> F64 {
-  gap = position(predicted, @predicted_axes, pair.predicted)
-    + @shift
-    - position(reference, @reference_axes, pair.reference)
-  reference.cell.times(@reference_axes.floats()).apply(gap).length()
-}
-
-fn position(structure: Structure, axes: Basis, placed: Placed) -> Vector {
-  axes.inverse().apply(structure.atoms[placed.atom].position() + placed.cell.floats())
+  cells.strain(repeated(predicted, @predicted_axes), repeated(reference, @reference_axes))
 }
 
 // Says which atom of the repeated cell this is. Two that are whole repeated cells apart are the
@@ -60,37 +40,93 @@ pub fn Placed.slot(self, axes: Basis) -> (Int, Steps) {
   (@atom, axes.scaled_inverse().apply(@cell).map(n => n.floor_mod(count)))
 }
 
-// Atoms are paired one to one, element for element, within the tolerance.
-pub spec fn Transformation.is_sound(
-  self,
-  predicted: Structure,
-  reference: Structure,
-  tolerance: Tolerance,
-) -> Bool {
-  lists_each_once(@pairs.map(pair => pair.predicted), predicted, @predicted_axes)
-    and lists_each_once(@pairs.map(pair => pair.reference), reference, @reference_axes)
-    and @strain(predicted, reference) <= tolerance.strain + rounding
-    and every pair in @pairs {
-      predicted.atoms[pair.predicted.atom].element == reference.atoms[pair.reference.atom].element
-        and @distance(pair, predicted, reference) <= tolerance.distance + rounding
-    }
-}
-
 pub fn Transformation.passes_check(
   self,
   predicted: Structure,
   reference: Structure,
   tolerance: Tolerance,
 ) -> Bool {
-  claim if result { @is_sound(predicted, reference, tolerance) }
+  claim if result { soundness.is_sound(self, predicted, reference, tolerance) }
 
   has_each_once(@pairs.map(pair => pair.predicted), predicted, @predicted_axes)
     and has_each_once(@pairs.map(pair => pair.reference), reference, @reference_axes)
-    and @strain(predicted, reference) <= tolerance.strain + rounding
     and @pairs.all(pair => {
       predicted.atoms[pair.predicted.atom].element == reference.atoms[pair.reference.atom].element
-        and @distance(pair, predicted, reference) <= tolerance.distance + rounding
     })
+    and @has_gaps_within(predicted, reference, tolerance.distance + rounding)
+    and @has_strain_under(predicted, reference, tolerance.strain + rounding)
+}
+
+fn Transformation.has_gaps_within(
+  self,
+  predicted: Structure,
+  reference: Structure,
+  limit: F64,
+) -> Bool {
+  claim result == soundness.gaps_are_within(self, predicted, reference, limit)
+
+  for pair in @pairs {
+    some(length) = @gap(pair, predicted, reference) else return false
+    if not length <= limit { return false }
+  }
+
+  true
+}
+
+// How far apart a pair's atoms end up, measured in the reference's cell.
+fn Transformation.gap(self, pair: Pair, predicted: Structure, reference: Structure) -> F64? {
+  claim identical(result, soundness.gap(self, pair, predicted, reference))
+
+  ours = try position(predicted, @predicted_axes, pair.predicted)
+  theirs = try position(reference, @reference_axes, pair.reference)
+  repeated(reference, @reference_axes).apply(ours + @shift - theirs).length()
+}
+
+fn position(structure: Structure, axes: Basis, placed: Placed) -> Vector? {
+  claim identical(result, soundness.place_in(axes, structure, placed))
+
+  written = structure.atoms[placed.atom].position() + placed.cell.floats()
+  (try axes.floats().inverse()).apply(written)
+}
+
+fn repeated(structure: Structure, axes: Basis) -> Cell {
+  claim identical(result, soundness.repeated(structure, axes))
+
+  structure.cell.times(axes.floats())
+}
+
+// The search solves a cubic for the strain. This goes another way, so that they can't share a slip.
+fn Transformation.has_strain_under(
+  self,
+  predicted: Structure,
+  reference: Structure,
+  limit: F64,
+) -> Bool {
+  claim result == soundness.strain_is_under(self, predicted, reference, limit)
+
+  from = repeated(predicted, @predicted_axes)
+  squares = squared_stretch(from, repeated(reference, @reference_axes)) else return false
+  most = (1.0 + limit) * (1.0 + limit)
+  has_positive_pivots(Cell.identity() * most - squares)
+    and has_positive_pivots(squares - Cell.identity() / most)
+}
+
+fn squared_stretch(from: Cell, to: Cell) -> Cell? {
+  claim identical(result, soundness.squared_stretch(from, to))
+
+  stretch = to.times(try from.inverse())
+  stretch.transpose().times(stretch)
+}
+
+// Unlike a determinant, elimination keeps its precision when the matrix is nearly singular.
+fn has_positive_pivots(matrix: Cell) -> Bool {
+  claim result == soundness.is_positive_definite(matrix)
+
+  first = matrix.x
+  second = matrix.y - first * (matrix.y.x / first.x)
+  partial = matrix.z - first * (matrix.z.x / first.x)
+  third = partial - second * (partial.y / second.y)
+  first.x > 0.0 and second.y > 0.0 and third.z > 0.0
 }
 
 fn has_each_once(placed: [Placed], structure: Structure, axes: Basis) -> Bool {

@@ -1,6 +1,6 @@
 import vectors { vec3 }
 import ./integers { identity, steps }
-import ./samples { atom_at, box, made }
+import ./samples { SmallBasis, atom_at, box, made, triclinic, turned, with_cell }
 
 const tolerance = Tolerance { distance: 0.1, strain: 0.03 }
 
@@ -41,7 +41,8 @@ fn by_hand() -> Transformation {
 
 test "a transformation that was worked out by hand passes" {
   expect by_hand().passes_check(doubled(), single(4.0), tolerance)
-  expect by_hand().distance(by_hand().pairs[1], doubled(), single(4.0)).is_near(0.08, 1e-9)
+  expect by_hand().has_gaps_within(doubled(), single(4.0), 0.08 + 1e-9)
+  expect not by_hand().has_gaps_within(doubled(), single(4.0), 0.08 - 1e-9)
   expect by_hand().strain(doubled(), single(4.08)).is_near(0.02, 1e-9)
 }
 
@@ -54,6 +55,30 @@ test "too great a distance or strain is refused" {
     single(4.0),
     tolerance,
   )
+}
+
+type Percent = Int where -30 <= it <= 30
+
+// The stretches are along turned directions, and two or all three of them are often equal.
+test "the check's strain is the most that a cell was stretched or squeezed" (
+  percents: [Percent; 3],
+  sample: SmallBasis,
+  angle: u8,
+) {
+  factors = percents.map(percent => 1.0 + F64(percent) / 100.0)
+  stretch = box(factors[0], factors[1], factors[2]).times(turned(Cell.identity(), F64(angle)))
+  before = with_cell(single(4.0), triclinic)
+  after = with_cell(before, turned(stretch.times(triclinic), 1.0))
+  how = Transformation {
+    ..by_hand(),
+    predicted_axes: sample.basis(),
+    reference_axes: sample.basis(),
+  }
+
+  strain =
+    (factors.map(factor => max(factor, 1.0 / factor)).max() else panic("there are three")) - 1.0
+  expect how.has_strain_under(before, after, strain + 1e-9)
+  expect not how.has_strain_under(before, after, strain - 1e-9)
 }
 
 type Mistake = dropped | used_twice | used_twice_a_cell_apart | wrong_element | no_such_atom | empty
