@@ -61,6 +61,7 @@ pub spec fn Likeness.is_sound(
       reference,
       if @closeness == :matched { settings.close } else { settings.near },
     )
+    and soundness.has_figures(@transformation, predicted, reference, @distance, @strain)
 }
 
 // `is_complete` is false if some ways to line the cells up were left untried.
@@ -91,7 +92,14 @@ pub fn compare(predicted: Subject, reference: Subject, settings: Settings) -> Co
     panic("the search found a transformation that fails its check")
   }
 
+  // The search's distance is kept because order and origin can't sway it, even by a rounding error.
   strain = transformation.strain(predicted.structure, reference.structure)
+  if not transformation.has_figures(
+    predicted.structure, reference.structure, best.distance, strain,
+  ) {
+    panic("the search's distance or strain isn't its transformation's")
+  }
+
   Comparison {
     likeness: Likeness {
       reference: reference.structure.name,

@@ -22,6 +22,20 @@ pub spec fn is_sound(
     and strain_is_under(how, predicted, reference, tolerance.strain + 1e-6)
 }
 
+// `distance` is the widest gap and `strain` the greatest stretch, give or take a millionth.
+pub spec fn has_figures(
+  how: Transformation,
+  predicted: Structure,
+  reference: Structure,
+  distance: F64,
+  strain: F64,
+) -> Bool {
+  gaps_are_within(how, predicted, reference, distance + 1e-6)
+    and not gaps_are_within(how, predicted, reference, distance - 1e-6)
+    and strain_is_under(how, predicted, reference, strain + 1e-6)
+    and not strain_is_under(how, predicted, reference, strain - 1e-6)
+}
+
 // The list has as many atoms as the repeated cell, and none twice, so it has each exactly once.
 pub spec fn lists_each_once(placed: [Placed], structure: Structure, axes: Basis) -> Bool {
   placed.size > 0

@@ -57,6 +57,22 @@ pub fn Transformation.passes_check(
     and @has_strain_under(predicted, reference, tolerance.strain + rounding)
 }
 
+// Checks the figures that are reported for a transformation, which may be neither low nor high.
+pub fn Transformation.has_figures(
+  self,
+  predicted: Structure,
+  reference: Structure,
+  distance: F64,
+  strain: F64,
+) -> Bool {
+  claim result == soundness.has_figures(self, predicted, reference, distance, strain)
+
+  @has_gaps_within(predicted, reference, distance + rounding)
+    and not @has_gaps_within(predicted, reference, distance - rounding)
+    and @has_strain_under(predicted, reference, strain + rounding)
+    and not @has_strain_under(predicted, reference, strain - rounding)
+}
+
 fn Transformation.has_gaps_within(
   self,
   predicted: Structure,

@@ -57,6 +57,13 @@ test "too great a distance or strain is refused" {
   )
 }
 
+test "a distance or a strain that's reported too low or too high is refused" {
+  expect by_hand().has_figures(doubled(), single(4.08), 0.08, 0.02)
+  error = each(-2e-6, 2e-6, F64.nan())
+  expect not by_hand().has_figures(doubled(), single(4.08), 0.08 + error, 0.02)
+  expect not by_hand().has_figures(doubled(), single(4.08), 0.08, 0.02 + error)
+}
+
 type Percent = Int where -30 <= it <= 30
 
 // The stretches are along turned directions, and two or all three of them are often equal.
