@@ -37,12 +37,15 @@ pub fn Subject.new(structure: Structure, settings: Settings) -> Subject {
   Subject { structure, origin, prepared: search.prepare(structure.cell, sites, settings) }
 }
 
+// Findings are sorted by these, which a NaN would upset.
+type Figure = F64 where not it.is_nan()
+
 // Only `compare` can make one of these, so nothing can be reported that hasn't passed its check.
 pub type Likeness {
   pub readonly reference: Text,  // Its name.
   pub readonly closeness: Closeness,
-  pub readonly distance: F64,  // The widest gap between paired atoms, in Å.
-  pub readonly strain: F64,
+  pub readonly distance: Figure,  // The widest gap between paired atoms, in Å.
+  pub readonly strain: Figure,
   pub readonly transformation: Transformation,
 }
 
@@ -53,6 +56,7 @@ pub spec fn Likeness.is_sound(
   reference: Structure,
   settings: Settings,
 ) -> Bool {
+  opaque
   @reference == reference.name
     and shares_are_equal(predicted.atoms, reference.atoms)
     and soundness.is_sound(

@@ -16,14 +16,60 @@ pub data Screening {
 // None means that no match was found.
 pub fn Screening.verdict(self) -> Closeness? { @findings.first()?.closeness }
 
+// Each finding keeps its promise about this prediction and a reference of the collection.
+pub spec fn Screening.is_sound(
+  self,
+  predicted: Structure,
+  references: [Structure],
+  settings: Settings,
+) -> Bool {
+  every finding in @findings {
+    any reference in references { finding.is_sound(predicted, reference, settings) }
+  }
+}
+
+// No finding comes after a worse one.
+pub spec fn is_ranked(findings: [Likeness]) -> Bool {
+  every later in 0..findings.size {
+    every earlier in 0..later { not is_better(findings[later], findings[earlier]) }
+  }
+}
+
+spec fn is_better(one: Likeness, other: Likeness) -> Bool {
+  if one.closeness != other.closeness { return one.closeness == :matched }
+  (ours, theirs) = (one.distance.round_to(3), other.distance.round_to(3))
+  ours < theirs or (ours == theirs and one.strain < other.strain)
+}
+
 pub fn screen(
   predicted: [Structure],
   references: [Structure],
   settings: Settings,
 ) -> List<Screening> {
   claim result.size == predicted.size
+  claim every at, structure in predicted { result[at].is_sound(structure, references, settings) }
+  claim every screening in result { is_ranked(screening.findings) }
 
-  // Only the references that share a ratio with some prediction are worth preparing.
+  by_ratio = prepare_references(predicted, references, settings)
+  parallel.map(predicted, structure => {
+    candidates =
+      by_ratio.get(ratio(structure.atoms)) else return screen_one(structure, [], settings)
+    screen_one(structure, candidates, settings)
+  })
+}
+
+// Only the references that share a ratio with some prediction are worth preparing.
+fn prepare_references(
+  predicted: [Structure],
+  references: [Structure],
+  settings: Settings,
+) -> Map<Ratio, List<Subject>> {
+  claim every _, group in result {
+    every subject in group {
+      any reference in references { identical(subject.structure, reference) }
+    }
+  }
+
   wanted = Set.of(parallel.map(predicted, structure => ratio(structure.atoms)))
   subjects = parallel.map(references, reference => subject_if_wanted(reference, wanted, settings))
   var by_ratio = Map<Ratio, List<Subject>>()
@@ -32,27 +78,40 @@ pub fn screen(
     by_ratio.get_or_insert(ratio(known.structure.atoms), []).push(known)
   }
 
-  parallel.map(predicted, structure => screen_one(structure, by_ratio, settings))
+  by_ratio
 }
 
 fn subject_if_wanted(reference: Structure, wanted: Set<Ratio>, settings: Settings) -> Subject? {
+  claim if result is some(subject) { identical(subject.structure, reference) }
+
   if wanted.has(ratio(reference.atoms)) { Subject.new(reference, settings) } else { none }
 }
 
-fn screen_one(
-  predicted: Structure,
-  by_ratio: Map<Ratio, List<Subject>>,
-  settings: Settings,
-) -> Screening {
-  var screening = Screening { findings: [], same_composition: 0, compared: 0, is_complete: true }
-  candidates = by_ratio.get(ratio(predicted.atoms)) else return screening
-  screening.same_composition = candidates.size
+// The candidates are the references with the prediction's ratio.
+fn screen_one(predicted: Structure, candidates: [Subject], settings: Settings) -> Screening {
+  claim every finding in result.findings {
+    any candidate in candidates { finding.is_sound(predicted, candidate.structure, settings) }
+  }
+
+  claim is_ranked(result.findings)
+
+  var screening = Screening {
+    findings: [],
+    same_composition: candidates.size,
+    compared: 0,
+    is_complete: true,
+  }
+
   if not candidates.any(reference => is_close_in_volume(predicted, reference.structure, settings)) {
     return screening  // This saves preparing a cell that has collapsed, which is slow.
   }
 
   subject = Subject.new(predicted, settings)
   for reference in candidates {
+    invariant every finding in screening.findings {
+      any candidate in candidates { finding.is_sound(predicted, candidate.structure, settings) }
+    }
+
     if not is_close_in_volume(predicted, reference.structure, settings) { continue }
 
     screening.compared += 1
@@ -61,7 +120,7 @@ fn screen_one(
     if outcome.likeness is some(likeness) { screening.findings.push(likeness) }
   }
 
-  screening.findings.sort_by(likeness => rank(likeness))
+  put_in_order(edit screening.findings)
   screening
 }
 
@@ -71,7 +130,15 @@ fn is_close_in_volume(first: Structure, second: Structure, settings: Settings) -
   max(growth, 1.0 / growth) <= (1.0 + settings.near.strain + transformations.rounding).powi(3)
 }
 
+fn put_in_order(edit findings: List<Likeness>) {
+  claim is_ranked(findings) and is_permutation(findings, old findings)
+
+  findings.sort_by(likeness => rank(likeness))
+}
+
 // Distances that print alike count as equal, so that the strain decides and not a rounding error.
 fn rank(likeness: Likeness) -> (Int, F64, F64) {
+  claim not result.1.is_nan()
+
   (Int(likeness.closeness), likeness.distance.round_to(3), likeness.strain)
 }
