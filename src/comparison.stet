@@ -25,12 +25,16 @@ pub fn Closeness.tolerance(self, settings: Settings) -> Tolerance {
 // A structure that's ready to be compared with many others.
 pub type Subject { pub readonly structure: Structure, origin: Atom, prepared: Prepared }
 
+// It was prepared from its own structure, with these settings.
+pub spec fn Subject.is_ready(self, settings: Settings) -> Bool {
+  opaque
+  sites = standard.sites(@structure.atoms)
+  search.prepare(@structure.cell, sites, settings) returns _
+    and identical(@prepared, search.prepare(@structure.cell, sites, settings))
+}
+
 pub fn Subject.new(structure: Structure, settings: Settings) -> Subject {
-  claim identical(result.structure, structure)
-  claim identical(
-    result.prepared,
-    search.prepare(structure.cell, standard.sites(structure.atoms), settings),
-  )
+  claim identical(result.structure, structure) and result.is_ready(settings)
 
   origin = standard.origin_of(structure.atoms)
   sites = standard.view(structure.atoms, origin)
@@ -76,13 +80,10 @@ pub fn compare(predicted: Subject, reference: Subject, settings: Settings) -> Co
     likeness.is_sound(predicted.structure, reference.structure, settings)
   }
 
-  // The verdict depends on nothing but the ratio and the standard forms.
-  claim result.likeness?.closeness == verdict_on(
-    shares_are_equal(predicted.structure.atoms, reference.structure.atoms),
-    predicted.prepared,
-    reference.prepared,
-    settings,
-  )
+  claim if predicted.is_ready(settings) and reference.is_ready(settings) {
+    result.likeness?.closeness
+      == verdict_between(predicted.structure, reference.structure, settings)
+  }
 
   if not composition.have_same_ratio(predicted.structure.atoms, reference.structure.atoms) {
     return Comparison { likeness: none, is_complete: true }
@@ -116,18 +117,21 @@ pub fn compare(predicted: Subject, reference: Subject, settings: Settings) -> Co
   }
 }
 
-spec fn verdict_on(
-  is_same_ratio: Bool,
-  predicted: Prepared,
-  reference: Prepared,
+// What comparing two structures comes to. It depends on nothing but their ratios, their cells and
+// their standard forms.
+pub spec fn verdict_between(
+  predicted: Structure,
+  reference: Structure,
   settings: Settings,
 ) -> Closeness? {
   opaque
-  if is_same_ratio and judge(predicted, reference, settings).0 is some((closeness, _)) {
-    closeness
-  } else {
-    none
-  }
+
+  claim if result is not none { shares_are_equal(predicted.atoms, reference.atoms) }
+
+  if not shares_are_equal(predicted.atoms, reference.atoms) { return none }
+  ours = search.prepare(predicted.cell, standard.sites(predicted.atoms), settings)
+  theirs = search.prepare(reference.cell, standard.sites(reference.atoms), settings)
+  if judge(ours, theirs, settings).0 is some((closeness, _)) { closeness } else { none }
 }
 
 fn judge(

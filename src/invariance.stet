@@ -22,34 +22,17 @@ pub proof fn order_and_origin_never_change_a_verdict(
   offset: Steps,
   moved: [Atom],
   after: Structure,
-  other: Subject,
+  other: Structure,
   settings: Settings,
 ) {
   require is_rewritten(before, offset, moved, after)
 
-  claim if Subject.new(before, settings) returns first
-      and Subject.new(after, settings) returns second {
-    if compare(first, other, settings) returns was
-        and compare(second, other, settings) returns now {
-      now.likeness?.closeness == was.likeness?.closeness
-    }
-  }
-
-  claim if Subject.new(before, settings) returns first
-      and Subject.new(after, settings) returns second {
-    if compare(other, first, settings) returns was
-        and compare(other, second, settings) returns now {
-      now.likeness?.closeness == was.likeness?.closeness
-    }
-  }
+  claim verdict_between(after, other, settings) == verdict_between(before, other, settings)
+  claim verdict_between(other, after, settings) == verdict_between(other, before, settings)
 
   standard.order_and_origin_are_ignored(
     before.atoms, moved, after.atoms, offset.x, offset.y, offset.z,
   )
-  prove if Subject.new(before, settings) returns first
-      and Subject.new(after, settings) returns second {
-    identical(first.prepared, second.prepared)
-  }
 
   prove every element in 1..=118 {
     after.atoms.count(atom => atom.element == element)
@@ -59,8 +42,6 @@ pub proof fn order_and_origin_never_change_a_verdict(
       == before.atoms.count(atom => atom.element == element)
   }
 
-  prove shares_are_equal(after.atoms, other.structure.atoms)
-    == shares_are_equal(before.atoms, other.structure.atoms)
-  prove shares_are_equal(other.structure.atoms, after.atoms)
-    == shares_are_equal(other.structure.atoms, before.atoms)
+  prove shares_are_equal(after.atoms, other.atoms) == shares_are_equal(before.atoms, other.atoms)
+  prove shares_are_equal(other.atoms, after.atoms) == shares_are_equal(other.atoms, before.atoms)
 }

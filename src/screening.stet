@@ -1,7 +1,9 @@
 // Screens predicted structures against a collection: narrows the candidates, and compares the rest.
+part screening_rules
+
 import parallel
 import ./comparison { Closeness, Likeness, Subject }
-import ./composition { Ratio, ratio }
+import ./composition { Ratio, lowest_terms, ratio }
 import ./search { Settings }
 import ./structures { Structure }
 import ./transformations
@@ -16,31 +18,6 @@ pub data Screening {
 // None means that no match was found.
 pub fn Screening.verdict(self) -> Closeness? { @findings.first()?.closeness }
 
-// Each finding keeps its promise about this prediction and a reference of the collection.
-pub spec fn Screening.is_sound(
-  self,
-  predicted: Structure,
-  references: [Structure],
-  settings: Settings,
-) -> Bool {
-  every finding in @findings {
-    any reference in references { finding.is_sound(predicted, reference, settings) }
-  }
-}
-
-// No finding comes after a worse one.
-pub spec fn is_ranked(findings: [Likeness]) -> Bool {
-  every later in 0..findings.size {
-    every earlier in 0..later { not is_better(findings[later], findings[earlier]) }
-  }
-}
-
-spec fn is_better(one: Likeness, other: Likeness) -> Bool {
-  if one.closeness != other.closeness { return one.closeness == :matched }
-  (ours, theirs) = (one.distance.round_to(3), other.distance.round_to(3))
-  ours < theirs or (ours == theirs and one.strain < other.strain)
-}
-
 pub fn screen(
   predicted: [Structure],
   references: [Structure],
@@ -49,13 +26,14 @@ pub fn screen(
   claim result.size == predicted.size
   claim every at, structure in predicted { result[at].is_sound(structure, references, settings) }
   claim every screening in result { is_ranked(screening.findings) }
+  claim every at, structure in predicted {
+    result[at].lists_every_verdict(structure, references, settings)
+      and result[at].verdict() == best_verdict(structure, references, settings)
+  }
 
   by_ratio = prepare_references(predicted, references, settings)
-  parallel.map(predicted, structure => {
-    candidates =
-      by_ratio.get(ratio(structure.atoms)) else return screen_one(structure, [], settings)
-    screen_one(structure, candidates, settings)
-  })
+  collection: ProofOnly<List<Structure>> = proof_only(references)
+  parallel.map(predicted, structure => screen_one(structure, by_ratio, collection, settings))
 }
 
 // Only the references that share a ratio with some prediction are worth preparing.
@@ -64,16 +42,21 @@ fn prepare_references(
   references: [Structure],
   settings: Settings,
 ) -> Map<Ratio, List<Subject>> {
-  claim every _, group in result {
-    every subject in group {
-      any reference in references { identical(subject.structure, reference) }
-    }
-  }
+  claim every structure in predicted { covers(result, structure, references, settings) }
 
   wanted = Set.of(parallel.map(predicted, structure => ratio(structure.atoms)))
   subjects = parallel.map(references, reference => subject_if_wanted(reference, wanted, settings))
   var by_ratio = Map<Ratio, List<Subject>>()
-  for subject in take subjects {
+  spec prepared = subjects
+  for at, subject in take subjects {
+    invariant every _, group in by_ratio {
+      every known in group { is_one_of(known, references, settings) }
+    }
+
+    invariant every done in 0..at {
+      if prepared[done] is not none { is_filed(references[done], by_ratio) }
+    }
+
     some(known) = take subject else continue
     by_ratio.get_or_insert(ratio(known.structure.atoms), []).push(known)
   }
@@ -82,15 +65,53 @@ fn prepare_references(
 }
 
 fn subject_if_wanted(reference: Structure, wanted: Set<Ratio>, settings: Settings) -> Subject? {
-  claim if result is some(subject) { identical(subject.structure, reference) }
+  claim if result is some(subject) {
+    identical(subject.structure, reference) and subject.is_ready(settings)
+  }
+
+  claim (result is not none) == any key in wanted { key == lowest_terms(reference.atoms) }
 
   if wanted.has(ratio(reference.atoms)) { Subject.new(reference, settings) } else { none }
 }
 
-// The candidates are the references with the prediction's ratio.
-fn screen_one(predicted: Structure, candidates: [Subject], settings: Settings) -> Screening {
+fn screen_one(
+  predicted: Structure,
+  by_ratio: Map<Ratio, List<Subject>>,
+  references: ProofOnly<List<Structure>>,
+  settings: Settings,
+) -> Screening {
+  proved require covers(by_ratio, predicted, references, settings)
+  claim result.is_sound(predicted, references, settings) and is_ranked(result.findings)
+  claim result.lists_every_verdict(predicted, references, settings)
+  claim result.verdict() == best_verdict(predicted, references, settings)
+
+  prove every reference in references {
+    if verdict_for(predicted, reference, settings) is not none {
+      lowest_terms(reference.atoms) == lowest_terms(predicted.atoms)
+    }
+  } by {
+    composition.equal_shares_have_equal_terms(predicted.atoms, reference.atoms)
+  }
+
+  candidates =
+    by_ratio.get(ratio(predicted.atoms)) else return compare_with_each(predicted, [], settings)
+  compare_with_each(predicted, candidates, settings)
+}
+
+fn compare_with_each(predicted: Structure, candidates: [Subject], settings: Settings) -> Screening {
+  proved require every candidate in candidates { candidate.is_ready(settings) }
   claim every finding in result.findings {
-    any candidate in candidates { finding.is_sound(predicted, candidate.structure, settings) }
+    any candidate in candidates {
+      finding.is_sound(predicted, candidate.structure, settings)
+        and reports(finding, predicted, candidate.structure, settings)
+    }
+  }
+
+  claim every candidate in candidates {
+    verdict_for(predicted, candidate.structure, settings) is none
+      or any finding in result.findings {
+        reports(finding, predicted, candidate.structure, settings)
+      }
   }
 
   claim is_ranked(result.findings)
@@ -107,9 +128,19 @@ fn screen_one(predicted: Structure, candidates: [Subject], settings: Settings) -
   }
 
   subject = Subject.new(predicted, settings)
-  for reference in candidates {
+  for at, reference in candidates {
     invariant every finding in screening.findings {
-      any candidate in candidates { finding.is_sound(predicted, candidate.structure, settings) }
+      any candidate in candidates {
+        finding.is_sound(predicted, candidate.structure, settings)
+          and reports(finding, predicted, candidate.structure, settings)
+      }
+    }
+
+    invariant every candidate in candidates[..at] {
+      verdict_for(predicted, candidate.structure, settings) is none
+        or any finding in screening.findings {
+          reports(finding, predicted, candidate.structure, settings)
+        }
     }
 
     if not is_close_in_volume(predicted, reference.structure, settings) { continue }
@@ -126,6 +157,8 @@ fn screen_one(predicted: Structure, candidates: [Subject], settings: Settings) -
 
 // A strain changes the volume most when it stretches all three ways at once.
 fn is_close_in_volume(first: Structure, second: Structure, settings: Settings) -> Bool {
+  claim result == volumes_are_close(first, second, settings.near.strain)
+
   growth = first.volume_per_atom() / second.volume_per_atom()
   max(growth, 1.0 / growth) <= (1.0 + settings.near.strain + transformations.rounding).powi(3)
 }

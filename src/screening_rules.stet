@@ -1,0 +1,116 @@
+// What a screening promises, in terms that only claims use.
+part of screening
+
+// Each finding keeps its promise about this prediction and a reference of the collection.
+pub spec fn Screening.is_sound(
+  self,
+  predicted: Structure,
+  references: [Structure],
+  settings: Settings,
+) -> Bool {
+  every finding in @findings {
+    any reference in references { finding.is_sound(predicted, reference, settings) }
+  }
+}
+
+// No finding comes after a worse one.
+pub spec fn is_ranked(findings: [Likeness]) -> Bool {
+  every later in 0..findings.size {
+    every earlier in 0..later { not is_better(findings[later], findings[earlier]) }
+  }
+}
+
+spec fn is_better(one: Likeness, other: Likeness) -> Bool {
+  if one.closeness != other.closeness { return one.closeness == :matched }
+  (ours, theirs) = (one.distance.round_to(3), other.distance.round_to(3))
+  ours < theirs or (ours == theirs and one.strain < other.strain)
+}
+
+// The findings are the references that have a verdict, with that verdict.
+pub spec fn Screening.lists_every_verdict(
+  self,
+  predicted: Structure,
+  references: [Structure],
+  settings: Settings,
+) -> Bool {
+  every reference in references {
+    verdict_for(predicted, reference, settings) is none
+      or any finding in @findings { reports(finding, predicted, reference, settings) }
+  }
+    and every finding in @findings {
+      any reference in references { reports(finding, predicted, reference, settings) }
+    }
+}
+
+spec fn reports(
+  finding: Likeness,
+  predicted: Structure,
+  reference: Structure,
+  settings: Settings,
+) -> Bool {
+  finding.reference == reference.name
+    and verdict_for(predicted, reference, settings) == finding.closeness
+}
+
+// The best that any reference in the whole collection gives.
+pub spec fn best_verdict(
+  predicted: Structure,
+  references: [Structure],
+  settings: Settings,
+) -> Closeness? {
+  if any one in references { verdict_for(predicted, one, settings) == Closeness.matched } {
+    :matched
+  } else if any one in references { verdict_for(predicted, one, settings) == Closeness.near } {
+    :near
+  } else {
+    none
+  }
+}
+
+// Narrowing by volume is part of this rule, so only tests show that it loses no match.
+pub spec fn verdict_for(
+  predicted: Structure,
+  reference: Structure,
+  settings: Settings,
+) -> Closeness? {
+  if volumes_are_close(predicted, reference, settings.near.strain) {
+    comparison.verdict_between(predicted, reference, settings)
+  } else {
+    none
+  }
+}
+
+spec fn volumes_are_close(first: Structure, second: Structure, strain: F64) -> Bool {
+  opaque
+  growth = (first.cell.determinant().abs() / F64(first.atoms.size))
+    / (second.cell.determinant().abs() / F64(second.atoms.size))
+  max(growth, 1.0 / growth) <= (1.0 + strain + 1e-6).powi(3)
+}
+
+// The groups hold only the collection's references, and among them all with the prediction's ratio.
+spec fn covers(
+  by_ratio: Map<Ratio, List<Subject>>,
+  predicted: Structure,
+  references: [Structure],
+  settings: Settings,
+) -> Bool {
+  every _, group in by_ratio {
+    every known in group { is_one_of(known, references, settings) }
+  }
+    and every reference in references {
+      if lowest_terms(reference.atoms) == lowest_terms(predicted.atoms) {
+        is_filed(reference, by_ratio)
+      }
+    }
+}
+
+spec fn is_one_of(known: Subject, references: [Structure], settings: Settings) -> Bool {
+  known.is_ready(settings) and any reference in references { identical(known.structure, reference) }
+}
+
+spec fn is_filed(reference: Structure, by_ratio: Map<Ratio, List<Subject>>) -> Bool {
+  any key, group in by_ratio {
+    key == lowest_terms(reference.atoms)
+      and any known in group { identical(known.structure, reference) }
+  }
+}
