@@ -16,6 +16,13 @@ pub spec fn is_rewritten(
     and is_permutation(after.atoms, moved)
 }
 
+// `after` is `before` with some other origin and its atoms in some other order, or with neither.
+pub spec fn is_rewriting(before: Structure, after: Structure) -> Bool {
+  any offset: Steps {
+    any moved: List<Atom> { is_rewritten(before, offset, moved, after) }
+  }
+}
+
 // This holds whether it's the prediction or the reference that's rewritten.
 pub proof fn order_and_origin_never_change_a_verdict(
   before: Structure,

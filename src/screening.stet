@@ -4,8 +4,9 @@ part screening_rules
 import parallel
 import ./comparison { Closeness, Likeness, Subject }
 import ./composition { Ratio, lowest_terms, ratio }
+import ./integers { Steps }
 import ./search { Settings }
-import ./structures { Structure }
+import ./structures { Atom, Structure }
 import ./transformations
 
 pub data Screening {

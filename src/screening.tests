@@ -1,8 +1,8 @@
 import random
 import vectors { vec3 }
 import ./samples {
-  atom_at, box, made, diagonal, face_centered, random_structure, repeated, rock_salt, shaken, usual,
-  with_cell,
+  reordered, shifted, atom_at, box, made, diagonal, face_centered, random_structure, repeated,
+  rock_salt, shaken, usual, with_cell,
 }
 
 // Names each structure by its position.
@@ -69,4 +69,26 @@ test "narrowing finds all that comparing with every reference does" (seed: u32) 
       .map(one => one.reference)
       .sorted()
     == expected
+}
+
+// The noise and the scale are around the tolerances, so that every verdict comes up.
+test "order and origin change no finding, no figure and no place in the list" (seed: u32) {
+  var rng = random.new(seed)
+  predicted = random_structure(edit rng)
+  var references = List<Structure>(), rewritten = List<Structure>()
+  for _ in 0..4 {
+    rough =
+      shaken(repeated(predicted, diagonal(1, 1 + rng.below(2), 1)), rng.float() * 0.4, edit rng)
+    reference = with_cell(rough, rough.cell * (1.0 + rng.float() * 0.05))
+    references.push(reference)
+    rewritten.push(reordered(shifted(reference, edit rng), edit rng))
+  }
+
+  expect listed(reordered(shifted(predicted, edit rng), edit rng), rewritten)
+    == listed(predicted, references)
+}
+
+fn listed(predicted: Structure, references: [Structure]) -> List<(Text, Closeness, F64, F64)> {
+  screen([predicted], numbered(references), usual)[0].findings
+    .map(one => (one.reference, one.closeness, one.distance, one.strain))
 }

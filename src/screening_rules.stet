@@ -114,3 +114,78 @@ spec fn is_filed(reference: Structure, by_ratio: Map<Ratio, List<Subject>>) -> B
       and any known in group { identical(known.structure, reference) }
   }
 }
+
+// Any of the predictions and the references may be rewritten, each in a way of its own.
+pub proof fn order_and_origin_never_change_a_screening(
+  predicted: [Structure],
+  references: [Structure],
+  new_predicted: [Structure],
+  new_references: [Structure],
+  settings: Settings,
+) {
+  require new_predicted.size == predicted.size, new_references.size == references.size
+  require every at, before in predicted { comparison.is_rewriting(before, new_predicted[at]) }
+  require every at, before in references { comparison.is_rewriting(before, new_references[at]) }
+
+  claim if screen(predicted, references, settings) returns was
+      and screen(new_predicted, new_references, settings) returns now {
+    every at in 0..predicted.size { now[at].verdict() == was[at].verdict() }
+  }
+
+  prove every at in 0..predicted.size {
+    best_verdict(new_predicted[at], new_references, settings)
+      == best_verdict(predicted[at], references, settings)
+  } by {
+    prove every which in 0..references.size {
+      verdict_for(new_predicted[at], new_references[which], settings)
+        == verdict_for(predicted[at], references[which], settings)
+    } by {
+      rewriting_changes_no_verdict(
+        predicted[at],
+        new_predicted[at],
+        new_references[which],
+        settings,
+      )
+      rewriting_changes_no_verdict(
+        references[which],
+        new_references[which],
+        predicted[at],
+        settings,
+      )
+    }
+  }
+}
+
+proof fn rewriting_changes_no_verdict(
+  before: Structure,
+  after: Structure,
+  other: Structure,
+  settings: Settings,
+) {
+  require comparison.is_rewriting(before, after)
+
+  claim gives_same_verdicts(before, after, other, settings)
+
+  prove every offset: Steps {
+    every moved: List<Atom> {
+      if comparison.is_rewritten(before, offset, moved, after) {
+        gives_same_verdicts(before, after, other, settings)
+      }
+    }
+  } by {
+    comparison.order_and_origin_never_change_a_verdict(
+      before, offset, moved, after, other, settings,
+    )
+    prove after.atoms.size == before.atoms.size
+  }
+}
+
+spec fn gives_same_verdicts(
+  before: Structure,
+  after: Structure,
+  other: Structure,
+  settings: Settings,
+) -> Bool {
+  verdict_for(after, other, settings) == verdict_for(before, other, settings)
+    and verdict_for(other, after, settings) == verdict_for(other, before, settings)
+}
