@@ -28,7 +28,8 @@
 - A structure is refused if it has no atoms, an axis over 10,000 Å, a cell that repeats in under
   0.5 Å, a volume under 1/100,000 of its edges' product, or a coordinate beyond ±1,000. A repeat of
   under 0.5 Å inside a larger cell isn't looked for.
-- Coordinates are rounded to 15 decimal places, after any conversion from a Cartesian POSCAR.
+- Fractional coordinates are rounded to 15 decimal places. A POSCAR's Cartesian ones are rounded to
+  24 before they're converted, and are refused under a scale of over 10^12.
 - A file is JSON Lines if its name ends in .jsonl or it starts with `{`, and otherwise a POSCAR.
   Only velocities may follow a POSCAR's atoms, so an XDATCAR with several structures is refused.
 - Everything in a folder is read, except names that start with a dot. A folder inside it, or a link

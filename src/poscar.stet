@@ -1,47 +1,58 @@
 // Reads VASP's POSCAR and CONTCAR files, which hold one structure each.
 import vectors { vec3 }
+import ./cartesian { Located }
 import ./cells { Cell, Vector }
 import ./elements { Element }
 import ./structures { Atom, Invalid, Structure, parse_coordinate, parse_element }
 
 type Reader { lines: List<Str>, done: Int = 0 }
 
+type Positions = fractional(List<Atom>) | unscaled(List<Located>, Vector)
+
 pub fn parse(text: Str, name: Str) -> Structure {
   var reader = Reader { lines: text.lines() }
-  (cell, atoms) = reader.cell_and_atoms() catch e {
+  (cell, positions) = reader.cell_and_positions() catch e {
     fail Invalid { reason: "line {reader.done}: {e.reason}" }
   }
 
-  Structure.new(name, cell, atoms)
+  match take positions {
+    :fractional(atoms) => Structure.new(name, cell, atoms)
+    :unscaled(listed, scale) => cartesian.structure(name, cell, scale, listed)
+  }
 }
 
-fn Reader.cell_and_atoms(edit self) -> (Cell, List<Atom>) {
+fn Reader.cell_and_positions(edit self) -> (Cell, Positions) {
   _ = @words("a comment")
   factors = @words("a scale").filter_map(word => word.to_float())
   scale_line = Scale.of(factors)
   unscaled = Cell { x: @vector("an axis"), y: @vector("an axis"), z: @vector("an axis") }
-  scale = Cell.from_scale(scale_line.factors(unscaled))
-  cell = scale.times(unscaled)
+  scale = scale_line.factors(unscaled)
+  cell = Cell.from_scale(scale).times(unscaled)
   structures.check_cell(cell)
 
   groups = @groups()
-  is_cartesian = @is_cartesian()
-  var atoms = List<Atom>()
-  for (element, count) in groups {
-    for _ in 0..count {
-      atoms.push(
-        if is_cartesian {
-          at = cells.inverse(cell).apply(scale.apply(@vector("a position")))
-          atom(element, ["{at.x}", "{at.y}", "{at.z}"])
-        } else {
-          atom(element, @words("a position"))
-        }
-      )
-    }
+  positions: Positions = if @is_cartesian() {
+    :unscaled(@positions(groups, located), scale)
+  } else {
+    :fractional(@positions(groups, atom))
   }
 
   @check_rest()
-  (cell, atoms)
+  (cell, positions)
+}
+
+// Reads a line for each atom that was counted.
+fn Reader.positions<T: Owned>(
+  edit self,
+  groups: [(Element, Int)],
+  read_one: fn(Element, [Text]) -> T fails Invalid,
+) -> List<T> {
+  var all = List<T>()
+  for (element, count) in groups {
+    for _ in 0..count { all.push(read_one(element, @words("a position"))) }
+  }
+
+  all
 }
 
 fn expected(what: Str) -> Invalid { Invalid { reason: "expected {what}" } }
@@ -104,6 +115,11 @@ fn Reader.is_cartesian(edit self) -> Bool {
 fn atom(element: Element, words: [Text]) -> Atom {
   [x, y, z, ..] = words else fail expected("a position")
   Atom { element, x: parse_coordinate(x), y: parse_coordinate(y), z: parse_coordinate(z) }
+}
+
+fn located(element: Element, words: [Text]) -> Located {
+  [x, y, z, ..] = words else fail expected("a position")
+  Located { element, point: cartesian.parse_point(x, y, z) else fail expected("a position") }
 }
 
 const velocity_headings: List<Text> = ["", "cartesian", "direct", "lattice velocities and vectors"]

@@ -1,3 +1,7 @@
+import decimal
+import random
+import ./standard
+
 const direct = """
   Caesium chloride
   2.0
@@ -38,9 +42,46 @@ test "other ways to write it give the same structure" {
   expect other.atoms == sample().atoms and (other.cell.z - sample().cell.z).length() < 1e-12
 }
 
+// Five atoms in a leaning cell, at positions that are counted in 1e-16 Å.
+fn cartesian_file(points: [[Int; 3]]) -> Text {
+  lines = points.map(point => point.map(n => decimal.text(n, 16)).join(" "))
+  "C\n1.01\n4.1 0.2 0\n0.7 5.3 0\n-1.1 0.9 6.7\nC\n5\nCartesian\n{lines.join("\n")}"
+}
+
+test "a Cartesian file's order and origin make no difference to the standard form" (seed: u32) {
+  var rng = random.new(seed)
+  width = 40 * structures.whole_cell
+  points = List.filled_by(5, _ => [rng.below(width), rng.below(width), rng.below(width)])
+  shift = [rng.between(-99 * width, 99 * width), rng.below(width), -rng.below(width)]
+  var moved = points.map(point => [point[0] + shift[0], point[1] + shift[1], point[2] + shift[2]])
+  rng.shuffle(edit moved)
+  expect standard.sites(parse(cartesian_file(moved), "POSCAR").atoms)
+    == standard.sites(parse(cartesian_file(points), "POSCAR").atoms)
+}
+
 fn refusal(text: Str) -> Text {
   _ = parse(text, "POSCAR") catch e { return e.reason }
   "accepted"
+}
+
+test "a Cartesian position that can't be kept is refused" {
+  file = direct.replace("Direct", "Cartesian")
+  expect refusal(file.replace("0.25", each("nan", "1e99"))) == "line 10: expected a position"
+  expect refusal(file.replace("0.25", "2002"))
+    == "a position is more than 1000 cells from the origin"
+  expect refusal(file.replace("0.25", "-2002"))
+    == "a position is more than 1000 cells from the origin"
+  expect refusal(file.replace("0.25", "1999")) == "accepted"
+  expect refusal("C\n1e13\n4e-13 0 0\n0 4e-13 0\n0 0 4e-13\nC\n1\nCartesian\n0 0 1e-13")
+    == "the scale is too large for Cartesian positions"
+}
+
+test "each of three scales applies to its own coordinate of a Cartesian position" {
+  atoms =
+    parse("C\n1 2 1e10\n4 0 0\n2 2 0\n0 0 4e-10\nC\n2\nCart\n3 1 1e-10\n1 0 3e-10", "POSCAR").atoms
+  quarter = structures.whole_cell / 4
+  expect atoms.map(one => [one.x, one.y, one.z])
+    == [[2 * quarter, 2 * quarter, quarter], [quarter, 0, 3 * quarter]]
 }
 
 expect refusal("") == "line 1: expected a comment"

@@ -57,20 +57,25 @@ pub fn parse_element(symbol: Str) -> Element {
 }
 
 pub fn parse_coordinate(text: Str) -> Coordinate {
-  rounded(text) else fail Invalid { reason: "\"{text}\" isn't a coordinate from -1000 to 1000" }
+  if rounded(text, places) is some(count) and Coordinate.of(count) is some(coordinate) {
+    return coordinate
+  }
+
+  fail Invalid { reason: "\"{text}\" isn't a coordinate from -1000 to 1000" }
 }
 
+// Reads a number as a count of its last kept place, or returns none if that takes over 37 digits.
 // Halves round up, whatever the sign, so that rounding and shifting can be done in either order.
-fn rounded(text: Str) -> Coordinate? {
+pub fn rounded(text: Str, kept_places: Int) -> i128? {
   written = try decimal.split(text)
   (digits, power) = written.significant()
-  kept = digits.size + power + places  // How many digits come before the rounding.
+  kept = digits.size + power + kept_places  // How many digits come before the rounding.
   if digits.is_empty() or kept < 0 { return 0 }
-  if kept > 19 { return none }
+  if kept > 37 { return none }
 
   padded = digits.pad_end(kept, '0')
-  size = try "0{padded[..kept]}".to_int()
-  if size > 1000 * whole_cell { return none }
+  var size: i128 = 0
+  for digit in padded[..kept].bytes { size = size * 10 + i128(digit - '0') }
   rest = padded[kept..]
-  Coordinate.of(if written.is_negative { -size - Int(rest > "5") } else { size + Int(rest >= "5") })
+  if written.is_negative { -size - Int(rest > "5") } else { size + Int(rest >= "5") }
 }

@@ -13,6 +13,11 @@ test "a coordinate reads back exactly" (coordinate: Coordinate) {
   expect parse_coordinate(decimal.text(coordinate, 15)) == coordinate
 }
 
+test "a coordinate can be shifted before or after it's rounded" (start: i32, shift: i32) {
+  before = parse_coordinate(decimal.text(start, 16))
+  expect parse_coordinate(decimal.text(i128(start) + 10 * i128(shift), 16)) == before + shift
+}
+
 test "cells that no crystal has are refused" {
   cube = box(4.0, 4.0, 4.0)
   check_cell(cube)

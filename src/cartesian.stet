@@ -1,0 +1,78 @@
+// Converts Cartesian positions to fractional ones. That takes floats, so each atom is first
+// measured, exactly, from the one that sorts first. The rounding errors between atoms are then the
+// same wherever the origin is.
+import vectors { vec3 }
+import ./cells { Cell, Vector }
+import ./elements { Element }
+import ./integers { Steps, steps }
+import ./structures { Atom, Coordinate, Invalid, Structure, whole_cell }
+
+const places = 24
+const per_unit = 1e24
+
+// A scale multiplies what the last place is worth, and beyond this it would blur the atoms.
+const largest_scale = 1e12
+
+// A position as it was written, before any scale.
+pub data Point { x: i128, y: i128, z: i128 }
+
+Point is Ordered
+
+pub data Located { element: Element, point: Point }
+
+pub fn parse_point(x: Str, y: Str, z: Str) -> Point? {
+  Point {
+    x: try structures.rounded(x, places),
+    y: try structures.rounded(y, places),
+    z: try structures.rounded(z, places),
+  }
+}
+
+// `scale` multiplies each of a point's coordinates, to give Å.
+pub fn structure(name: Str, cell: Cell, scale: Vector, listed: [Located]) -> Structure {
+  if max(scale.x, max(scale.y, scale.z)) > largest_scale {
+    fail Invalid { reason: "the scale is too large for Cartesian positions" }
+  }
+
+  atoms = converted(listed, conversion(cell, scale))
+    else fail Invalid { reason: "a position is more than 1000 cells from the origin" }
+
+  Structure.new(name, cell, atoms)
+}
+
+fn conversion(cell: Cell, scale: Vector) -> Cell {
+  cells.inverse(cell).times(Cell.from_scale(scale))
+}
+
+fn converted(listed: [Located], to_fractions: Cell) -> List<Atom>? {
+  origin = listed.map(one => one.point).min() else return []
+  start = try in_fractions(origin, to_fractions)
+  var atoms = List<Atom>()
+  for one in listed { atoms.push(try atom_at(one, origin, start, to_fractions)) }
+
+  atoms
+}
+
+// `start` is the origin's own fractional position.
+fn atom_at(one: Located, origin: Point, start: Steps, to_fractions: Cell) -> Atom? {
+  way = Point { x: one.point.x - origin.x, y: one.point.y - origin.y, z: one.point.z - origin.z }
+  at = start.plus(try in_fractions(way, to_fractions))
+  Atom {
+    element: one.element,
+    x: try Coordinate.of(at.x),
+    y: try Coordinate.of(at.y),
+    z: try Coordinate.of(at.z),
+  }
+}
+
+// Returns none if it's farther than any two coordinates are apart.
+fn in_fractions(point: Point, to_fractions: Cell) -> Steps? {
+  written = vec3(F64(point.x), F64(point.y), F64(point.z)) / per_unit
+  counts = (to_fractions.apply(written) * F64(whole_cell)).map(n => n.round())
+  limit = 2001 * whole_cell
+  steps(
+    try counts.x.to_int(-limit, limit),
+    try counts.y.to_int(-limit, limit),
+    try counts.z.to_int(-limit, limit),
+  )
+}
