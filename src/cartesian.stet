@@ -1,10 +1,14 @@
 // Converts Cartesian positions to fractional ones. That takes floats, so each atom is first
 // measured, exactly, from the one that sorts first. The rounding errors between atoms are then the
 // same wherever the origin is.
+part cartesian_invariance
+
 import vectors { vec3 }
 import ./cells { Cell, Vector }
+import ./comparison { is_rewriting, is_rewritten }
 import ./elements { Element }
 import ./integers { Steps, steps }
+import ./standard
 import ./structures { Atom, Coordinate, Invalid, Structure, whole_cell }
 
 const places = 24
@@ -30,6 +34,10 @@ pub fn parse_point(x: Str, y: Str, z: Str) -> Point? {
 
 // `scale` multiplies each of a point's coordinates, to give Å.
 pub fn structure(name: Str, cell: Cell, scale: Vector, listed: [Located]) -> Structure {
+  claim if succeeds {
+    identical(result.cell, cell) and is_converted(result.atoms, listed, conversion(cell, scale))
+  }
+
   if max(scale.x, max(scale.y, scale.z)) > largest_scale {
     fail Invalid { reason: "the scale is too large for Cartesian positions" }
   }
@@ -45,10 +53,19 @@ fn conversion(cell: Cell, scale: Vector) -> Cell {
 }
 
 fn converted(listed: [Located], to_fractions: Cell) -> List<Atom>? {
+  claim if result is some(atoms) and atoms.size > 0 { is_converted(atoms, listed, to_fractions) }
+
   origin = listed.map(one => one.point).min() else return []
   start = try in_fractions(origin, to_fractions)
   var atoms = List<Atom>()
-  for one in listed { atoms.push(try atom_at(one, origin, start, to_fractions)) }
+  for at, one in listed {
+    invariant atoms.size == at
+    invariant every done in 0..at {
+      atom_at(listed[done], origin, start, to_fractions) == atoms[done]
+    }
+
+    atoms.push(try atom_at(one, origin, start, to_fractions))
+  }
 
   atoms
 }
