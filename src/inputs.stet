@@ -23,6 +23,9 @@ pub fn Batch.add(edit self, path: Path, name: Str) {
 }
 
 fn Batch.add_file(edit self, path: Path, name: Str) {
+  // A file gives a structure or a problem, unless it's JSON Lines, where each line does.
+  claim @size() == (old self).size() + 1 or Batch.add_json_lines called
+
   contents = io.read(path) catch e { return @problems.push(e.unquoted()) }
 
   // A pipe's name says nothing of its format.
@@ -40,8 +43,14 @@ fn Batch.add_file(edit self, path: Path, name: Str) {
 type Parsed = blank | valid(Structure) | invalid(Text)
 
 fn Batch.add_json_lines(edit self, contents: [u8], name: Str) {
+  // Each line that isn't blank gives a structure or a problem.
+  claim @size()
+    == (old self).size() + contents.parts('\n').count(line => not line.trim().is_empty())
+
   lines = contents.split('\n').list()
   for at, parsed in take parallel.map(lines, line => parse_line(line)) {
+    invariant @size() == (old self).size() + lines[..at].count(line => not line.trim().is_empty())
+
     match take parsed {
       :blank => {}
       :valid(structure) => @structures.push(structure)
@@ -50,7 +59,11 @@ fn Batch.add_json_lines(edit self, contents: [u8], name: Str) {
   }
 }
 
+spec fn Batch.size(self) -> Int { @structures.size + @problems.size }
+
 fn parse_line(line: [u8]) -> Parsed {
+  claim (result is :blank) == line.trim().is_empty()
+
   if line.trim().is_empty() { return :blank }
   :valid(json_line.parse(line) catch e { return :invalid(e.reason) })
 }

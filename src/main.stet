@@ -6,8 +6,9 @@ import io
 import printf
 import ./inputs { Batch }
 import ./json_report
-import ./screening
+import ./screening { Screening }
 import ./search { Settings }
+import ./structures { Structure }
 import ./text_report
 import ./transformations { Tolerance }
 
@@ -56,7 +57,52 @@ fn read_all(files: [cli.File]) -> Batch {
   batch
 }
 
+fn entry(predicted: Structure, screening: Screening, options: Options) -> Text {
+  if options.json {
+    json_report.entry(predicted, screening)
+  } else {
+    text_report.entry(predicted, screening, options.pairs)
+  }
+}
+
+fn print_report(predicted: [Structure], screenings: [Screening], options: Options) {
+  require screenings.size == predicted.size
+
+  // Each prediction is printed once, in order, with its own screening.
+  claim if succeeds {
+    io.printed() == range_list(0, predicted.size)
+      .flat_map(at => entry(predicted[at], screenings[at], options).bytes)
+  }
+
+  io.with_stdout(
+    add => for at in 0..predicted.size { add(entry(predicted[at], screenings[at], options)) }
+  )
+}
+
 fn main() -> u8 {
+  // Nothing is screened against a collection that's empty, or that had a problem.
+  claim before screening.screen(_, known, _) {
+    known.size > 0 and any read_all(_) returned batch {
+      batch.problems.is_empty() and identical(batch.structures, known)
+    }
+  }
+
+  // What's printed is the screening of all the predictions that were read.
+  claim before print_report(printed, results, _) {
+    last read_all returned batch
+      and identical(batch.structures, printed)
+      and any screening.screen(screened, _, _) returned found {
+        identical(screened, printed) and identical(found, results)
+      }
+  }
+
+  // Once anything is read, the exit code is 0 only if all of it could be, and the report was
+  // written.
+  claim if result == 0 {
+    every read_all(_) returned batch { batch.problems.is_empty() }
+      and (read_all never called or print_report returned _)
+  }
+
   options = cli.read<Options>("crystal-new") catch e { return cli.report(e) }
 
   // A reference that went missing would make a known crystal look new.
@@ -69,17 +115,7 @@ fn main() -> u8 {
 
   predicted = read_all(options.predicted)
   screenings = screening.screen(predicted.structures, references.structures, options.settings())
-  io.with_stdout(
-    add => for at, structure in predicted.structures {
-      add(
-        if options.json {
-          json_report.entry(structure, screenings[at])
-        } else {
-          text_report.entry(structure, screenings[at], options.pairs)
-        }
-      )
-    }
-  ) catch e {
+  print_report(predicted.structures, screenings, options) catch e {
     tell("the report is incomplete: {e}")
     return 3
   }
