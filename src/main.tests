@@ -1,5 +1,5 @@
 // These tests run the real main on a simulated machine.
-import server/scenarios { CommandResult, run_command, write_file }
+import server/scenarios { CommandResult, main_host, run_command, write_file }
 
 const known: [u8] = embed "../examples/known.jsonl"
 const predicted: [u8] = embed "../examples/predicted.jsonl"
@@ -128,5 +128,38 @@ test "the collection may be a folder" with scenarios {
   with_tool(() => {
     write_file("known/copper.vasp", copper)
     expect run_command("known known.jsonl").stdout.contains("  match with known/copper.vasp: ")
+  })
+}
+
+test "a folder or a file that's denied is reported" with scenarios {
+  with_tool(() => {
+    write_file("runs/CONTCAR", copper)
+    denied = each("runs", "runs/CONTCAR")
+    main_host().edit_disk(disk => { disk.denied = [denied] })
+    as_prediction = run_command("known.jsonl runs")
+    expect as_prediction.exit_code == 1 and as_prediction.stderr.ends_with(", 1 unreadable\n")
+    as_collection = run_command("runs predicted.jsonl")
+    expect as_collection.exit_code == 2 and as_collection.stdout == ""
+    expect as_collection.stderr.contains("can't all be read")
+  })
+}
+
+// Standard error can fail too, so only the exit code is sure to say that something is missing.
+test "a failed read or write never makes a known crystal new, or goes unsaid" with scenarios {
+  with_tool(() => {
+    for name in ["known/a", "runs/a", "runs/b"] { write_file(name, copper) }
+    write_file("known/b", copper.replace("Cu", "Ag"))
+    (first, second) = (run_command("known runs/a").stdout, run_command("known runs/b").stdout)
+    result = simulate(except: [:crash, :power_loss], () => run_command("known runs"))
+    match result.exit_code {
+      0 => expect result.stdout == first + second
+      1 => expect result.stdout == first or result.stdout == second or result.stdout == ""
+      2 => expect result.stdout == ""
+      else => {
+        // A flush can fail after the whole report has got through.
+        expect result.exit_code == 3
+        expect (first + second).starts_with(result.stdout) or second.starts_with(result.stdout)
+      }
+    }
   })
 }
