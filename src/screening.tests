@@ -1,9 +1,10 @@
 import random
 import vectors { vec3 }
 import ./samples {
-  reordered, shifted, atom_at, box, made, diagonal, face_centered, random_structure, repeated,
-  rock_salt, shaken, usual, with_cell,
+  SmallBasis, atom_at, box, diagonal, disguised, face_centered, made, random_structure, reordered,
+  repeated, rock_salt, shaken, shifted, turned, usual, with_cell,
 }
+import ./transformations { Tolerance }
 
 // Names each structure by its position.
 fn numbered(structures: [Structure]) -> List<Structure> {
@@ -46,6 +47,41 @@ test "an exact copy has no strain, and comes before a crystal that's only close"
 test "narrowing keeps a reference that's stretched to the limit all three ways" {
   expect screen([rock_salt(5.45)], [rock_salt(5.0)], usual)[0].verdict() == :near
   expect screen([rock_salt(5.0)], [rock_salt(5.45)], usual)[0].verdict() == :near
+}
+
+type Stretch = squeezed | kept | stretched
+
+test "a repeat that's shaken and strained to the limit is found, whatever the options" (
+  axes: SmallBasis,
+  stretches: [Stretch; 3],
+  closeness: Closeness,
+  seed: u32,
+) {
+  expect is_found(axes, stretches, closeness, seed)
+}
+
+test "two equal stretches at a loose limit are within it" {
+  axes = SmallBasis { entries: [2, 1, -1, 1, 1, 0, 2, 1, 0] }
+  expect is_found(axes, [:squeezed, :stretched, :stretched], :near, 6)
+}
+
+// The strains go up to the loosest. The distances stay short of where README.md allows a miss.
+fn is_found(axes: SmallBasis, stretches: [Stretch; 3], closeness: Closeness, seed: u32) -> Bool {
+  var rng = random.new(seed)
+  close = Tolerance { distance: 0.001 + rng.float() * 0.05, strain: 0.0001 + rng.float() * 0.0999 }
+  factor = 1.0 + rng.float() * 3.0
+  near = Tolerance { distance: close.distance * factor, strain: close.strain * factor }
+  limit = if closeness == :matched { close } else { near }
+
+  original = random_structure(edit rng)
+  scales = stretches.map(stretch => (1.0 + limit.strain).powi(Int(stretch) - 1))
+  cell = box(scales[0], scales[1], scales[2]).times(turned(original.cell, rng.float() * 6.0))
+  predicted = disguised(with_cell(original, cell), axes.basis(), edit rng)
+  reference = shaken(original, limit.distance, edit rng)
+  verdict = screen([predicted], [reference], Settings { close, near, max_repeat: 8 })[0].verdict()
+
+  // Another pairing may be closer than the one that was planted.
+  verdict == closeness or verdict == :matched
 }
 
 test "narrowing finds all that comparing with every reference does" (seed: u32) {

@@ -18,8 +18,8 @@ const exact = 0.001
 const no_strain = 0.00005
 
 // Lets a distance or a strain that's exactly at the tolerance pass. It's less than the check
-// allows.
-const slack = transformations.rounding / 100.0
+// allows, and more than the 3e-8 that a strain can be off by when two of its stretches are equal.
+const slack = transformations.rounding / 10.0
 
 pub data Prepared { crystal: Crystal, tiles: List<Tile> }
 
