@@ -1,5 +1,4 @@
 """Makes crystals for the scripts, and checks a transformation by the recipe in README.md."""
-import itertools
 import json
 import math
 import os
@@ -24,6 +23,10 @@ def inverse(m):
 
 def exact_inverse(m):
     return inverse([[Fraction(n) for n in row] for row in m])
+
+
+def as_written(numbers):
+    return [Fraction(repr(n)) for n in numbers]
 
 
 def apply(row, m):
@@ -81,41 +84,63 @@ def disguised(rng, crystal, noise=0):
     return {**crystal, "atoms": atoms}
 
 
+def strained(rng, crystal, most):
+    """Stretches or squeezes the cell by up to `most` along each of x, y and z."""
+    factors = [(1 + most) ** rng.uniform(-1, 1) for _ in range(3)]
+    return {**crystal, "cell": [[n * f for n, f in zip(row, factors)] for row in crystal["cell"]]}
+
+
+def run(*arguments):
+    command = [os.environ["PROGRAM"], *arguments]
+    return subprocess.run(command, check=True, stdout=subprocess.PIPE).stdout.decode().splitlines()
+
+
 def screen(references, predictions):
     """Runs the built program, and returns its entries."""
     for name, crystals in [("known.jsonl", references), ("predicted.jsonl", predictions)]:
         with open(name, "w") as file:
             file.writelines(json.dumps(crystal) + "\n" for crystal in crystals)
-    command = [os.environ["PROGRAM"], "known.jsonl", "predicted.jsonl", "--json"]
-    output = subprocess.run(command, check=True, stdout=subprocess.PIPE).stdout
-    entries = [json.loads(line) for line in output.splitlines()]
+    entries = [json.loads(line) for line in run("known.jsonl", "predicted.jsonl", "--json")]
     assert [entry["id"] for entry in entries] == [crystal["id"] for crystal in predictions]
     return entries
 
 
+def is_never_longer(cell, other, factor):
+    """Whether every length in `cell` is under `factor` times that in `other`, by Sylvester's rule."""
+    ours, theirs = (times(m, list(zip(*m))) for m in [cell, other])
+    m = [[Fraction(factor) ** 2 * t - o for t, o in zip(*rows)] for rows in zip(theirs, ours)]
+    return m[0][0] > 0 and m[0][0] * m[1][1] > m[0][1] * m[1][0] and determinant(m) > 0
+
+
+def is_strain_under(first, second, strain):
+    return is_never_longer(first, second, 1 + strain) and is_never_longer(second, first, 1 + strain)
+
+
 def check_finding(predicted, reference, finding):
+    """Works in exact fractions, so it holds however ill-suited to floats the cells are."""
     tolerance, strain = {"match": (0.1, 0.03), "near match": (0.3, 0.09)}[finding["verdict"]]
     places, cells, symbols = {}, {}, {}
     for side, crystal in [("predicted", predicted), ("reference", reference)]:
         axes = finding[side + "_axes"]
-        exact, to_new = exact_inverse(axes), inverse(axes)
+        to_new = exact_inverse(axes)
         used = [(pair[side], pair[side + "_cell"]) for pair in finding["pairs"]]
-        slots = {(atom, *(n % 1 for n in apply(cell, exact))) for atom, cell in used}
+        slots = {(atom, *(n % 1 for n in apply(cell, to_new))) for atom, cell in used}
         assert len(slots) == len(used) == len(crystal["atoms"]) * abs(determinant(axes))
         assert set(Counter(atom for atom, _ in used).values()) == {abs(determinant(axes))}
         symbols[side] = [crystal["atoms"][atom][0] for atom, _ in used]
-        places[side] = [apply(plus(crystal["atoms"][atom][1:], cell), to_new) for atom, cell in used]
-        cells[side] = times(axes, crystal["cell"])
+        positions = [plus(as_written(crystal["atoms"][atom][1:]), cell) for atom, cell in used]
+        places[side] = [apply(position, to_new) for position in positions]
+        cells[side] = times(axes, [as_written(row) for row in crystal["cell"]])
 
     assert symbols["predicted"] == symbols["reference"]
+    shift = as_written(finding["shift"])
     widest = max(
-        math.dist(apply(plus(ours, finding["shift"]), cells["reference"]), apply(theirs, cells["reference"]))
+        math.hypot(*apply(plus(plus(ours, shift), [-n for n in theirs]), cells["reference"]))
         for ours, theirs in zip(places["predicted"], places["reference"])
     )
     assert widest <= tolerance + 1e-6 and abs(widest - finding["distance"]) < 1e-6
 
-    assert finding["strain_percent"] / 100 <= strain + 1e-6
-    for direction in itertools.product([-1, 0, 1], repeat=3):
-        if any(direction):
-            lengths = [math.hypot(*apply(direction, cell)) for cell in cells.values()]
-            assert max(lengths) / min(lengths) <= 1 + finding["strain_percent"] / 100 + 1e-6
+    reported = finding["strain_percent"] / 100
+    assert reported <= strain + 1e-6
+    assert is_strain_under(*cells.values(), reported + 1e-6)
+    assert not is_strain_under(*cells.values(), reported - 1e-6)

@@ -4,7 +4,7 @@ import random
 import sys
 
 sys.dont_write_bytecode = True
-from crystals import check_finding, disguised, random_axes, random_crystal, repeated, screen
+from crystals import check_finding, disguised, random_axes, random_crystal, repeated, screen, strained
 
 rng = random.Random(1)
 originals = [
@@ -16,6 +16,9 @@ cases = []
 for original in originals:
     for noise, verdicts in [(0, ["match"]), (0.1, ["match"]), (0.3, ["match", "near match"])]:
         copy = disguised(rng, repeated(original, random_axes(rng, 12)), noise)
+        cases.append(({**copy, "id": f"copy-{len(cases)}"}, original["id"], verdicts))
+    for strain, verdicts in [(0.03, ["match"]), (0.09, ["match", "near match"])]:
+        copy = strained(rng, disguised(rng, repeated(original, random_axes(rng, 12)), 0.1), strain)
         cases.append(({**copy, "id": f"copy-{len(cases)}"}, original["id"], verdicts))
 
 entries = screen(references.values(), [copy for copy, _, _ in cases])
