@@ -33,6 +33,7 @@ pub proof fn order_and_origin_survive_conversion(
   }
 }
 
+// The atoms keep their offsets from the first one, so they all move by as much as it does.
 proof fn conversions_agree(
   was: Structure,
   now: Structure,
@@ -67,13 +68,13 @@ proof fn conversions_agree(
   prove every at in 0..moved.size {
     standard.is_moved(was.atoms[at], atoms[at], offset.x, offset.y, offset.z)
   } by {
-    prove after.has(moved[at])
     prove atom_at(moved[at], second, second_start, to_fractions) == atoms[at]
   }
 
   prove is_rewritten(was, offset, atoms, now)
 }
 
+// The same atom sorts first after a shift, and in any order.
 proof fn origins_agree(
   before: [Located],
   shift: Point,
@@ -89,12 +90,6 @@ proof fn origins_agree(
   claim second.x == first.x + shift.x
     and second.y == first.y + shift.y
     and second.z == first.z + shift.z
-
-  first_at = before.find_where(one => one.point == first) else return
-  second_at = moved.find_where(one => one.point == second) else return
-  prove after.has(moved[first_at])
-  prove not moved[first_at].point < second
-  prove not before[second_at].point < first
 }
 
 spec fn is_converted(atoms: [Atom], listed: [Located], to_fractions: Cell) -> Bool {

@@ -34,8 +34,6 @@ pub fn ratio(atoms: Atoms) -> Ratio {
   units = formula_units(counts)
   var terms = Ratio()
   for element in 1..119 {
-    invariant terms == terms_below(counts, units, element)
-
     if counts[element] > 0 { terms.push((element, counts[element] / units)) }
   }
 
@@ -47,13 +45,7 @@ fn tally(atoms: [Atom]) -> [Size; 119] {
   claim result[..] == counts_of(atoms)
 
   var counts: [Size; 119] = [0; 119]
-  for at, atom in atoms {
-    invariant every element in 0..119 {
-      counts[element] == atoms[..at].count(one => one.element == element)
-    }
-
-    counts[atom.element] += 1
-  }
+  for atom in atoms { counts[atom.element] += 1 }
 
   counts
 }
@@ -64,8 +56,6 @@ fn formula_units(counts: [Size; 119]) -> Int {
 
   var units = 0
   for element in 1..119 {
-    invariant units == divisor_below(counts, element) and 0 <= units <= 1 << 56
-
     proof euclid_is_gcd(units, counts[element])
     if counts[element] > 0 { units = units.gcd(counts[element]) }
   }

@@ -48,7 +48,4 @@ pub proof fn order_and_origin_never_change_a_verdict(
     prove moved.count(atom => atom.element == element)
       == before.atoms.count(atom => atom.element == element)
   }
-
-  prove shares_are_equal(after.atoms, other.atoms) == shares_are_equal(before.atoms, other.atoms)
-  prove shares_are_equal(other.atoms, after.atoms) == shares_are_equal(other.atoms, before.atoms)
 }

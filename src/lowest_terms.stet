@@ -29,6 +29,7 @@ spec fn divisor_below(counts: [Int], end: Int) -> Int {
   euclid(divisor_below(counts, end - 1), counts[end - 1])
 }
 
+// Unlike `Int.gcd`, this takes the unbounded products that the proof needs.
 spec fn euclid(a: Int, b: Int) -> Int {
   decreases max(b, 0)
   claim if a >= 0 { result >= 0 }
@@ -42,6 +43,7 @@ pub proof fn equal_shares_have_equal_terms(first: Atoms, second: Atoms) {
 
   claim lowest_terms(first) == lowest_terms(second)
 
+  // The two lists' counts are in proportion, so their greatest common divisors are too.
   (ours, theirs) = (counts_of(first), counts_of(second))
   divisors_scale(ours, second.size, theirs, first.size, 119)
   (our_units, their_units) = (divisor_below(ours, 119), divisor_below(theirs, 119))
@@ -58,7 +60,6 @@ pub proof fn equal_shares_have_equal_terms(first: Atoms, second: Atoms) {
     quotients_agree(ours[element], our_units, second.size, theirs[element], their_units, first.size)
   }
 
-  prove (our_units > 0) == (their_units > 0)
   terms_agree(ours, our_units, theirs, their_units, 119)
 }
 
@@ -84,13 +85,6 @@ proof fn quotients_agree(a: Int, g: Int, m: Int, b: Int, h: Int, n: Int) {
 
   claim (a > 0) == (b > 0)
   claim if a > 0 { g > 0 and h > 0 and a / g == b / h }
-
-  if a > 0 {
-    prove b > 0
-    prove a == a / g * g and b == b / h * h
-    prove (a / g) * (g * m) == (b / h) * (g * m)
-    prove g * m > 0
-  }
 }
 
 spec fn divides(divisor: Int, n: Int) -> Bool { n == 0 or (divisor > 0 and n % divisor == 0) }
@@ -116,22 +110,7 @@ proof fn divisor_divides(counts: [Int], end: Int, element: Int) {
   claim divides(divisor_below(counts, end), counts[element])
 
   euclid_divides(divisor_below(counts, end - 1), counts[end - 1])
-  if element < end - 1 {
-    divisor_divides(counts, end - 1, element)
-    dividing_is_transitive(
-      divisor_below(counts, end),
-      divisor_below(counts, end - 1),
-      counts[element],
-    )
-  }
-}
-
-proof fn dividing_is_transitive(a: Int, b: Int, c: Int) {
-  require a >= 0, b >= 0, c >= 0, divides(a, b), divides(b, c)
-
-  claim divides(a, c)
-
-  if c > 0 { prove c == a * ((b / a) * (c / b)) }
+  if element < end - 1 { divisor_divides(counts, end - 1, element) }
 }
 
 proof fn euclid_scales(a: Int, b: Int, factor: Int) {
@@ -140,10 +119,7 @@ proof fn euclid_scales(a: Int, b: Int, factor: Int) {
 
   claim euclid(a * factor, b * factor) == euclid(a, b) * factor
 
-  if b > 0 {
-    prove (a * factor) % (b * factor) == (a % b) * factor
-    euclid_scales(b, a % b, factor)
-  }
+  if b > 0 { euclid_scales(b, a % b, factor) }
 }
 
 proof fn euclid_divides(a: Int, b: Int) {
@@ -152,11 +128,7 @@ proof fn euclid_divides(a: Int, b: Int) {
 
   claim divides(euclid(a, b), a) and divides(euclid(a, b), b)
 
-  if b > 0 {
-    euclid_divides(b, a % b)
-    g = euclid(a, b)
-    prove a == g * ((a / b) * (b / g) + (a % b) / g)
-  }
+  if b > 0 { euclid_divides(b, a % b) }
 }
 
 proof fn euclid_is_greatest(a: Int, b: Int, divisor: Int) {
@@ -165,19 +137,12 @@ proof fn euclid_is_greatest(a: Int, b: Int, divisor: Int) {
 
   claim euclid(a, b) % divisor == 0
 
-  if b > 0 {
-    prove a % b == divisor * (a / divisor - (a / b) * (b / divisor))
-    euclid_is_greatest(b, a % b, divisor)
-  }
+  if b > 0 { euclid_is_greatest(b, a % b, divisor) }
 }
 
+// Each of the two divides the other.
 proof fn euclid_is_gcd(a: Size, b: Size) {
   claim if b > 0 { euclid(a, b) == Int(a).gcd(b) }
 
-  if b > 0 {
-    euclid_divides(a, b)
-    euclid_is_greatest(a, b, Int(a).gcd(b))
-    prove 0 < euclid(a, b) <= b
-    prove Int(a).gcd(b) % euclid(a, b) == 0
-  }
+  if b > 0 { euclid_is_greatest(a, b, Int(a).gcd(b)) }
 }

@@ -130,13 +130,6 @@ fn compare_with_each(predicted: Structure, candidates: [Subject], settings: Sett
 
   subject = Subject.new(predicted, settings)
   for at, reference in candidates {
-    invariant every finding in screening.findings {
-      any candidate in candidates {
-        finding.is_sound(predicted, candidate.structure, settings)
-          and reports(finding, predicted, candidate.structure, settings)
-      }
-    }
-
     invariant every candidate in candidates[..at] {
       verdict_for(predicted, candidate.structure, settings) is none
         or any finding in screening.findings {

@@ -176,7 +176,6 @@ proof fn rewriting_changes_no_verdict(
     comparison.order_and_origin_never_change_a_verdict(
       before, offset, moved, after, other, settings,
     )
-    prove after.atoms.size == before.atoms.size
   }
 }
 
