@@ -19,7 +19,7 @@
 ## Other rules
 - Every reference that matches or nearly matches is listed: matches first, then by distance, then by
   strain. Each comes with the closest pairing that was found, to within 0.0005 Å. Of equally
-  close pairings, that's one with no strain if there is one, and then the one with the smallest cell.
+  close pairings, one with no strain is preferred, and then the one with the smallest cell.
 - A distance or a strain that's exactly at a tolerance is within it.
 - Predictions are compared with the collection, and not with each other. Names needn't be unique,
   and a POSCAR is named by its path.

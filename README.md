@@ -68,15 +68,37 @@ symmetric cells of 1,000 atoms each can take 10 seconds, and the loosest options
 
 ## What's proved, checked and tested
 
-**Proved,** for each comparison of two structures that finishes:
-- A match or a near match has exactly the same ratio of elements.
-- Reordering either structure's atoms, or shifting its origin, doesn't change the verdict. This is
-  about coordinates as they were read, to 15 decimal places.
+**Proved,** for a run that finishes:
+- Each finding under a prediction is about that prediction and a reference of the collection, and
+  the two have exactly the same ratio of elements.
+- Narrowing by composition loses nothing. Every reference that's close in volume per atom, and that
+  the search would pair with the prediction, is listed. Matches come first, then the closest to
+  three decimal places, and the verdict is the best of them.
+- Reordering the atoms or shifting the origin of any predictions and references changes no verdict.
+  That holds for a Cartesian POSCAR too. It starts from the numbers as they were read, which is to
+  15 places, or 24 if they're Cartesian. So it doesn't cover a shift that has more places, or that
+  was rounded as the file was written, or a Cartesian atom that was wrapped back into the cell.
+- Each line of a JSON Lines file that isn't blank, and each POSCAR, gives a structure or a problem.
+  If reading ends with a problem the exit code isn't 0, and a collection with one isn't used.
+  Going through the files and folders, and gathering what they give, is only tested.
+- A report that's written in full has one entry for each prediction that was read, in order, made
+  from its own findings.
 
-**Checked on every match,** with a proof that the check can't be skipped: the transformation pairs
-every atom of the two repeated cells once, element for element, within the tolerance and the strain,
-give or take a millionth for rounding. If the check failed, the program would stop.
+**Checked on every finding,** with a proof that the check can't be skipped. If it failed, the
+program would stop.
+- The transformation pairs every atom of the two repeated cells once, element for element, within
+  the tolerance and the strain.
+- The distance and the strain that are reported are the transformation's own.
 
-**Only tested:** that the search finds the matches that exist, narrowing by formula and volume, the
-arithmetic of distances, strains and repeated cells that the check relies on, reading files, and
-printing. A script rechecks the printed transformations with arithmetic of its own.
+Distances and strains hold give or take a millionth. src/soundness.stet states these rules without
+any of the program's arithmetic, and the check is proved to imply them. The pairing is stated in
+exact whole numbers, but the distance and the strain are formulas in floating point.
+
+**Only tested:**
+- That the search finds the matches that exist, as with other axes or a repeated cell. One that
+  found nothing would meet every proof above.
+- That narrowing by volume loses no match.
+- That those floating-point formulas are the true distance and strain. Scripts recheck the printed
+  transformations in exact fractions, on cells up to the longest and flattest that can be read.
+- Reading the options and a file's numbers, converting Cartesian positions to the right fractions,
+  and the words and numbers in an entry or a message.
