@@ -1,5 +1,6 @@
 import random
 import vectors { vec3 }
+import ./cells
 import ./samples {
   SmallBasis, atom_at, box, diagonal, disguised, face_centered, made, random_structure, reordered,
   repeated, rock_salt, shaken, shifted, turned, usual, with_cell,
@@ -47,6 +48,14 @@ test "an exact copy has no strain, and comes before a crystal that's only close"
 test "narrowing keeps a reference that's stretched to the limit all three ways" {
   expect screen([rock_salt(5.45)], [rock_salt(5.0)], usual)[0].verdict() == :near
   expect screen([rock_salt(5.0)], [rock_salt(5.45)], usual)[0].verdict() == :near
+}
+
+// The shift shares that 0.58 Å between the atom and the rest, which leaves each 0.29 Å away.
+test "a large repeat that has swollen, with one atom out of place, nearly matches" {
+  large = repeated(rock_salt(5.64), diagonal(3, 3, 3))
+  var atoms: List<Atom> = copy large.atoms
+  atoms[0] = atom_at(11, cells.inverse(large.cell).apply(vec3(0.58, 0.0, 0.0)))
+  expect screen([made(large.cell * 1.05, atoms)], [rock_salt(5.64)], usual)[0].verdict() == :near
 }
 
 type Stretch = squeezed | kept | stretched
