@@ -117,6 +117,18 @@ pub fn shaken(structure: Structure, distance: F64, edit rng: Rng) -> Structure {
   made(structure.cell, atoms)
 }
 
+// Moves each atom `distance` Å, forward or back along one line, which is the worst for a search.
+pub fn pulled_apart(structure: Structure, distance: F64, edit rng: Rng) -> Structure {
+  direction = (random_vector(edit rng) - 0.5).normalize_or_zero()
+  move = cells.inverse(structure.cell).apply(direction * distance)
+  atoms = structure.atoms.map(atom => {
+    sign = if rng.chance(0.5) { 1.0 } else { -1.0 }
+    atom_at(atom.element, atom.position() + move * sign)
+  })
+
+  made(structure.cell, atoms)
+}
+
 pub const usual = Settings {
   close: Tolerance { distance: 0.1, strain: 0.03 },
   near: Tolerance { distance: 0.3, strain: 0.09 },

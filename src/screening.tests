@@ -1,9 +1,9 @@
-import random
+import random { Rng }
 import vectors { vec3 }
-import ./cells
+import ./cells { Cell }
 import ./samples {
-  SmallBasis, atom_at, box, diagonal, disguised, face_centered, made, random_structure, reordered,
-  repeated, rock_salt, shaken, shifted, turned, usual, with_cell,
+  SmallBasis, atom_at, box, diagonal, disguised, face_centered, made, pulled_apart,
+  random_structure, reordered, repeated, rock_salt, shaken, shifted, turned, usual, with_cell,
 }
 import ./transformations { Tolerance }
 
@@ -74,22 +74,55 @@ test "two equal stretches at a loose limit are within it" {
   expect is_found(axes, [:squeezed, :stretched, :stretched], :near, 6)
 }
 
-// The strains go up to the loosest. The distances stay short of where README.md allows a miss.
 fn is_found(axes: SmallBasis, stretches: [Stretch; 3], closeness: Closeness, seed: u32) -> Bool {
   var rng = random.new(seed)
+  settings = random_settings(edit rng)
+  limit = closeness.tolerance(settings)
+  original = random_structure(edit rng)
+  cell = stretched(turned(original.cell, rng.float() * 6.0), stretches, limit.strain)
+  predicted = disguised(with_cell(original, cell), axes.basis(), edit rng)
+  is_at_least(closeness, predicted, shaken(original, limit.distance, edit rng), settings)
+}
+
+// There are more repeats than `max_repeat`, so the large cell has to be divided to be matched.
+test "a large repeat whose own atoms are pulled apart to the limit is found, on either side" (
+  stretches: [Stretch; 3],
+  closeness: Closeness,
+  is_large_predicted: Bool,
+  seed: u32,
+) {
+  var rng = random.new(seed)
+  settings = random_settings(edit rng)
+  limit = closeness.tolerance(settings)
+  small = random_structure(edit rng)
+  axes = diagonal(3, 3, 1 + rng.below(2))
+  large = pulled_apart(repeated(small, axes), limit.distance, edit rng)
+  (ours, reference) = if is_large_predicted { (large, small) } else { (small, large) }
+  predicted = with_cell(ours, stretched(ours.cell, stretches, limit.strain))
+  expect is_at_least(closeness, predicted, reference, settings)
+}
+
+// The strains go up to the loosest. The distances stay short of where README.md allows a miss.
+fn random_settings(edit rng: Rng) -> Settings {
   close = Tolerance { distance: 0.001 + rng.float() * 0.05, strain: 0.0001 + rng.float() * 0.0999 }
   factor = 1.0 + rng.float() * 3.0
   near = Tolerance { distance: close.distance * factor, strain: close.strain * factor }
-  limit = if closeness == :matched { close } else { near }
+  Settings { close, near, max_repeat: 8 }
+}
 
-  original = random_structure(edit rng)
-  scales = stretches.map(stretch => (1.0 + limit.strain).powi(Int(stretch) - 1))
-  cell = box(scales[0], scales[1], scales[2]).times(turned(original.cell, rng.float() * 6.0))
-  predicted = disguised(with_cell(original, cell), axes.basis(), edit rng)
-  reference = shaken(original, limit.distance, edit rng)
-  verdict = screen([predicted], [reference], Settings { close, near, max_repeat: 8 })[0].verdict()
+fn stretched(cell: Cell, stretches: [Stretch; 3], strain: F64) -> Cell {
+  scales = stretches.map(stretch => (1.0 + strain).powi(Int(stretch) - 1))
+  box(scales[0], scales[1], scales[2]).times(cell)
+}
 
-  // Another pairing may be closer than the one that was planted.
+// Another pairing may be closer than the one that was planted.
+fn is_at_least(
+  closeness: Closeness,
+  predicted: Structure,
+  reference: Structure,
+  settings: Settings,
+) -> Bool {
+  verdict = screen([predicted], [reference], settings)[0].verdict()
   verdict == closeness or verdict == :matched
 }
 
