@@ -25,10 +25,14 @@ pub data Prepared { crystal: Crystal, tiles: List<Tile> }
 
 pub fn prepare(cell: Cell, sites: [Site], settings: Settings) -> Prepared {
   crystal = Crystal.new(cell, sites)
-
-  // If each atom is within some distance of a repeating crystal, it repeats to within twice that.
-  limits = [exact, 2.0 * settings.close.distance, 2.0 * settings.near.distance]
+  limits = [exact, repeat_limit(settings.close), repeat_limit(settings.near)]
   Prepared { tiles: tiles.tiles_of(crystal, limits), crystal }
+}
+
+// If each atom is within some distance of a repeating crystal, it repeats to within twice that.
+// The distance is measured in the reference's cell, and a prediction's own may be longer.
+fn repeat_limit(tolerance: Tolerance) -> F64 {
+  2.0 * (tolerance.distance + slack) * (1.0 + tolerance.strain + slack)
 }
 
 // `is_complete` is false if two cells had too many fits to try them all.
