@@ -58,6 +58,26 @@ test "a large repeat that has swollen, with one atom out of place, nearly matche
   expect screen([made(large.cell * 1.05, atoms)], [rock_salt(5.64)], usual)[0].verdict() == :near
 }
 
+// The options --tolerance DISTANCE --near 1.
+fn loosened(distance: F64) -> Settings {
+  tolerance = Tolerance { ..usual.close, distance }
+  Settings { ..usual, close: tolerance, near: tolerance }
+}
+
+test "hydrogen with its axes reordered matches itself at a loose tolerance" {
+  places = [
+    vec3(0.3, 0.5, 0.5),
+    vec3(0.4, 0.7, 0.9),
+    vec3(0.1, 0.7, 0.9),
+    vec3(0.0, 0.1, 0.3),
+    vec3(0.9, 0.6, 0.5),
+  ]
+
+  known = made(box(3.0, 4.0, 5.0), places.map(at => atom_at(1, at)))
+  predicted = made(box(4.0, 5.0, 3.0), places.map(at => atom_at(1, vec3(at.y, at.z, at.x))))
+  expect screen([predicted], [known], loosened(0.5))[0].verdict() == :matched
+}
+
 type Stretch = squeezed | kept | stretched
 
 test "a repeat that's shaken and strained to the limit is found, whatever the options" (
