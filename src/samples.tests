@@ -64,14 +64,28 @@ pub fn random_structure(edit rng: Rng) -> Structure {
   var atoms = List<Atom>()
   for _ in 0..1 + rng.below(6) {
     position = random_vector(edit rng)
-    if atoms.all(
-      atom => cell.apply((atom.position() - position).map(n => n - n.round())).length() > 1.5
-    ) {
+    if is_clear(cell, atoms, position, 1.5) {
       atoms.push(atom_at(if rng.chance(0.5) { 8 } else { 14 }, position))
     }
   }
 
   made(cell, atoms)
+}
+
+// Up to eight hydrogen atoms, which may be as close as in a molecule.
+pub fn crowded_structure(edit rng: Rng) -> Structure {
+  cell = random_structure(edit rng).cell * 0.5
+  var atoms = List<Atom>()
+  for _ in 0..1 + rng.below(8) {
+    position = random_vector(edit rng)
+    if is_clear(cell, atoms, position, 0.7) { atoms.push(atom_at(1, position)) }
+  }
+
+  made(cell, atoms)
+}
+
+fn is_clear(cell: Cell, atoms: [Atom], position: Vector, gap: F64) -> Bool {
+  atoms.all(atom => cell.apply((atom.position() - position).map(n => n - n.round())).length() > gap)
 }
 
 // Moves the origin exactly, and writes some atoms in a neighboring cell.

@@ -1,9 +1,11 @@
 import random { Rng }
 import vectors { vec3 }
 import ./cells { Cell }
+import ./integers { Basis, steps }
 import ./samples {
-  SmallBasis, atom_at, box, diagonal, disguised, face_centered, made, pulled_apart,
-  random_structure, reordered, repeated, rock_salt, shaken, shifted, turned, usual, with_cell,
+  SmallBasis, atom_at, box, crowded_structure, diagonal, disguised, face_centered, made,
+  pulled_apart, random_structure, reordered, repeated, rock_salt, shaken, shifted, turned, usual,
+  with_cell,
 }
 import ./transformations { Tolerance }
 
@@ -76,6 +78,18 @@ test "hydrogen with its axes reordered matches itself at a loose tolerance" {
   known = made(box(3.0, 4.0, 5.0), places.map(at => atom_at(1, at)))
   predicted = made(box(4.0, 5.0, 3.0), places.map(at => atom_at(1, vec3(at.y, at.z, at.x))))
   expect screen([predicted], [known], loosened(0.5))[0].verdict() == :matched
+}
+
+test "an exact copy of a crowded crystal is shown as exact, at any tolerance" (seed: u32) {
+  var rng = random.new(seed)
+  for _ in 0..10 {
+    original = crowded_structure(edit rng)
+    axes = Basis { a: steps(0, 1, 0), b: steps(0, 0, 1 + rng.below(2)), c: steps(1, 0, 0) }
+    predicted = disguised(original, axes, edit rng)
+    known = disguised(original, diagonal(1 + rng.below(2), 1, 1), edit rng)
+    found = screen([predicted], [known], loosened(0.001 + rng.float() * 0.999))[0].findings
+    expect found.map(one => (one.closeness, one.distance.round_to(2))) == [(:matched, 0.0)]
+  }
 }
 
 type Stretch = squeezed | kept | stretched
