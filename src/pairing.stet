@@ -45,9 +45,12 @@ pub fn Overlay.best_pairing(self, limit: F64) -> Pairing? {
     widest = limit_after(best, limit) else break
     pairing = @pairing_at(target, widest) else continue
 
-    // The partners of the anchor's other copies would give this pairing again.
-    for link in pairing.links {
-      if link.predicted.atom == @predicted.anchors[0] { is_tried[link.partner.placed.atom] = true }
+    // The atoms that the anchor's other copies land on would give this pairing again. Their
+    // partners might not, since crowded atoms can be paired with one that's farther away.
+    for cell in @copies {
+      landed = @landing(Placed { atom: @predicted.anchors[0], cell }, @shift_onto(target))
+      twin = @reference.grid.nearest(landed, 2.0 * widest) else panic("each copy has a partner")
+      is_tried[twin.placed.atom] = true
     }
 
     if pairing.distance <= widest { best = pairing }
@@ -68,8 +71,7 @@ pub fn limit_after(best: Pairing?, limit: F64) -> F64? {
 // Puts the predicted crystal's first anchor on `target`, and pairs the rest. If some shift brings
 // every pair within `limit`, then this one brings them within twice that. The result may be wider.
 pub fn Overlay.pairing_at(self, target: Int, limit: F64) -> Pairing? {
-  anchor = @predicted.spots[@predicted.anchors[0]]
-  shift = @reference.spots[target].position - @to_reference.apply(anchor.position)
+  shift = @shift_onto(target)
   reach = 2.0 * limit
 
   var links = List<Link>()
@@ -89,6 +91,11 @@ pub fn Overlay.pairing_at(self, target: Int, limit: F64) -> Pairing? {
     shift: shift + cells.inverse(@reference.cell).apply(ball.center),
     distance: ball.radius,
   }
+}
+
+fn Overlay.shift_onto(self, target: Int) -> Vector {
+  anchor = @predicted.spots[@predicted.anchors[0]]
+  @reference.spots[target].position - @to_reference.apply(anchor.position)
 }
 
 fn Overlay.landing(self, placed: Placed, shift: Vector) -> Spot {
