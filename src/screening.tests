@@ -92,6 +92,21 @@ test "an exact copy of a crowded crystal is shown as exact, at any tolerance" (s
   }
 }
 
+test "two slightly shaken repeats of graphite match at a loose tolerance" {
+  hexagon = Cell { x: vec3(2.46, 0.0, 0.0), y: vec3(-1.23, 2.1304, 0.0), z: vec3(0.0, 0.0, 6.7) }
+  graphite = made(hexagon, [
+    atom_at(6, vec3(0.0, 0.0, 0.25)),
+    atom_at(6, vec3(0.0, 0.0, 0.75)),
+    atom_at(6, vec3(1.0 / 3.0, 2.0 / 3.0, 0.25)),
+    atom_at(6, vec3(2.0 / 3.0, 1.0 / 3.0, 0.75)),
+  ])
+
+  var rng = random.new(9)
+  predicted = shaken(repeated(graphite, diagonal(3, 3, 1)), 0.01, edit rng)
+  known = shaken(repeated(graphite, diagonal(2, 2, 1)), 0.01, edit rng)
+  expect screen([predicted], [known], loosened(each(0.1, 0.4)))[0].verdict() == :matched
+}
+
 type Stretch = squeezed | kept | stretched
 
 test "a repeat that's shaken and strained to the limit is found, whatever the options" (
