@@ -107,6 +107,17 @@ test "two slightly shaken repeats of graphite match at a loose tolerance" {
   expect screen([predicted], [known], loosened(each(0.1, 0.4)))[0].verdict() == :matched
 }
 
+test "shaken repeats of a crowded crystal match at every looser tolerance" (seed: u32) {
+  var rng = random.new(seed)
+  original = crowded_structure(edit rng)
+  noise = rng.float() * 0.05
+  predicted = shaken(repeated(original, diagonal(3, 1, 1)), noise, edit rng)
+  known = shaken(repeated(original, diagonal(1, 2, 1)), noise, edit rng)
+  for distance in [0.1, 0.2, 0.3, 0.5, 0.7, 1.0] {
+    expect screen([predicted], [known], loosened(distance))[0].verdict() == :matched
+  }
+}
+
 type Stretch = squeezed | kept | stretched
 
 test "a repeat that's shaken and strained to the limit is found, whatever the options" (
