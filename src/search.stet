@@ -25,8 +25,19 @@ pub data Prepared { crystal: Crystal, tiles: List<Tile> }
 
 pub fn prepare(cell: Cell, sites: [Site], settings: Settings) -> Prepared {
   crystal = Crystal.new(cell, sites)
-  limits = [exact, repeat_limit(settings.close), repeat_limit(settings.near)]
-  Prepared { tiles: tiles.tiles_of(crystal, limits), crystal }
+  Prepared { tiles: tiles.tiles_of(crystal, repeat_limits(settings)), crystal }
+}
+
+// A wide limit can take a chance likeness for a repeat, and so hide the true tile. These narrower
+// ones, in Å, find it first.
+const rungs = [exact, 0.1, 0.2, 0.4, 0.8, 1.6]
+
+fn repeat_limits(settings: Settings) -> List<F64> {
+  widest = repeat_limit(settings.near)
+  var limits = rungs.filter(rung => rung < widest) + [repeat_limit(settings.close), widest]
+  limits.sort_by(limit => limit)
+  limits.dedup()
+  limits
 }
 
 // If each atom is within some distance of a repeating crystal, it repeats to within twice that.
