@@ -90,17 +90,19 @@ def strained(rng, crystal, most):
     return {**crystal, "cell": [[n * f for n, f in zip(row, factors)] for row in crystal["cell"]]}
 
 
-def run(*arguments):
+def run(*arguments, seconds=None):
     command = [os.environ["PROGRAM"], *arguments]
-    return subprocess.run(command, check=True, stdout=subprocess.PIPE).stdout.decode().splitlines()
+    done = subprocess.run(command, check=True, stdout=subprocess.PIPE, timeout=seconds)
+    return done.stdout.decode().splitlines()
 
 
-def screen(references, predictions):
+def screen(references, predictions, seconds=None):
     """Runs the built program, and returns its entries."""
     for name, crystals in [("known.jsonl", references), ("predicted.jsonl", predictions)]:
         with open(name, "w") as file:
             file.writelines(json.dumps(crystal) + "\n" for crystal in crystals)
-    entries = [json.loads(line) for line in run("known.jsonl", "predicted.jsonl", "--json")]
+    lines = run("known.jsonl", "predicted.jsonl", "--json", seconds=seconds)
+    entries = [json.loads(line) for line in lines]
     assert [entry["id"] for entry in entries] == [crystal["id"] for crystal in predictions]
     return entries
 

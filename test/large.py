@@ -30,3 +30,11 @@ entries = screen([copper], predictions)
 assert [entry["verdict"] for entry in entries] == ["match", "match", "no match found"]
 for crystal, entry in zip(predictions[:2], entries):
     check_finding(crystal, copper, entry["findings"][0])
+
+# A cell that was written in nanometers is a thousand times too dense to be worth a look.
+carbon = random_crystal(rng, "carbon", ["C"] * 300)
+collapsed = {**carbon, "id": "collapsed", "cell": [[n / 10 for n in axis] for axis in carbon["cell"]]}
+[entry] = screen([carbon, collapsed], [carbon], seconds=20)
+assert (entry["verdict"], entry["same_composition"], entry["compared"]) == ("match", 2, 1)
+[entry] = screen([carbon], [collapsed], seconds=20)
+assert (entry["verdict"], entry["same_composition"], entry["compared"]) == ("no match found", 1, 0)
