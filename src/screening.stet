@@ -44,6 +44,9 @@ fn prepare_references(
   settings: Settings,
 ) -> Map<Ratio, List<Subject>> {
   claim every structure in predicted { covers(result, structure, references, settings) }
+  claim every _, group in result {
+    every known in group { is_close_to_any(predicted, known.structure, settings) }
+  }
 
   wanted = Set.of(parallel.map(predicted, structure => ratio(structure.atoms)))
   subjects = parallel.map(references, reference => subject_if_wanted(reference, wanted, settings))
@@ -116,6 +119,13 @@ fn compare_with_each(predicted: Structure, candidates: [Subject], settings: Sett
   }
 
   claim is_ranked(result.findings)
+
+  // Preparing a cell that has collapsed is slow.
+  claim before Subject.new(_, _) {
+    any candidate in candidates {
+      volumes_are_close(predicted, candidate.structure, settings.near.strain)
+    }
+  }
 
   var screening = Screening {
     findings: [],

@@ -87,6 +87,10 @@ spec fn volumes_are_close(first: Structure, second: Structure, strain: F64) -> B
   max(growth, 1.0 / growth) <= (1.0 + strain + 1e-6).powi(3)
 }
 
+spec fn is_close_to_any(predicted: [Structure], reference: Structure, settings: Settings) -> Bool {
+  any one in predicted { volumes_are_close(one, reference, settings.near.strain) }
+}
+
 // The groups hold only the collection's references, and among them all with the prediction's ratio.
 spec fn covers(
   by_ratio: Map<Ratio, List<Subject>>,
