@@ -33,11 +33,25 @@ pub fn screen(
   }
 
   by_ratio = prepare_references(predicted, references, settings)
+  counts = count_ratios(references)
   collection: ProofOnly<List<Structure>> = proof_only(references)
-  parallel.map(predicted, structure => screen_one(structure, by_ratio, collection, settings))
+  parallel.map(
+    predicted,
+    structure => screen_one(structure, by_ratio, counts, collection, settings),
+  )
 }
 
-// Only the references that share a ratio with some prediction are worth preparing.
+fn count_ratios(references: [Structure]) -> Map<Ratio, Int> {
+  var counts = Map<Ratio, Int>()
+  for key in take parallel.map(references, reference => ratio(reference.atoms)) {
+    counts.increment(key)
+  }
+
+  counts
+}
+
+// Only the references that some prediction will be compared with are worth preparing. One whose
+// cell has collapsed can take minutes.
 fn prepare_references(
   predicted: [Structure],
   references: [Structure],
@@ -48,13 +62,17 @@ fn prepare_references(
     every known in group { is_close_to_any(predicted, known.structure, settings) }
   }
 
-  wanted = Set.of(parallel.map(predicted, structure => ratio(structure.atoms)))
+  wanted = grouped_by_ratio(predicted)
   subjects = parallel.map(references, reference => subject_if_wanted(reference, wanted, settings))
   var by_ratio = Map<Ratio, List<Subject>>()
   spec prepared = subjects
   for at, subject in take subjects {
     invariant every _, group in by_ratio {
       every known in group { is_one_of(known, references, settings) }
+    }
+
+    invariant every _, group in by_ratio {
+      every known in group { is_close_to_any(predicted, known.structure, settings) }
     }
 
     invariant every done in 0..at {
@@ -68,19 +86,46 @@ fn prepare_references(
   by_ratio
 }
 
-fn subject_if_wanted(reference: Structure, wanted: Set<Ratio>, settings: Settings) -> Subject? {
+fn grouped_by_ratio(structures: [Structure]) -> Map<Ratio, List<Structure>> {
+  claim every structure in structures { is_grouped(structure, result) }
+  claim every _, group in result {
+    every one in group {
+      any structure in structures { identical(one, structure) }
+    }
+  }
+
+  var groups = Map<Ratio, List<Structure>>()
+  for at, structure in structures {
+    invariant every done in structures[..at] { is_grouped(done, groups) }
+
+    groups.get_or_insert(ratio(structure.atoms), []).push(structure)
+  }
+
+  groups
+}
+
+fn subject_if_wanted(
+  reference: Structure,
+  wanted: Map<Ratio, List<Structure>>,
+  settings: Settings,
+) -> Subject? {
   claim if result is some(subject) {
     identical(subject.structure, reference) and subject.is_ready(settings)
   }
 
-  claim (result is not none) == any key in wanted { key == lowest_terms(reference.atoms) }
+  claim (result is not none) == any key, alike in wanted {
+    key == lowest_terms(reference.atoms) and is_close_to_any(alike, reference, settings)
+  }
 
-  if wanted.has(ratio(reference.atoms)) { Subject.new(reference, settings) } else { none }
+  alike = try wanted.get(ratio(reference.atoms))
+  if not alike.any(one => is_close_in_volume(one, reference, settings)) { return none }
+  Subject.new(reference, settings)
 }
 
 fn screen_one(
   predicted: Structure,
   by_ratio: Map<Ratio, List<Subject>>,
+  counts: Map<Ratio, Int>,
   references: ProofOnly<List<Structure>>,
   settings: Settings,
 ) -> Screening {
@@ -97,12 +142,18 @@ fn screen_one(
     composition.equal_shares_have_equal_terms(predicted.atoms, reference.atoms)
   }
 
-  candidates =
-    by_ratio.get(ratio(predicted.atoms)) else return compare_with_each(predicted, [], settings)
-  compare_with_each(predicted, candidates, settings)
+  key = ratio(predicted.atoms)
+  count = counts.get(key) else 0
+  candidates = by_ratio.get(key) else return compare_with_each(predicted, [], count, settings)
+  compare_with_each(predicted, candidates, count, settings)
 }
 
-fn compare_with_each(predicted: Structure, candidates: [Subject], settings: Settings) -> Screening {
+fn compare_with_each(
+  predicted: Structure,
+  candidates: [Subject],
+  same_composition: Int,
+  settings: Settings,
+) -> Screening {
   proved require every candidate in candidates { candidate.is_ready(settings) }
   claim every finding in result.findings {
     any candidate in candidates {
@@ -127,15 +178,9 @@ fn compare_with_each(predicted: Structure, candidates: [Subject], settings: Sett
     }
   }
 
-  var screening = Screening {
-    findings: [],
-    same_composition: candidates.size,
-    compared: 0,
-    is_complete: true,
-  }
-
+  var screening = Screening { findings: [], same_composition, compared: 0, is_complete: true }
   if not candidates.any(reference => is_close_in_volume(predicted, reference.structure, settings)) {
-    return screening  // This saves preparing a cell that has collapsed, which is slow.
+    return screening
   }
 
   subject = Subject.new(predicted, settings)

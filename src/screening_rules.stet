@@ -91,7 +91,8 @@ spec fn is_close_to_any(predicted: [Structure], reference: Structure, settings: 
   any one in predicted { volumes_are_close(one, reference, settings.near.strain) }
 }
 
-// The groups hold only the collection's references, and among them all with the prediction's ratio.
+// The groups hold only the collection's references, and among them all that have the prediction's
+// ratio and are close to it in volume.
 spec fn covers(
   by_ratio: Map<Ratio, List<Subject>>,
   predicted: Structure,
@@ -102,7 +103,8 @@ spec fn covers(
     every known in group { is_one_of(known, references, settings) }
   }
     and every reference in references {
-      if lowest_terms(reference.atoms) == lowest_terms(predicted.atoms) {
+      if lowest_terms(reference.atoms) == lowest_terms(predicted.atoms)
+          and volumes_are_close(predicted, reference, settings.near.strain) {
         is_filed(reference, by_ratio)
       }
     }
@@ -116,6 +118,12 @@ spec fn is_filed(reference: Structure, by_ratio: Map<Ratio, List<Subject>>) -> B
   any key, group in by_ratio {
     key == lowest_terms(reference.atoms)
       and any known in group { identical(known.structure, reference) }
+  }
+}
+
+spec fn is_grouped(structure: Structure, groups: Map<Ratio, List<Structure>>) -> Bool {
+  any key, group in groups {
+    key == lowest_terms(structure.atoms) and any one in group { identical(one, structure) }
   }
 }
 
