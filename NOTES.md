@@ -6,6 +6,15 @@
 - The spec gives no tolerance. The defaults are 0.1 Å for an atom and 3% for the cell, and three
   times those for a near match. Do they suit the group's calculations?
 - Is a crystal's mirror image new? Here it isn't, since swapping two axes can mirror a cell.
+- Does the group screen dense hydrogen, or want a tolerance of 0.5 Å or more? There the search can
+  miss a pairing that's close to the limit, without a warning. It could warn of crowded atoms, or
+  try every pairing, which would be slower.
+- Should an empty .jsonl file be a problem? Here it holds no structures, so a failed export in the
+  collection's folder goes unnoticed, and no predictions at all give exit code 0.
+- Should a POSCAR with a second block of numbers be refused? After a blank line or a bare `Direct`
+  they're taken for velocities, as in VASP, so a trajectory written that way gives only its first
+  structure.
+- Should a search that was cut short change the exit code or the summary? Only its entry says so.
 
 ## What must always hold
 1. Crystals that match, or nearly match, have exactly the same whole-number ratio of elements.

@@ -61,10 +61,12 @@ atoms of at most `--max-repeat` of the other. So a plain repeat is found however
 
 "No match found" isn't a proof that a crystal is new. The search can miss a pairing where atoms of
 one element are within about four times the distance that's allowed, which by default is 0.4 Å for
-a match and 1.2 Å for a near match. It says so if it gives up on a needle-shaped cell.
+a match and 1.2 Å for a near match, and it doesn't say when that may have happened. An exact copy is
+found at any tolerance. The search does say so if it gives up on a needle-shaped cell.
 
-On four cores, 10,000 predictions against 150,000 references take about 5 seconds. Two highly
-symmetric cells of 1,000 atoms each can take 10 seconds, and the loosest options are far slower.
+On four cores, 10,000 predictions against 150,000 references take 5 to 20 seconds. Two highly
+symmetric cells of 1,000 atoms each can take 10 seconds. Looser options are far slower: at
+`--tolerance 0.3`, two cells of 200 carbon atoms can take half a minute.
 
 ## What's proved, checked and tested
 
@@ -73,7 +75,8 @@ symmetric cells of 1,000 atoms each can take 10 seconds, and the loosest options
   the two have exactly the same ratio of elements.
 - Narrowing by composition loses nothing. Every reference that's close in volume per atom, and that
   the search would pair with the prediction, is listed. Matches come first, then the closest to
-  three decimal places, and the verdict is the best of them.
+  three decimal places, and the verdict is the best of them. The proof tells references apart by
+  name, so it doesn't count those that share one.
 - Reordering the atoms or shifting the origin of any predictions and references changes no verdict.
   That holds for a Cartesian POSCAR too. It starts from the numbers as they were read, which is to
   15 places, or 24 if they're Cartesian. So it doesn't cover a shift that has more places, or that
@@ -95,10 +98,11 @@ any of the program's arithmetic, and the check is proved to imply them. The pair
 exact whole numbers, but the distance and the strain are formulas in floating point.
 
 **Only tested:**
-- That the search finds the matches that exist, as with other axes or a repeated cell. One that
-  found nothing would meet every proof above.
+- That the search finds the matches that exist, as with other axes, a repeated cell or an exact
+  copy. One that found nothing would meet every proof above.
 - That narrowing by volume loses no match.
 - That those floating-point formulas are the true distance and strain. Scripts recheck the printed
   transformations in exact fractions, on cells up to the longest and flattest that can be read.
-- Reading the options and a file's numbers, converting Cartesian positions to the right fractions,
-  and the words and numbers in an entry or a message.
+- That the screening is given the tolerances you chose, and the first argument as its collection.
+- Reading a file's numbers, converting Cartesian positions to the right fractions, and the words and
+  numbers in an entry or a message, such as how many references were compared.
