@@ -163,3 +163,50 @@ test "a failed read or write never makes a known crystal new, or goes unsaid" wi
     }
   })
 }
+
+const caesium_chloride = `{"id":"CsCl","cell":[[4.12,0,0],[0,4.12,0],[0,0,4.12]],"atoms":[["Cs",0,0,0],["Cl",0.5,0.5,0.5]]}`
+
+fn exact_match(name: Str) -> Text {
+  """
+    {name} (ClCs): match
+      match with CsCl: atoms within 0.000 Å, strain 0.00%
+        axes (a, b, c) -> (a, b, c), shift (0.0000, 0.0000, 0.0000), 2 pairs
+
+    """
+}
+
+test "an empty file in the collection's folder stops the screening" with scenarios {
+  with_tool(() => {
+    write_file("known/halides.jsonl", caesium_chloride)
+    write_file("known/oxides.jsonl", "")
+    write_file("run.jsonl", caesium_chloride)
+    expect run_command("known run.jsonl") == CommandResult {
+      exit_code: 2,
+      stderr: """
+        crystal-new: known/oxides.jsonl: the file is empty, or has only blank lines
+        crystal-new: nothing was screened, because the reference collection can't all be read
+
+        """,
+    }
+  })
+}
+
+test "an empty file or folder of predictions is unreadable, and the rest are screened"
+    with scenarios {
+  with_tool(() => {
+    write_file("known.jsonl", caesium_chloride)
+    write_file("blank.jsonl", "\n  \n")
+    write_file("runs/.keep", "")
+    write_file("run.jsonl", caesium_chloride.replace("CsCl", "run"))
+    expect run_command("known.jsonl blank.jsonl runs run.jsonl") == CommandResult {
+      exit_code: 1,
+      stdout: exact_match("run"),
+      stderr: """
+        crystal-new: blank.jsonl: the file is empty, or has only blank lines
+        crystal-new: runs: the folder is empty, or has only hidden files
+        crystal-new: 1 matched, 0 nearly matched, 0 with no match found, 2 unreadable
+
+        """,
+    }
+  })
+}
