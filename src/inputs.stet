@@ -11,6 +11,9 @@ pub data Batch { structures: List<Structure> = [], problems: List<Text> = [] }
 // A folder stands for everything in it that isn't hidden. Nothing is skipped for its name's sake,
 // since a structure in a format that can't be read has to be reported.
 pub fn Batch.add(edit self, path: Path, name: Str) {
+  // Whatever is named gives a structure or a problem.
+  claim @size() > (old self).size()
+
   found = io.stat(path) catch e { return @problems.push(e.unquoted()) }
   if found?.kind is not some(:folder) { return @add_file(path, name) }
 
@@ -23,7 +26,8 @@ pub fn Batch.add(edit self, path: Path, name: Str) {
 }
 
 fn Batch.add_file(edit self, path: Path, name: Str) {
-  // A file gives a structure or a problem, unless it's JSON Lines, where each line does.
+  // Every file gives a structure or a problem, and only JSON Lines gives more than one.
+  claim @size() > (old self).size()
   claim @size() == (old self).size() + 1 or Batch.add_json_lines called
 
   contents = io.read(path) catch e { return @problems.push(e.unquoted()) }
