@@ -9,8 +9,6 @@
 - Does the group screen dense hydrogen, or want a tolerance of 0.5 Å or more? There the search can
   miss a pairing that's close to the limit, without a warning. It could warn of crowded atoms, or
   try every pairing, which would be slower.
-- Should an empty .jsonl file be a problem? Here it holds no structures, so a failed export in the
-  collection's folder goes unnoticed, and no predictions at all give exit code 0.
 - Should a POSCAR with a second block of numbers be refused? After a blank line or a bare `Direct`
   they're taken for velocities, as in VASP, so a trajectory written that way gives only its first
   structure.
@@ -23,7 +21,8 @@
    the tolerance.
 4. A known crystal isn't called new because its axes are reordered or its cell is repeated.
 5. Narrowing by composition and volume never throws away a reference that would have matched.
-6. A crystal that couldn't be read is never passed over in silence.
+6. A crystal that couldn't be read is never passed over in silence, and nor is an empty file or
+   folder.
 
 ## Other rules
 - Every reference that matches or nearly matches is listed: matches first, then by distance, then by
@@ -43,7 +42,7 @@
   Only velocities may follow a POSCAR's atoms, so an XDATCAR with several structures is refused.
 - Everything in a folder is read, except names that start with a dot. A folder inside it, or a link
   that leads out of it, is reported as unreadable.
-- The summary and all problems go to standard error. A file that can't be read counts as one
-  unreadable prediction.
+- The summary and all problems go to standard error. A file or a folder that's empty or can't be
+  read counts as one unreadable prediction.
 - `--tolerance` may be from 0.001 to 1, `--strain` from 0.01 to 10, `--near` from 1 to 4, and
   `--max-repeat` from 1 to 64.

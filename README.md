@@ -30,8 +30,9 @@ The first argument is the collection, and the rest are predictions. Each is a fi
 | `--json` | | Print a line of JSON for each prediction, with its pairs |
 
 The exit code is 0 if everything was screened, whatever the verdicts, and 1 if some predictions
-couldn't be read. It's 2 for a wrong option, or a collection that's empty or can't all be read, and
-then nothing is screened. It's 3 if the report couldn't be written.
+couldn't be read. It's 2 for a wrong option, or a collection that can't all be read, and then
+nothing is screened. It's 3 if the report couldn't be written. A file with no structures, or a
+folder with nothing to read, counts as one that can't be read.
 
 ## Input
 
@@ -82,8 +83,9 @@ symmetric cells of 1,000 atoms each can take 10 seconds. Looser options are far 
   15 places, or 24 if they're Cartesian. So it doesn't cover a shift that has more places, or that
   was rounded as the file was written, or a Cartesian atom that was wrapped back into the cell.
 - Each line of a JSON Lines file that isn't blank, and each POSCAR, gives a structure or a problem.
-  If reading ends with a problem the exit code isn't 0, and a collection with one isn't used.
-  Going through the files and folders, and gathering what they give, is only tested.
+  Each file and each named folder gives at least one or the other, even if it's empty. If reading
+  ends with a problem the exit code isn't 0, and a collection with one isn't used. That every file
+  in a folder is read, and that what they give is gathered unchanged, is only tested.
 - A report that's written in full has one entry for each prediction that was read, in order, made
   from its own findings.
 

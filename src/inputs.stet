@@ -18,10 +18,13 @@ pub fn Batch.add(edit self, path: Path, name: Str) {
   if found?.kind is not some(:folder) { return @add_file(path, name) }
 
   entries = io.list_names(path) catch e { return @problems.push(e.unquoted()) }
-  for entry in entries {
-    if not entry.starts_with(".") {
-      @add_file("{path}/{entry}", "{name.trim_suffix("/")}/{entry}")
-    }
+  shown = entries.filter(entry => not entry.starts_with("."))
+  if shown.is_empty() {
+    @problems.push("{name}: the folder is empty, or has only hidden files")
+  }
+
+  for entry in shown {
+    @add_file("{path}/{entry}", "{name.trim_suffix("/")}/{entry}")
   }
 }
 
@@ -47,11 +50,15 @@ fn Batch.add_file(edit self, path: Path, name: Str) {
 type Parsed = blank | valid(Structure) | invalid(Text)
 
 fn Batch.add_json_lines(edit self, contents: [u8], name: Str) {
-  // Each line that isn't blank gives a structure or a problem.
+  // Each line that isn't blank gives a structure or a problem, and it's a problem if none does.
   claim @size()
-    == (old self).size() + contents.parts('\n').count(line => not line.trim().is_empty())
+    == (old self).size() + max(1, contents.parts('\n').count(line => not line.trim().is_empty()))
 
   lines = contents.split('\n').list()
+  if lines.all(line => line.trim().is_empty()) {
+    return @problems.push("{name}: the file is empty, or has only blank lines")
+  }
+
   for at, parsed in take parallel.map(lines, line => parse_line(line)) {
     invariant @size() == (old self).size() + lines[..at].count(line => not line.trim().is_empty())
 
@@ -63,7 +70,7 @@ fn Batch.add_json_lines(edit self, contents: [u8], name: Str) {
   }
 }
 
-spec fn Batch.size(self) -> Int { @structures.size + @problems.size }
+pub spec fn Batch.size(self) -> Int { @structures.size + @problems.size }
 
 fn parse_line(line: [u8]) -> Parsed {
   claim (result is :blank) == line.trim().is_empty()

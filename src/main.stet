@@ -51,6 +51,8 @@ fn tell(message: Str) {
 }
 
 fn read_all(files: [cli.File]) -> Batch {
+  claim result.size() >= files.size
+
   var batch = Batch {}
   for file in files { batch.add(file.path(), file.text()) }
   for problem in batch.problems { tell(problem) }
@@ -107,9 +109,8 @@ fn main() -> u8 {
 
   // A reference that went missing would make a known crystal look new.
   references = read_all([options.reference])
-  if not references.problems.is_empty() or references.structures.is_empty() {
-    state = if references.problems.is_empty() { "is empty" } else { "can't all be read" }
-    tell("nothing was screened, because the reference collection {state}")
+  if not references.problems.is_empty() {
+    tell("nothing was screened, because the reference collection can't all be read")
     return 2
   }
 
