@@ -210,3 +210,28 @@ test "an empty file or folder of predictions is unreadable, and the rest are scr
     }
   })
 }
+
+test "a trajectory is refused, and a CONTCAR with all its velocities is read" with scenarios {
+  with_tool(() => {
+    first = "CsCl\n1\n4.12 0 0\n0 4.12 0\n0 0 4.12\nCs Cl\n1 1\nDirect\n0 0 0\n0.5 0.5 0.5\n"
+    lattice =
+      "Lattice velocities and vectors\n1\n0 0 0\n0 0 0\n0 0 0\n4.12 0 0\n0 4.12 0\n0 0 4.12\n"
+    velocities = "\n0.1E-02 0 0\n0 0.2E-02 0\n"
+    predictor = "\n1\n2.0\n0.1E+01 0.0 0.0 0.0\n0 0 0\n0.5 0.5 0.5\n" + "0 0 0\n".repeat(4)
+    write_file("known.jsonl", caesium_chloride)
+    write_file("headed.vasp", first + "Direct\n0 0 0\n0.5 0.5 0.3\nDirect\n0 0 0\n0.5 0.5 0.1\n")
+    write_file("spaced.vasp", first + "\n0 0 0\n0.5 0.5 0.3\n\n0 0 0\n0.5 0.5 0.1\n")
+    write_file("CONTCAR", first + lattice + velocities + predictor)
+    reason = "there is more than one block of velocities or positions after the atoms"
+    expect run_command("known.jsonl headed.vasp spaced.vasp CONTCAR") == CommandResult {
+      exit_code: 1,
+      stdout: exact_match("CONTCAR"),
+      stderr: """
+        crystal-new: headed.vasp: read as a POSCAR: line 15: {reason}
+        crystal-new: spaced.vasp: read as a POSCAR: line 15: {reason}
+        crystal-new: 1 matched, 0 nearly matched, 0 with no match found, 2 unreadable
+
+        """,
+    }
+  })
+}
