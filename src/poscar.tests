@@ -102,6 +102,48 @@ test "a trajectory's later structures aren't taken for velocities" {
     == "line 11: there is more after the last atom that was counted"
 }
 
+table Break | text: Str {
+  blank     | ""
+  spaces    | " \t"
+  comment   | "# next"
+  direct    | "Direct"
+  cartesian | " CARTESIAN "
+}
+
+table Row    | text: Str {
+  whole      | "0 0 0"
+  scientific | "  -0.1E-02 .5 0.25"
+  labeled    | "0.5 0.25 0.5 Cl"
+  flagged    | "0.5 0.25 0.5 T T F"
+}
+
+data Frame { first: Break, more: Break?, rows: [Row; 2] }
+
+fn Frame.lines(self) -> Text {
+  more = if @more is some(line) { "\n{line.text}" } else { "" }
+  "\n{@first.text}{more}\n{@rows[0].text}\n{@rows[1].text}"
+}
+
+test "whatever sets frames apart, only one can pass for velocities" (
+  frames: List<Frame>,
+  has_lattice: Bool,
+  has_predictor: Bool,
+  ending: Break,
+) {
+  var file: Text = direct
+  if has_lattice {
+    file.add("\nLattice velocities and vectors\n1" + "\n0 0 0".repeat(6))
+  }
+
+  for frame in frames { file.add(frame.lines()) }
+  if has_predictor {
+    file.add("\n\n1\n2.0\n0.1E+01 0.0 0.0 0.0" + "\n0 0 0".repeat(6))
+  }
+
+  file.add("\n{ending.text}\n")
+  expect (refusal(file) == "accepted") == (frames.size <= 1)
+}
+
 test "a damaged file is read or refused, and never panics" (at: u8, byte: u8?, is_cartesian: Bool) {
   var damaged = copy direct.replace("Direct", if is_cartesian { "Cart" } else { "Direct" }).bytes
   place = Int(at) % damaged.size
