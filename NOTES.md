@@ -9,9 +9,6 @@
 - Does the group screen dense hydrogen, or want a tolerance of 0.5 Å or more? There the search can
   miss a pairing that's close to the limit, without a warning. It could warn of crowded atoms, or
   try every pairing, which would be slower.
-- Should a POSCAR with a second block of numbers be refused? After a blank line or a bare `Direct`
-  they're taken for velocities, as in VASP, so a trajectory written that way gives only its first
-  structure.
 - Should a search that was cut short change the exit code or the summary? Only its entry says so.
 
 ## What must always hold
@@ -40,6 +37,7 @@
   24 before they're converted, and are refused under a scale of over 10^12.
 - A file is JSON Lines if its name ends in .jsonl or it starts with `{`, and otherwise a POSCAR.
   Only velocities may follow a POSCAR's atoms, so an XDATCAR with several structures is refused.
+  There a line with only a comment counts as blank.
 - Everything in a folder is read, except names that start with a dot. A folder inside it, or a link
   that leads out of it, is reported as unreadable.
 - The summary and all problems go to standard error. A file or a folder that's empty or can't be

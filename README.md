@@ -41,6 +41,11 @@ cell's rows are its axes in Å, and positions are fractional. Other fields are i
 
     {"id": "CsCl", "cell": [[4.12,0,0], [0,4.12,0], [0,0,4.12]], "atoms": [["Cs",0,0,0], ["Cl",0.5,0.5,0.5]]}
 
+A POSCAR holds one structure. After its atoms, a block of velocities begins wherever a line that
+starts with three numbers comes straight after a blank line, `Direct` or `Cartesian`. A file with
+more than one such block is a trajectory, and is refused. A single further frame can't be told from
+velocities, so of two frames written that way only the first is read.
+
 ## Reading a transformation
 
 `axes (…) -> (…)` gives new axes for the prediction and for the reference, each in terms of its own

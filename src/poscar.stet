@@ -65,8 +65,11 @@ fn Reader.words(edit self, what: Str) -> List<Text> {
 }
 
 fn Reader.vector(edit self, what: Str) -> Vector {
-  numbers = @words(what).first_items(3).filter_map(word => word.to_float())
-  [x, y, z] = numbers else fail expected(what)
+  leading_vector(@words(what)) else fail expected(what)
+}
+
+fn leading_vector(words: [Text]) -> Vector? {
+  [x, y, z] = words.first_items(3).filter_map(word => word.to_float()) else return none
   vec3(x, y, z)
 }
 
@@ -122,18 +125,30 @@ fn located(element: Element, words: [Text]) -> Located {
   Located { element, point: cartesian.parse_point(x, y, z) else fail expected("a position") }
 }
 
-const velocity_headings: List<Text> = ["", "cartesian", "direct", "lattice velocities and vectors"]
+const block_headings: List<Text> = ["", "cartesian", "direct"]
 
 // Velocities may follow, after a blank line or a heading. An uncounted atom or a second structure
-// mustn't be passed over, and an XDATCAR starts each of its structures with "Direct configuration".
+// mustn't be passed over. An XDATCAR starts each of its structures with "Direct configuration", and
+// other trajectories write theirs just like velocities, of which a CONTCAR has only one block.
 fn Reader.check_rest(edit self) {
-  var is_past_atoms = false
+  var is_past_atoms = false, is_after_heading = false, has_block = false
   while @done < @lines.size {
     words = @words("velocities")
-    if velocity_headings.has(words.join(" ").lower_ascii()) {
+    line = words.join(" ").lower_ascii()
+    if block_headings.has(line) or line == "lattice velocities and vectors" {
       is_past_atoms = true
     } else if not is_past_atoms or words[0].to_float() is none {
       fail Invalid { reason: "there is more after the last atom that was counted" }
+    } else if is_after_heading and leading_vector(words) is not none {
+      if has_block {
+        fail Invalid {
+          reason: "there is more than one block of velocities or positions after the atoms",
+        }
+      }
+
+      has_block = true
     }
+
+    is_after_heading = block_headings.has(line)
   }
 }
