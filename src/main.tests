@@ -84,13 +84,21 @@ test "a name can't forge a line of the report" with scenarios {
   })
 }
 
-test "a search that was cut short says so" with scenarios {
+const needle =
+  `{"id":"needle","cell":[[2,0,0],[0,2,0],[0,0,2000]],"atoms":[["C",0,0,0],["O",0,0,0.1]]}`
+
+test "a search that was cut short says so, in its entry and in the summary" with scenarios {
   with_tool(() => {
-    needle =
-      `{"id":"needle","cell":[[2,0,0],[0,2,0],[0,0,2000]],"atoms":[["C",0,0,0],["O",0,0,0.1]]}`
     write_file("one.jsonl", needle)
     write_file("other.jsonl", needle.replace("0.1", "0.2"))
-    expect run_command("one.jsonl other.jsonl").stdout.contains("the search was cut short")
+    expect run_command("one.jsonl other.jsonl") == CommandResult {
+      stdout: """
+        needle (CO): no match found (compared with 1 reference)
+          the search was cut short: some cells fit together in too many ways to try
+
+        """,
+      stderr: "crystal-new: 0 matched, 0 nearly matched, 1 with no match found, 1 cut short\n",
+    }
   })
 }
 
