@@ -1,0 +1,30 @@
+import ./samples { rock_salt, usual }
+
+data Drawn { verdict: Closeness?, is_complete: Bool }
+
+fn Drawn.screening(self) -> Screening {
+  edge = match @verdict {
+    some(:matched) => 5.0
+    some(:near) => 5.3
+    none => 7.0
+  }
+
+  found = screening.screen([rock_salt(edge)], [rock_salt(5.0)], usual)[0]
+  Screening { ..found, is_complete: @is_complete }
+}
+
+test "the summary counts what the entries say, for any mix of predictions" (
+  drawn: [Drawn?; 4],
+  unreadable: u8,
+) {
+  screenings = drawn.filter_map(one => one.map(some_one => some_one.screening()))
+  entries = screenings.map(one => entry(rock_salt(5.0), one, false))
+  [matched, near, new, cut_short] = [": match", ": near match", ": no match", "was cut short"].map(
+    words => entries.count(text => text.contains(words))
+  ) else panic("there are four")
+
+  var expected = "{matched} matched, {near} nearly matched, {new} with no match found"
+  if unreadable > 0 { expected.add(", {unreadable} unreadable") }
+  if cut_short > 0 { expected.add(", {cut_short} cut short") }
+  expect summary(screenings, unreadable) == expected
+}
