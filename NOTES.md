@@ -9,7 +9,6 @@
 - Does the group screen dense hydrogen, or want a tolerance of 0.5 Å or more? There the search can
   miss a pairing that's close to the limit, without a warning. It could warn of crowded atoms, or
   try every pairing, which would be slower.
-- Should a search that was cut short change the exit code or the summary? Only its entry says so.
 
 ## What must always hold
 1. Crystals that match, or nearly match, have exactly the same whole-number ratio of elements.
@@ -42,5 +41,7 @@
   that leads out of it, is reported as unreadable.
 - The summary and all problems go to standard error. A file or a folder that's empty or can't be
   read counts as one unreadable prediction.
+- The summary ends with how many predictions had a search cut short, if any did. They still count
+  under their verdicts, and don't change the exit code.
 - `--tolerance` may be from 0.001 to 1, `--strain` from 0.01 to 10, `--near` from 1 to 4, and
   `--max-repeat` from 1 to 64.

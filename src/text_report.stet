@@ -91,5 +91,7 @@ pub fn summary(screenings: [Screening], unreadable: Int) -> Text {
   near = screenings.count(screening => screening.verdict() == Closeness.near)
   var text = "{matched} matched, {near} nearly matched, {screenings.size - matched - near} with no match found"
   if unreadable > 0 { text.add(", {unreadable} unreadable") }
+  cut_short = screenings.count(screening => not screening.is_complete)
+  if cut_short > 0 { text.add(", {cut_short} cut short") }
   text
 }
