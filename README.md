@@ -81,8 +81,8 @@ symmetric cells of 1,000 atoms each can take 10 seconds. Looser options are far 
   the two have exactly the same ratio of elements.
 - Narrowing by composition loses nothing. Every reference that's close in volume per atom, and that
   the search would pair with the prediction, is listed. Matches come first, then the closest to
-  three decimal places, and the verdict is the best of them. The proof tells references apart by
-  name, so it doesn't count those that share one.
+  three decimal places, and the verdict is the best of them. There are exactly as many findings as
+  such references, even if they share a name.
 - Reordering the atoms or shifting the origin of any predictions and references changes no verdict.
   That holds for a Cartesian POSCAR too. It starts from the numbers as they were read, which is to
   15 places, or 24 if they're Cartesian. So it doesn't cover a shift that has more places, or that

@@ -243,3 +243,14 @@ test "a trajectory is refused, and a CONTCAR with all its velocities is read" wi
     }
   })
 }
+
+test "references that share a name are each listed" with scenarios {
+  with_tool(() => {
+    write_file("known.jsonl", "{caesium_chloride.replace("4.12", "4.2")}\n{caesium_chloride}")
+    write_file("run.jsonl", caesium_chloride.replace("CsCl", "run"))
+    expect run_command("known.jsonl run.jsonl").stdout
+      == exact_match("run")
+        + "  match with CsCl: atoms within 0.000 Å, strain 1.94%\n"
+        + "    axes (a, b, c) -> (a, b, c), shift (0.0000, 0.0000, 0.0000), 2 pairs\n"
+  })
+}

@@ -26,6 +26,10 @@ pub fn screen(
 ) -> List<Screening> {
   claim result.size == predicted.size
   claim every at, structure in predicted { result[at].is_sound(structure, references, settings) }
+  claim every at, structure in predicted {
+    result[at].findings.size == count_verdicts(structure, references, settings)
+  }
+
   claim every screening in result { is_ranked(screening.findings) }
   claim every at, structure in predicted {
     result[at].lists_every_verdict(structure, references, settings)
@@ -75,15 +79,68 @@ fn prepare_references(
       every known in group { is_close_to_any(predicted, known.structure, settings) }
     }
 
+    invariant every structure in predicted {
+      count_filed(structure, by_ratio, settings)
+        == count_verdicts(structure, references[..at], settings)
+    }
+
     invariant every done in 0..at {
       if prepared[done] is not none { is_filed(references[done], by_ratio) }
     }
 
+    // A reference with a verdict was prepared, and goes in the group that its prediction looks in.
+    prove every structure in predicted {
+      if verdict_for(structure, references[at], settings) is not none {
+        prepared[at] is not none
+          and lowest_terms(references[at].atoms) == lowest_terms(structure.atoms)
+      }
+    } by {
+      composition.equal_shares_have_equal_terms(structure.atoms, references[at].atoms)
+    }
+
+    prove every structure in predicted {
+      count_verdicts(structure, references[..at + 1], settings)
+        == count_verdicts(structure, references[..at], settings)
+          + if verdict_for(structure, references[at], settings) is none { 0 } else { 1 }
+    }
+
     some(known) = take subject else continue
-    by_ratio.get_or_insert(ratio(known.structure.atoms), []).push(known)
+    prove identical(known.structure, references[at])
+    add_to_group(edit by_ratio, known)
   }
 
   by_ratio
+}
+
+fn add_to_group(edit by_ratio: Map<Ratio, List<Subject>>, take known: Subject) {
+  // It's added once, to its own ratio's group, and nothing else is gained or lost.
+  claim every _, group in by_ratio {
+    every one in group {
+      identical(one, known) or any _, before in old by_ratio {
+        any other in before { identical(one, other) }
+      }
+    }
+  }
+
+  claim is_filed(known.structure, by_ratio)
+  claim every reference: Structure {
+    if is_filed(reference, old by_ratio) { is_filed(reference, by_ratio) }
+  }
+
+  claim every structure: Structure {
+    every settings: Settings {
+      count_filed(structure, by_ratio, settings)
+        == count_filed(structure, old by_ratio, settings)
+          + if lowest_terms(known.structure.atoms) == lowest_terms(structure.atoms)
+              and verdict_for(structure, known.structure, settings) is not none {
+                1
+              } else {
+                0
+              }
+    }
+  }
+
+  by_ratio.get_or_insert(ratio(known.structure.atoms), []).push(known)
 }
 
 fn grouped_by_ratio(structures: [Structure]) -> Map<Ratio, List<Structure>> {
@@ -132,6 +189,7 @@ fn screen_one(
   proved require covers(by_ratio, predicted, references, settings)
   claim result.is_sound(predicted, references, settings) and is_ranked(result.findings)
   claim result.lists_every_verdict(predicted, references, settings)
+  claim result.findings.size == count_verdicts(predicted, references, settings)
   claim result.verdict() == best_verdict(predicted, references, settings)
 
   prove every reference in references {
@@ -144,6 +202,7 @@ fn screen_one(
 
   key = ratio(predicted.atoms)
   count = counts.get(key) else 0
+  prove identical(by_ratio.get(key), by_ratio.get(lowest_terms(predicted.atoms)))
   candidates = by_ratio.get(key) else return compare_with_each(predicted, [], count, settings)
   compare_with_each(predicted, candidates, count, settings)
 }
@@ -169,6 +228,7 @@ fn compare_with_each(
       }
   }
 
+  claim result.findings.size == count_found(predicted, candidates, settings)
   claim is_ranked(result.findings)
 
   // Preparing a cell that has collapsed is slow.
@@ -185,6 +245,7 @@ fn compare_with_each(
 
   subject = Subject.new(predicted, settings)
   for at, reference in candidates {
+    invariant screening.findings.size == count_found(predicted, candidates[..at], settings)
     invariant every candidate in candidates[..at] {
       verdict_for(predicted, candidate.structure, settings) is none
         or any finding in screening.findings {

@@ -52,6 +52,28 @@ spec fn reports(
     and verdict_for(predicted, reference, settings) == finding.closeness
 }
 
+// Names needn't be unique, so it takes a count to say that each reference has a finding of its own.
+pub spec fn count_verdicts(
+  predicted: Structure,
+  references: [Structure],
+  settings: Settings,
+) -> Int {
+  references.count(reference => verdict_for(predicted, reference, settings) is not none)
+}
+
+spec fn count_found(predicted: Structure, candidates: [Subject], settings: Settings) -> Int {
+  candidates.count(known => verdict_for(predicted, known.structure, settings) is not none)
+}
+
+spec fn count_filed(
+  predicted: Structure,
+  by_ratio: Map<Ratio, List<Subject>>,
+  settings: Settings,
+) -> Int {
+  group = by_ratio.get(lowest_terms(predicted.atoms)) else return 0
+  count_found(predicted, group, settings)
+}
+
 // The best that any reference in the whole collection gives.
 pub spec fn best_verdict(
   predicted: Structure,
@@ -102,6 +124,8 @@ spec fn covers(
   every _, group in by_ratio {
     every known in group { is_one_of(known, references, settings) }
   }
+    and count_filed(predicted, by_ratio, settings)
+      == count_verdicts(predicted, references, settings)
     and every reference in references {
       if lowest_terms(reference.atoms) == lowest_terms(predicted.atoms)
           and volumes_are_close(predicted, reference, settings.near.strain) {
