@@ -91,6 +91,7 @@ symmetric cells of 1,000 atoms each can take 10 seconds. Looser options are far 
   Each file and each named folder gives at least one or the other, even if it's empty. If reading
   ends with a problem the exit code isn't 0, and a collection with one isn't used. That every file
   in a folder is read, and that what they give is gathered unchanged, is only tested.
+- The screening is given the tolerances and the `--max-repeat` that you chose.
 - A report that's written in full has one entry for each prediction that was read, in order, made
   from its own findings.
 
@@ -110,6 +111,7 @@ exact whole numbers, but the distance and the strain are formulas in floating po
 - That narrowing by volume loses no match.
 - That those floating-point formulas are the true distance and strain. Scripts recheck the printed
   transformations in exact fractions, on cells up to the longest and flattest that can be read.
-- That the screening is given the tolerances you chose, and the first argument as its collection.
+- That the screening is given the first argument as its collection, and that the search goes no
+  further than `--max-repeat`.
 - Reading a file's numbers, converting Cartesian positions to the right fractions, and the words and
   numbers in an entry or a message, such as how many references were compared.

@@ -89,6 +89,16 @@ fn main() -> u8 {
     }
   }
 
+  // The screening is given the limits that were asked for.
+  claim before screening.screen(_, _, settings) {
+    last cli.read<Options> returned asked
+      and settings.max_repeat == asked.max_repeat
+      and identical(settings.close.distance, asked.tolerance)
+      and identical(settings.close.strain, asked.strain / 100.0)
+      and identical(settings.near.distance, asked.tolerance * asked.near)
+      and identical(settings.near.strain, asked.strain / 100.0 * asked.near)
+  }
+
   // What's printed is the screening of all the predictions that were read.
   claim before print_report(printed, results, _) {
     last read_all returned batch

@@ -254,3 +254,22 @@ test "references that share a name are each listed" with scenarios {
         + "    axes (a, b, c) -> (a, b, c), shift (0.0000, 0.0000, 0.0000), 2 pairs\n"
   })
 }
+
+// The prediction is too distorted to be divided, so the reference has to be doubled.
+test "--max-repeat bounds the search" with scenarios {
+  with_tool(() => {
+    write_file(
+      "known.jsonl",
+      `{"id":"known","cell":[[7.5,0,0],[0,3.1,0],[0,0,3.7]],"atoms":[["Cu",-0.0719,0,0],`
+        + `["Cu",0.2663,0,0],["Cu",0.6889,0,0]]}`,
+    )
+    write_file(
+      "predicted.jsonl",
+      `{"id":"run","cell":[[15.0,0,0],[0,3.1,0],[0,0,3.7]],"atoms":[["Cu",-0.0497,0,0],`
+        + `["Cu",0.1243,0,0],["Cu",0.3307,0,0],["Cu",0.4787,0,0],["Cu",0.6229,0,0],["Cu",0.8271,0,0]]}`,
+    )
+    expect verdict_line("--max-repeat 1", "run")
+      == "run (Cu): no match found (compared with 1 reference)"
+    expect verdict_line(each("--max-repeat 2", ""), "run") == "run (Cu): near match"
+  })
+}
