@@ -273,3 +273,49 @@ test "--max-repeat bounds the search" with scenarios {
     expect verdict_line(each("--max-repeat 2", ""), "run") == "run (Cu): near match"
   })
 }
+
+// Its hydrogen atoms are 1 Å apart along a chain.
+fn hydride(name: Str, lanthanum: F64) -> Text {
+  `{"id":"`
+    + name
+    + `","cell":[[4,0,0],[0,4.6,0],[0,0,5.3]],"atoms":[["La",`
+    + "{lanthanum}"
+    + `,0,0],["H",0,0.3,0.4],["H",0.25,0.3,0.4],["H",0.5,0.3,0.4],["H",0.75,0.3,0.4],`
+    + `["H",0.3,0.7,0.2]]}`
+}
+
+test "a hydride whose metal has moved is found, however it's written" with scenarios {
+  with_tool(() => {
+    rewritten = `{"id":"rewritten","cell":[[4,0,0],[0,4.6,0],[0,0,5.3]],"atoms":[["H",0.4,0.9,0.5],`
+      + `["H",0.85,0.5,0.7],["H",0.6,0.5,0.7],["H",0.35,0.5,0.7],["H",0.1,0.5,0.7],`
+      + `["La",0.24,0.2,0.3]]}`
+    write_file("known.jsonl", hydride("known", 0.0))
+    write_file("runs.jsonl", "{hydride("moved", 0.14)}\n{rewritten}\n{hydride("too far", 0.16)}")
+    expect run_command("known.jsonl runs.jsonl") == CommandResult {
+      stdout: """
+        moved (H5La): near match
+          near match with known: atoms within 0.280 Å, strain 0.00%
+            axes (a, b, c) -> (a, b, c), shift (-0.0700, 0.0000, 0.0000), 6 pairs
+        rewritten (H5La): near match
+          near match with known: atoms within 0.280 Å, strain 0.00%
+            axes (a, b, c) -> (a, b, c), shift (-0.1700, -0.2000, -0.3000), 6 pairs
+        too far (H5La): no match found (compared with 1 reference)
+
+        """,
+      stderr: "crystal-new: 0 matched, 2 nearly matched, 1 with no match found\n",
+    }
+  })
+}
+
+test "a hydride whose metal has moved matches at a looser tolerance" with scenarios {
+  with_tool(() => {
+    write_file("known.jsonl", hydride("known", 0.0))
+    write_file("runs.jsonl", hydride("moved", 0.14))
+    expect run_command("known.jsonl runs.jsonl --tolerance 0.3").stdout == """
+      moved (H5La): match
+        match with known: atoms within 0.280 Å, strain 0.00%
+          axes (a, b, c) -> (a, b, c), shift (-0.0700, 0.0000, 0.0000), 6 pairs
+
+      """
+  })
+}
