@@ -1,11 +1,12 @@
 import random { Rng }
 import vectors { vec3 }
-import ./cells { Cell }
-import ./integers { Basis, steps }
+import ./balls
+import ./cells { Cell, Vector }
+import ./integers { Basis, identity, steps }
 import ./samples {
   SmallBasis, atom_at, box, crowded_structure, diagonal, disguised, face_centered, made,
-  pulled_apart, random_structure, reordered, repeated, rock_salt, shaken, shifted, turned, usual,
-  with_cell,
+  pulled_apart, random_structure, random_vector, reordered, repeated, rock_salt, shaken, shifted,
+  turned, usual, with_cell,
 }
 import ./transformations { Tolerance }
 
@@ -116,6 +117,65 @@ test "shaken repeats of a crowded crystal match at every looser tolerance" (seed
   for distance in [0.1, 0.2, 0.3, 0.5, 0.7, 1.0] {
     expect screen([predicted], [known], loosened(distance))[0].verdict() == :matched
   }
+}
+
+// Tries every way to pair the atoms of two crystals in one box, with its axes as they are. `gaps`
+// has those of the pairs so far. It's right for a distance under a quarter of the shortest axis.
+fn closest_by_trying_all(cell: Cell, ours: [Atom], theirs: [Atom], gaps: [Vector]) -> F64 {
+  atom = ours.first() else return balls.smallest_around(gaps).radius
+  var closest = F64.infinity()
+  for at, partner in theirs {
+    if partner.element != atom.element { continue }
+    first = cells.inverse(cell).apply(gaps.first() else Vector.zero())
+    move = (partner.position() - atom.position() - first).map(n => n - n.round()) + first
+    others = theirs[..at] + theirs[at + 1..]
+    closest =
+      min(closest, closest_by_trying_all(cell, ours[1..], others, gaps + [cell.apply(move)]))
+  }
+
+  closest
+}
+
+// Up to six atoms in a clump, which may be as close together as they like.
+fn clump(size: Int, metals: Int, edit rng: Rng) -> Structure {
+  atoms = List.filled_by(
+    size,
+    at => atom_at(if at < metals { 57 } else { 1 }, random_vector(edit rng) * 0.3),
+  )
+  made(box(3.0, 4.0, 5.0), atoms)
+}
+
+// Other axes may give a closer pairing still, and no finding can be closer than it's shown.
+test "no pairing is closer than the one that's found, however close like atoms are" (seed: u32) {
+  var rng = random.new(seed)
+  (size, metals, limit) = (2 + rng.below(5), rng.below(3), 0.1 + rng.float() * 0.6)
+  known = clump(size, metals, edit rng)
+  predicted = if rng.chance(0.5) {
+    clump(size, metals, edit rng)
+  } else {
+    shaken(known, limit, edit rng)
+  }
+
+  closest = closest_by_trying_all(known.cell, predicted.atoms, known.atoms, [])
+  found = screen([disguised(predicted, identity, edit rng)], [known], loosened(limit))[0]
+  expect found.is_complete
+  if closest <= limit {
+    expect found.findings.first() is some(finding) and finding.distance <= closest + 0.000501
+  }
+}
+
+test "a crowded repeat whose atoms are pulled apart to the limit is found, on either side" (
+  is_large_predicted: Bool,
+  seed: u32,
+) {
+  var rng = random.new(seed)
+  limit = 0.1 + rng.float() * 0.4
+  small = crowded_structure(edit rng)
+  large =
+    pulled_apart(repeated(small, diagonal(1 + rng.below(3), 1 + rng.below(2), 1)), limit, edit rng)
+  (predicted, known) = if is_large_predicted { (large, small) } else { (small, large) }
+  found = screen([predicted], [known], loosened(limit))[0]
+  expect found.is_complete and found.verdict() == :matched
 }
 
 type Stretch = squeezed | kept | stretched
