@@ -6,19 +6,19 @@
 - The spec gives no tolerance. The defaults are 0.1 Å for an atom and 3% for the cell, and three
   times those for a near match. Do they suit the group's calculations?
 - Is a crystal's mirror image new? Here it isn't, since swapping two axes can mirror a cell.
-- Does the group screen dense hydrogen, or want a tolerance of 0.5 Å or more? There the search can
-  miss a pairing that's close to the limit, without a warning. It could warn of crowded atoms, or
-  try every pairing, which would be slower.
 
 ## What must always hold
 1. Crystals that match, or nearly match, have exactly the same whole-number ratio of elements.
-2. Reordering a crystal's atoms or shifting its origin never changes a verdict.
+2. Reordering a crystal's atoms or shifting its origin never changes a verdict, even when a search
+   is cut short.
 3. Every match comes with a transformation that pairs atoms one to one, element for element, within
    the tolerance.
 4. A known crystal isn't called new because its axes are reordered or its cell is repeated.
 5. Narrowing by composition and volume never throws away a reference that would have matched.
 6. A crystal that couldn't be read is never passed over in silence, and nor is an empty file or
    folder.
+7. Once two cells are lined up, the closest pairing within the limit is found, to within 0.0005 Å,
+   or the entry says that the search was cut short.
 
 ## Other rules
 - Every reference that matches or nearly matches is listed: matches first, then by distance, then by

@@ -4,7 +4,7 @@ part invariance
 import ./composition { shares_are_equal }
 import ./integers { Basis, Steps, identity, nearest_int, steps }
 import ./pairing { Pairing }
-import ./search { Prepared, Settings }
+import ./search { Prepared, Settings, Untried }
 import ./soundness
 import ./standard
 import ./structures { Atom, Structure, whole_cell }
@@ -72,8 +72,7 @@ pub spec fn Likeness.is_sound(
     and soundness.has_figures(@transformation, predicted, reference, @distance, @strain)
 }
 
-// `is_complete` is false if some ways to line the cells up were left untried.
-pub data Comparison { likeness: Likeness?, is_complete: Bool }
+pub data Comparison { likeness: Likeness?, untried: Untried }
 
 pub fn compare(predicted: Subject, reference: Subject, settings: Settings) -> Comparison {
   claim if result.likeness is some(likeness) {
@@ -86,11 +85,11 @@ pub fn compare(predicted: Subject, reference: Subject, settings: Settings) -> Co
   }
 
   if not composition.have_same_ratio(predicted.structure.atoms, reference.structure.atoms) {
-    return Comparison { likeness: none, is_complete: true }
+    return Comparison { likeness: none, untried: Untried {} }
   }
 
-  (found, is_complete) = judge(predicted.prepared, reference.prepared, settings)
-  some((closeness, best)) = found else return Comparison { likeness: none, is_complete }
+  (found, untried) = judge(predicted.prepared, reference.prepared, settings)
+  some((closeness, best)) = found else return Comparison { likeness: none, untried }
   transformation = as_written(best, predicted, reference)
   tolerance = closeness.tolerance(settings)
   if not transformation.passes_check(predicted.structure, reference.structure, tolerance) {
@@ -113,7 +112,7 @@ pub fn compare(predicted: Subject, reference: Subject, settings: Settings) -> Co
       strain,
       transformation,
     },
-    is_complete,
+    untried,
   }
 }
 
@@ -138,11 +137,11 @@ fn judge(
   predicted: Prepared,
   reference: Prepared,
   settings: Settings,
-) -> ((Closeness, Pairing)?, Bool) {
-  close = search.search(predicted, reference, settings.close, settings.max_repeat)
-  if close.best is some(best) { return ((:matched, best), close.is_complete) }
-  near = search.search(predicted, reference, settings.near, settings.max_repeat)
-  (near.best.map(best => (Closeness.near, best)), close.is_complete and near.is_complete)
+) -> ((Closeness, Pairing)?, Untried) {
+  close = search.search(predicted, reference, settings.close, settings)
+  if close.best is some(best) { return ((:matched, best), close.untried) }
+  near = search.search(predicted, reference, settings.near, settings)
+  (near.best.map(best => (Closeness.near, best)), close.untried.plus(near.untried))
 }
 
 // Restates a pairing in terms of the axes, origins and atom order that the user wrote.

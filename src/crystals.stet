@@ -5,6 +5,7 @@ import ./elements { Element }
 import ./integers { Basis }
 import ./neighbors { Grid, Spot }
 import ./standard { Site }
+import ./transformations { Placed }
 
 pub type Crystal {
   pub readonly axes: Basis,        // The shortest axes, in steps along the written ones.
@@ -29,4 +30,17 @@ pub fn Crystal.new(written: Cell, sites: [Site]) -> Crystal {
   var formula_units = 0
   for _, group in by_element { formula_units = formula_units.gcd(group.size) }
   Crystal { axes, cell, grid: Grid.new(cell, spots), spots, anchors, formula_units }
+}
+
+// The least distance in Å between atoms of one element, or `most` if none are as close as that.
+pub fn Crystal.spacing(self, most: F64) -> F64 {
+  var least = most
+  for atom, spot in @spots {
+    itself = Placed { atom, cell: integers.no_steps }
+    @grid.each_near(spot, copy least, other => {
+      if other.placed != itself { least = min(least, other.gap.length()) }
+    })
+  }
+
+  least
 }

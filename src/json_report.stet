@@ -40,7 +40,7 @@ pub fn entry(predicted: Structure, screening: Screening) -> Text {
     },
     same_composition: screening.same_composition,
     compared: screening.compared,
-    search_complete: screening.is_complete,
+    search_complete: screening.is_complete(),
     findings: screening.findings.map(likeness => finding(likeness)),
   })
 

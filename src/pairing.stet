@@ -1,7 +1,8 @@
 // Pairs the atoms of two crystals, once their cells have been lined up.
 import graph
 import extra/space { Mat3 }
-import ./balls
+import ./assignment { Budget, Choice, least_gain }
+import ./balls { Ball }
 import ./cells { Vector }
 import ./crystals { Crystal }
 import ./integers { Basis, Steps, nearest_int }
@@ -36,7 +37,8 @@ pub fn Overlay.new(predicted: Crystal, reference: Crystal, alignment: Alignment)
 }
 
 // Finds the pairing whose widest gap is least, if that's no more than `limit`. One atom has to be
-// paired with some atom of its element, so it tries each of those.
+// paired with some atom of its element, so it tries each of those. The rest get their nearest
+// partners, which is only sure to be best if the reference isn't crowded.
 pub fn Overlay.best_pairing(self, limit: F64) -> Pairing? {
   var best: Pairing? = none
   var is_tried = List.filled(@reference.spots.size, false)
@@ -45,10 +47,10 @@ pub fn Overlay.best_pairing(self, limit: F64) -> Pairing? {
     widest = limit_after(best, limit) else break
     pairing = @pairing_at(target, widest) else continue
 
-    // The atoms that the anchor's other copies land on would give this pairing again. Their
-    // partners might not, since crowded atoms can be paired with one that's farther away.
+    // The atoms that the anchor's other copies land on would give this pairing again.
+    anchor = @predicted.anchors[0]
     for cell in @copies {
-      landed = @landing(Placed { atom: @predicted.anchors[0], cell }, @shift_onto(target))
+      landed = @landing(Placed { atom: anchor, cell }, @shift_onto(anchor, target))
       twin = @reference.grid.nearest(landed, 2.0 * widest) else panic("each copy has a partner")
       is_tried[twin.placed.atom] = true
     }
@@ -59,8 +61,63 @@ pub fn Overlay.best_pairing(self, limit: F64) -> Pairing? {
   best
 }
 
-// A pairing has to be closer by this many Å to be worth looking for.
-const least_gain = 0.0005
+// Whether an atom's nearest partner could be the wrong one, if like atoms are `spacing` Å apart.
+pub fn is_crowded(spacing: F64, limit: F64) -> Bool { spacing <= 4.0 * limit }
+
+// Looking up an atom's neighbors and numbering them takes about this many steps for each.
+const steps_per_neighbor = 20
+
+// Does what `best_pairing` does, however crowded the reference is. If that overdraws the budget,
+// the result is only the best so far.
+pub fn Overlay.best_crowded_pairing(self, limit: F64, edit budget: Budget) -> Pairing? {
+  var best: Pairing? = none
+  for shift in @anchor_shifts() {
+    widest = limit_after(best, limit) else break
+    links = @links_within(shift, 2.0 * widest, edit budget) else continue
+    (slots, _) = @slots(links.map(((_, link)) => link))
+    choices = List.filled_by(links.size, id => {
+      Choice { id, atom: links[id].0, partner: slots[id], gap: links[id].1.partner.gap }
+    })
+
+    size = @copies.size * @predicted.spots.size
+    found = assignment.closest(choices, size, widest, edit budget) else continue
+    best = @pairing(found.chosen.map(choice => links[choice.id].1), shift, found.ball)
+  }
+
+  best
+}
+
+// Every pairing, moved by whole cells, has a gap of zero at one of these shifts. Either crystal's
+// first anchor could be put on each of the other's, so this takes the way with fewer.
+fn Overlay.anchor_shifts(self) -> List<Vector> {
+  (ours, theirs) = (@predicted.anchors, @reference.anchors)
+  if theirs.size <= ours.size { return theirs.map(target => @shift_onto(ours[0], target)) }
+  ours.map(anchor => @shift_onto(anchor, theirs[0]))
+}
+
+// Links each atom of the repeated cell, by its number, to all its possible partners. Returns none
+// if an atom has no partner, or the budget runs out.
+fn Overlay.links_within(
+  self,
+  shift: Vector,
+  reach: F64,
+  edit budget: Budget,
+) -> List<(Int, Link)>? {
+  var links = List<(Int, Link)>()
+  for at, cell in @copies {
+    for atom in 0..@predicted.spots.size {
+      (predicted, before) = (Placed { atom, cell }, links.size)
+      @reference.grid.each_near(@landing(predicted, shift), reach, partner => {
+        links.push((at * @predicted.spots.size + atom, Link { predicted, partner }))
+      })
+
+      count = links.size - before
+      if not budget.spend(steps_per_neighbor * (count + 1)) or count == 0 { return none }
+    }
+  }
+
+  links
+}
 
 // The limit for the next try, or none if `best` can't be bettered.
 pub fn limit_after(best: Pairing?, limit: F64) -> F64? {
@@ -69,9 +126,10 @@ pub fn limit_after(best: Pairing?, limit: F64) -> F64? {
 }
 
 // Puts the predicted crystal's first anchor on `target`, and pairs the rest. If some shift brings
-// every pair within `limit`, then this one brings them within twice that. The result may be wider.
+// every pair within `limit`, then this one brings them within twice that. The result may be wider,
+// and among crowded atoms it's a quick guess.
 pub fn Overlay.pairing_at(self, target: Int, limit: F64) -> Pairing? {
-  shift = @shift_onto(target)
+  shift = @shift_onto(@predicted.anchors[0], target)
   reach = 2.0 * limit
 
   var links = List<Link>()
@@ -84,7 +142,11 @@ pub fn Overlay.pairing_at(self, target: Int, limit: F64) -> Pairing? {
   }
 
   if @slots(links).1 < links.size { links = try @untangled(links, shift, reach) }
-  ball = balls.smallest_around(links.map(link => link.partner.gap))
+  @pairing(links, shift, balls.smallest_around(links.map(link => link.partner.gap)))
+}
+
+// `ball` is around the links' gaps at this shift.
+fn Overlay.pairing(self, take links: List<Link>, shift: Vector, ball: Ball) -> Pairing {
   Pairing {
     alignment: @alignment,
     links,
@@ -93,9 +155,8 @@ pub fn Overlay.pairing_at(self, target: Int, limit: F64) -> Pairing? {
   }
 }
 
-fn Overlay.shift_onto(self, target: Int) -> Vector {
-  anchor = @predicted.spots[@predicted.anchors[0]]
-  @reference.spots[target].position - @to_reference.apply(anchor.position)
+fn Overlay.shift_onto(self, anchor: Int, target: Int) -> Vector {
+  @reference.spots[target].position - @to_reference.apply(@predicted.spots[anchor].position)
 }
 
 fn Overlay.landing(self, placed: Placed, shift: Vector) -> Spot {

@@ -5,7 +5,7 @@ import parallel
 import ./comparison { Closeness, Likeness, Subject }
 import ./composition { Ratio, lowest_terms, ratio }
 import ./integers { Steps }
-import ./search { Settings }
+import ./search { Settings, Untried }
 import ./structures { Atom, Structure }
 import ./transformations
 
@@ -13,11 +13,13 @@ pub data Screening {
   findings: List<Likeness>,  // Matches come before near matches, and the closest of each first.
   same_composition: Int,     // How many references have the same ratio of elements.
   compared: Int,             // How many of those have a volume per atom that's close enough.
-  is_complete: Bool,
+  untried: Untried,
 }
 
 // None means that no match was found.
 pub fn Screening.verdict(self) -> Closeness? { @findings.first()?.closeness }
+
+pub fn Screening.is_complete(self) -> Bool { @untried.is_empty() }
 
 pub fn screen(
   predicted: [Structure],
@@ -238,7 +240,7 @@ fn compare_with_each(
     }
   }
 
-  var screening = Screening { findings: [], same_composition, compared: 0, is_complete: true }
+  var screening = Screening { findings: [], same_composition, compared: 0, untried: Untried {} }
   if not candidates.any(reference => is_close_in_volume(predicted, reference.structure, settings)) {
     return screening
   }
@@ -257,7 +259,7 @@ fn compare_with_each(
 
     screening.compared += 1
     outcome = comparison.compare(subject, reference, settings)
-    if not outcome.is_complete { screening.is_complete = false }
+    screening.untried = screening.untried.plus(outcome.untried)
     if outcome.likeness is some(likeness) { screening.findings.push(likeness) }
   }
 

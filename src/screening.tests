@@ -158,7 +158,7 @@ test "no pairing is closer than the one that's found, however close like atoms a
 
   closest = closest_by_trying_all(known.cell, predicted.atoms, known.atoms, [])
   found = screen([disguised(predicted, identity, edit rng)], [known], loosened(limit))[0]
-  expect found.is_complete
+  expect found.is_complete()
   if closest <= limit {
     expect found.findings.first() is some(finding) and finding.distance <= closest + 0.000501
   }
@@ -175,7 +175,7 @@ test "a crowded repeat whose atoms are pulled apart to the limit is found, on ei
     pulled_apart(repeated(small, diagonal(1 + rng.below(3), 1 + rng.below(2), 1)), limit, edit rng)
   (predicted, known) = if is_large_predicted { (large, small) } else { (small, large) }
   found = screen([predicted], [known], loosened(limit))[0]
-  expect found.is_complete and found.verdict() == :matched
+  expect found.is_complete() and found.verdict() == :matched
 }
 
 type Stretch = squeezed | kept | stretched
@@ -222,7 +222,8 @@ test "a large repeat whose own atoms are pulled apart to the limit is found, on 
   expect is_at_least(closeness, predicted, reference, settings)
 }
 
-// The strains go up to the loosest. The distances stay short of where README.md allows a miss.
+// The strains go up to the loosest. The distances stay short of where README.md allows a repeat to
+// be missed.
 fn random_settings(edit rng: Rng) -> Settings {
   close = Tolerance { distance: 0.001 + rng.float() * 0.05, strain: 0.0001 + rng.float() * 0.0999 }
   factor = 1.0 + rng.float() * 3.0

@@ -1,4 +1,5 @@
 // Tries a bounded set of ways to line two crystals up, and keeps the one that pairs them best.
+import ./assignment { Budget }
 import ./cells { Cell }
 import ./crystals { Crystal }
 import ./fitting
@@ -8,8 +9,14 @@ import ./standard { Site }
 import ./tiles { Tile }
 import ./transformations { Tolerance }
 
-// `max_repeat` is how many of one crystal's tiles may make up one of the other's.
-pub data Settings { close: Tolerance, near: Tolerance, max_repeat: Int }
+// `max_repeat` is how many of one crystal's tiles may make up one of the other's. `budget` bounds
+// each try at pairing crowded atoms, and by default lasts a few seconds.
+pub data Settings {
+  close: Tolerance,
+  near: Tolerance,
+  max_repeat: Int,
+  budget: Budget = Budget { steps: 300_000_000 },
+}
 
 // A repeat that's exact but for the rounding of its coordinates is within this many Å.
 const exact = 0.001
@@ -46,15 +53,71 @@ fn repeat_limit(tolerance: Tolerance) -> F64 {
   2.0 * (tolerance.distance + slack) * (1.0 + tolerance.strain + slack)
 }
 
-// `is_complete` is false if two cells had too many fits to try them all.
-pub data Outcome { best: Pairing?, is_complete: Bool }
+// What a search had too many of to try them all.
+pub data Untried { fits: Bool = false, pairings: Bool = false }
+
+pub fn Untried.is_empty(self) -> Bool { not @fits and not @pairings }
+
+pub fn Untried.plus(self, other: Untried) -> Untried {
+  Untried { fits: @fits or other.fits, pairings: @pairings or other.pairings }
+}
+
+pub data Outcome { best: Pairing?, untried: Untried }
 
 pub fn search(
   predicted: Prepared,
   reference: Prepared,
   tolerance: Tolerance,
-  max_repeat: Int,
+  settings: Settings,
 ) -> Outcome {
+  (maps, has_all_fits) = cell_maps(predicted, reference, tolerance, settings.max_repeat)
+  var outcome = Outcome { best: none, untried: Untried { fits: not has_all_fits } }
+  if maps.is_empty() { return outcome }
+
+  alignments = simplest_first(maps, predicted.crystal.cell, reference.crystal.cell)
+  widest = tolerance.distance + slack
+  spacing = reference.crystal.spacing(most: 5.0 * widest)
+  for limit in pairing_limits(widest, spacing) {
+    var budget = settings.budget
+    for alignment in alignments {
+      next = pairing.limit_after(outcome.best, limit) else break
+      overlay = Overlay.new(predicted.crystal, reference.crystal, alignment)
+      found = if pairing.is_crowded(spacing, next) {
+        overlay.best_crowded_pairing(next, edit budget)
+      } else {
+        overlay.best_pairing(next)
+      }
+
+      if found is not none { outcome.best = found }
+    }
+
+    // Each try covers all that the narrower ones did, so only the last one's budget counts.
+    outcome.untried.pairings = budget.is_overdrawn()
+    if outcome.best is not none { break }
+  }
+
+  outcome
+}
+
+// A wide limit leaves crowded atoms so many ways to be paired that the budget could go on poor
+// ones. So the first try is at one where they aren't crowded, or at about 0.05 Å, and the rest
+// widen it.
+fn pairing_limits(widest: F64, spacing: F64) -> List<F64> {
+  var limits: List<F64> = [widest]
+  while pairing.is_crowded(spacing, limits[0]) and limits[0] > 0.05 {
+    limits.insert(0, limits[0] / 1.5)
+  }
+
+  limits
+}
+
+// Lists the ways to line the cells up, and says whether that's all of them.
+fn cell_maps(
+  predicted: Prepared,
+  reference: Prepared,
+  tolerance: Tolerance,
+  max_repeat: Int,
+) -> (List<CellMap>, Bool) {
   var maps = Set<CellMap>(), is_complete = true
   for ours in predicted.tiles {
     for theirs in reference.tiles {
@@ -77,14 +140,7 @@ pub fn search(
     }
   }
 
-  var best: Pairing? = none
-  for alignment in simplest_first(maps.keys(), predicted.crystal.cell, reference.crystal.cell) {
-    limit = pairing.limit_after(best, tolerance.distance + slack) else break
-    best =
-      Overlay.new(predicted.crystal, reference.crystal, alignment).best_pairing(limit) else continue
-  }
-
-  Outcome { best, is_complete }
+  (maps.keys(), is_complete)
 }
 
 // The predicted cell's axes in steps along the reference's, as fractions in their lowest terms.

@@ -2,10 +2,12 @@ import vectors { vec3 }
 import ./samples { atom_at, diagonal, made, repeated, triclinic, usual }
 import ./structures { Structure }
 
+fn repeats(max_repeat: Int) -> Settings { Settings { ..usual, max_repeat } }
+
 fn best(predicted: Structure, reference: Structure, max_repeat: Int = 8) -> Pairing? {
   ours = prepare(predicted.cell, standard.sites(predicted.atoms), usual)
   theirs = prepare(reference.cell, standard.sites(reference.atoms), usual)
-  search(ours, theirs, usual.close, max_repeat).best
+  search(ours, theirs, usual.close, repeats(max_repeat)).best
 }
 
 fn lopsided() -> Structure {
@@ -37,7 +39,7 @@ test "a cell with no tiles of its own is matched by repeating the other, up to t
   ours = prepare(large.cell, standard.sites(large.atoms), usual)
   undivided = Prepared { ..ours, tiles: ours.tiles[1..].list() }
   theirs = prepare(lopsided().cell, standard.sites(lopsided().atoms), usual)
-  expect search(undivided, theirs, usual.close, 3).best is not none
-  expect search(theirs, undivided, usual.close, 3).best is not none
-  expect search(undivided, theirs, usual.close, 2).best is none
+  expect search(undivided, theirs, usual.close, repeats(3)).best is not none
+  expect search(theirs, undivided, usual.close, repeats(3)).best is not none
+  expect search(undivided, theirs, usual.close, repeats(2)).best is none
 }

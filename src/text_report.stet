@@ -22,8 +22,12 @@ pub fn entry(predicted: Structure, screening: Screening, shows_pairs: Bool) -> T
     if shows_pairs { text.add(pairs(predicted, likeness)) }
   }
 
-  if not screening.is_complete {
+  if screening.untried.fits {
     text.add("  the search was cut short: some cells fit together in too many ways to try\n")
+  }
+
+  if screening.untried.pairings {
+    text.add("  the search was cut short: some atoms can be paired in too many ways to try\n")
   }
 
   text
@@ -91,7 +95,7 @@ pub fn summary(screenings: [Screening], unreadable: Int) -> Text {
   near = screenings.count(screening => screening.verdict() == Closeness.near)
   var text = "{matched} matched, {near} nearly matched, {screenings.size - matched - near} with no match found"
   if unreadable > 0 { text.add(", {unreadable} unreadable") }
-  cut_short = screenings.count(screening => not screening.is_complete)
+  cut_short = screenings.count(screening => not screening.is_complete())
   if cut_short > 0 { text.add(", {cut_short} cut short") }
   text
 }

@@ -1,6 +1,7 @@
 import ./samples { rock_salt, usual }
+import ./search { Untried }
 
-data Drawn { verdict: Closeness?, is_complete: Bool }
+data Drawn { verdict: Closeness?, untried: Untried }
 
 fn Drawn.screening(self) -> Screening {
   edge = match @verdict {
@@ -10,7 +11,7 @@ fn Drawn.screening(self) -> Screening {
   }
 
   found = screening.screen([rock_salt(edge)], [rock_salt(5.0)], usual)[0]
-  Screening { ..found, is_complete: @is_complete }
+  Screening { ..found, untried: @untried }
 }
 
 test "the summary counts what the entries say, for any mix of predictions" (
