@@ -141,7 +141,12 @@ fn judge(
   close = search.search(predicted, reference, settings.close, settings)
   if close.best is some(best) { return ((:matched, best), close.untried) }
   near = search.search(predicted, reference, settings.near, settings)
-  (near.best.map(best => (Closeness.near, best)), close.untried.plus(near.untried))
+  untried = close.untried.plus(near.untried)
+  best = near.best else return (none, untried)
+
+  // This search may reach a match that the first one gave up on.
+  is_match = close.untried.pairings and search.is_within(best, predicted, reference, settings.close)
+  ((if is_match { :matched } else { :near }, best), untried)
 }
 
 // Restates a pairing in terms of the axes, origins and atom order that the user wrote.

@@ -1,5 +1,6 @@
 import random { Rng }
 import vectors { vec3 }
+import ./assignment { Budget }
 import ./balls
 import ./cells { Cell, Vector }
 import ./integers { Basis, identity, steps }
@@ -176,6 +177,56 @@ test "a crowded repeat whose atoms are pulled apart to the limit is found, on ei
   (predicted, known) = if is_large_predicted { (large, small) } else { (small, large) }
   found = screen([predicted], [known], loosened(limit))[0]
   expect found.is_complete() and found.verdict() == :matched
+}
+
+test "a search that's cut short says so, and order and origin still change nothing" (seed: u32) {
+  check_every_budget(seed)
+}
+
+test "a match that only the search for a near match reaches is still a match" {
+  check_every_budget(771)
+}
+
+// The budgets run from none at all to more than enough.
+fn check_every_budget(seed: u32) {
+  var rng = random.new(seed)
+  size = 2 + rng.below(7)
+  (known, predicted) = (clump(size, 0, edit rng), clump(size, 0, edit rng))
+  tolerance = Tolerance { ..usual.close, distance: 0.2 + rng.float() * 0.3 }
+  ample = Settings { ..usual, close: tolerance, near: Tolerance { ..tolerance, distance: 0.8 } }
+  whole = screen([predicted], [known], ample)[0]
+  expect whole.is_complete()
+  for power in 0..11 {
+    settings = Settings { ..ample, budget: Budget { steps: rng.below(3.pow(power + 1)) } }
+    found = screen([predicted], [known], settings)[0]
+    if not found.untried.pairings {
+      expect found.verdict() == whole.verdict()
+      for at, one in found.findings {
+        expect one.distance.is_near(whole.findings[at].distance, 0.000501)
+      }
+    }
+
+    rewritten = [predicted, known].map(one => reordered(shifted(one, edit rng), edit rng))
+    again = screen([rewritten[0]], [rewritten[1]], settings)[0]
+    expect figures(again) == figures(found) and again.untried == found.untried
+
+    // A pairing within the tolerance is a match, whichever search had the budget to reach it.
+    expect found.findings.all(
+      one => (one.closeness == :matched) == (one.distance <= tolerance.distance)
+    )
+  }
+}
+
+fn figures(screening: Screening) -> List<(Closeness, F64)> {
+  screening.findings.map(one => (one.closeness, one.distance))
+}
+
+test "a search that's cut short keeps the best pairing that it found" {
+  var rng = random.new(1)
+  (known, predicted) = (clump(8, 0, edit rng), clump(8, 0, edit rng))
+  settings = Settings { ..loosened(0.8), budget: Budget { steps: 10_000 } }
+  found = screen([predicted], [known], settings)[0]
+  expect found.verdict() == :matched and found.untried == Untried { pairings: true }
 }
 
 type Stretch = squeezed | kept | stretched

@@ -99,6 +99,20 @@ pub fn search(
   outcome
 }
 
+pub fn is_within(
+  found: Pairing,
+  predicted: Prepared,
+  reference: Prepared,
+  limit: Tolerance,
+) -> Bool {
+  strain = cells.strain(
+    predicted.crystal.cell.times(found.alignment.predicted_axes.floats()),
+    reference.crystal.cell.times(found.alignment.reference_axes.floats()),
+  )
+
+  found.distance <= limit.distance + slack and strain <= limit.strain + slack
+}
+
 // A wide limit leaves crowded atoms so many ways to be paired that the budget could go on poor
 // ones. So the first try is at one where they aren't crowded, or at about 0.05 Å, and the rest
 // widen it.

@@ -1,3 +1,4 @@
+import ./json_report
 import ./samples { rock_salt, usual }
 import ./search { Untried }
 
@@ -28,4 +29,13 @@ test "the summary counts what the entries say, for any mix of predictions" (
   if unreadable > 0 { expected.add(", {unreadable} unreadable") }
   if cut_short > 0 { expected.add(", {cut_short} cut short") }
   expect summary(screenings, unreadable) == expected
+}
+
+test "an entry ends with each way that its search was cut short, and its JSON says so too" {
+  cut = Drawn { verdict: none, untried: Untried { fits: each(false, true), pairings: true } }
+  text = entry(rock_salt(7.0), cut.screening(), false)
+  cells = "  the search was cut short: some cells fit together in too many ways to try\n"
+  atoms = "  the search was cut short: some atoms can be paired in too many ways to try\n"
+  expect text.cut('\n').1 == if cut.untried.fits { cells + atoms } else { atoms }
+  expect json_report.entry(rock_salt(7.0), cut.screening()).contains(`"search_complete":false`)
 }
