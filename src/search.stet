@@ -28,11 +28,13 @@ const no_strain = 0.00005
 // allows, and more than the 3e-8 that a strain can be off by when two of its stretches are equal.
 const slack = transformations.rounding / 10.0
 
-pub data Prepared { crystal: Crystal, tiles: List<Tile> }
+// No two atoms of one element are closer than `spacing` Å.
+pub data Prepared { crystal: Crystal, tiles: List<Tile>, spacing: F64 }
 
 pub fn prepare(cell: Cell, sites: [Site], settings: Settings) -> Prepared {
   crystal = Crystal.new(cell, sites)
-  Prepared { tiles: tiles.tiles_of(crystal, repeat_limits(settings)), crystal }
+  spacing = crystal.spacing(most: 4.1 * settings.near.distance)  // Any more is never crowded.
+  Prepared { tiles: tiles.tiles_of(crystal, repeat_limits(settings)), spacing, crystal }
 }
 
 // A wide limit can take a chance likeness for a repeat, and so hide the true tile. These narrower
@@ -72,17 +74,13 @@ pub fn search(
 ) -> Outcome {
   (maps, has_all_fits) = cell_maps(predicted, reference, tolerance, settings.max_repeat)
   var outcome = Outcome { best: none, untried: Untried { fits: not has_all_fits } }
-  if maps.is_empty() { return outcome }
-
   alignments = simplest_first(maps, predicted.crystal.cell, reference.crystal.cell)
-  widest = tolerance.distance + slack
-  spacing = reference.crystal.spacing(most: 5.0 * widest)
-  for limit in pairing_limits(widest, spacing) {
+  for limit in pairing_limits(tolerance.distance + slack, reference.spacing) {
     var budget = settings.budget
     for alignment in alignments {
       next = pairing.limit_after(outcome.best, limit) else break
       overlay = Overlay.new(predicted.crystal, reference.crystal, alignment)
-      found = if pairing.is_crowded(spacing, next) {
+      found = if pairing.is_crowded(reference.spacing, next) {
         overlay.best_crowded_pairing(next, edit budget)
       } else {
         overlay.best_pairing(next)
