@@ -1,11 +1,9 @@
 # Notes
 
 ## Open questions
-- The spec names no file format. The command reads JSON Lines and VASP's POSCAR. Does the group's
-  collection need CIF, with its symmetry operations and partly occupied sites?
-- The spec gives no tolerance. The defaults are 0.1 Å for an atom and 3% for the cell, and three
-  times those for a near match. Do they suit the group's calculations?
-- Is a crystal's mirror image new? Here it isn't, since swapping two axes can mirror a cell.
+- Should a crowded crystal that can't be divided into its smaller cells get a warning? A distorted
+  hydride that's more than `--max-repeat` of a reference's cells can still be missed in silence,
+  since the two are never lined up. A larger `--max-repeat` finds it, and is slower.
 
 ## What must always hold
 1. Crystals that match, or nearly match, have exactly the same whole-number ratio of elements.
@@ -22,9 +20,10 @@
 
 ## Other rules
 - Every reference that matches or nearly matches is listed: matches first, then by distance, then by
-  strain. Each comes with the closest pairing that was found, to within 0.0005 Å. Of equally
-  close pairings, one with no strain is preferred, and then the one with the smallest cell.
+  strain. Of equally close pairings, one with no strain is preferred, and then the one with the
+  smallest cell.
 - A distance or a strain that's exactly at a tolerance is within it.
+- A mirror image is the same crystal.
 - Predictions are compared with the collection, and not with each other. Names needn't be unique,
   and a POSCAR is named by its path.
 - A formula lists its symbols in alphabetical order. Only the 118 element symbols are accepted, with

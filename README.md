@@ -65,14 +65,29 @@ compared. Each crystal is divided into the smallest cells that it repeats, exact
 the tolerances. Two such cells are lined up in every way that the strain allows, if one has the
 atoms of at most `--max-repeat` of the other. So a plain repeat is found however large it is.
 
-"No match found" isn't a proof that a crystal is new. The search can miss a pairing where atoms of
-one element are within about four times the distance that's allowed, which by default is 0.4 Å for
-a match and 1.2 Å for a near match, and it doesn't say when that may have happened. An exact copy is
-found at any tolerance. The search does say so if it gives up on a needle-shaped cell.
+Once two cells are lined up, the closest pairing within the limit is found, to within 0.0005 Å,
+however close like atoms are. There are two things that the search gives up on:
+
+    the search was cut short: some cells fit together in too many ways to try
+    the search was cut short: some atoms can be paired in too many ways to try
+
+The first takes a needle-shaped cell. The second takes crowded atoms, which are those of one element
+within four times the distance that's allowed: by default 0.4 Å for a match, and 1.2 Å for a near
+match. It also takes a great deal of work, as with two cells of 1,000 atoms, dozens of atoms at a
+tolerance close to their spacing, or dozens piled on one spot. The work is counted and not timed, so
+the answer is always the same. The entry keeps the best that was found and ends with those lines,
+`--json` gives `search_complete` as false, and the summary ends with a count such as `, 2 cut short`.
+
+"No match found" isn't a proof that a crystal is new. Dividing a crystal into smaller cells uses a
+quick pairing, which can miss a repeat whose atoms are both crowded and out of place. The cells may
+then never be lined up, and nothing says so. That can happen if one cell is more than `--max-repeat`
+of the other, where raising the option helps, or if neither is a whole repeat of the other. An exact
+copy is found at any tolerance.
 
 On four cores, 10,000 predictions against 150,000 references take 5 to 20 seconds. Two highly
-symmetric cells of 1,000 atoms each can take 10 seconds. Looser options are far slower: at
-`--tolerance 0.3`, two cells of 200 carbon atoms can take half a minute.
+symmetric cells of 1,000 atoms each can take 10 seconds. Looser options are far slower: two unlike
+cells of 200 carbon atoms take 10 seconds at `--tolerance 0.3`, and 20 at `--tolerance 1`, before
+the search is cut short.
 
 ## What's proved, checked and tested
 
@@ -84,9 +99,10 @@ symmetric cells of 1,000 atoms each can take 10 seconds. Looser options are far 
   three decimal places, and the verdict is the best of them. There are exactly as many findings as
   such references, even if they share a name.
 - Reordering the atoms or shifting the origin of any predictions and references changes no verdict.
-  That holds for a Cartesian POSCAR too. It starts from the numbers as they were read, which is to
-  15 places, or 24 if they're Cartesian. So it doesn't cover a shift that has more places, or that
-  was rounded as the file was written, or a Cartesian atom that was wrapped back into the cell.
+  That holds for a search that's cut short, and for a Cartesian POSCAR. It starts from the numbers
+  as they were read, which is to 15 places, or 24 if they're Cartesian. So it doesn't cover a shift
+  that has more places, or that was rounded as the file was written, or a Cartesian atom that was
+  wrapped back into the cell.
 - Each line of a JSON Lines file that isn't blank, and each POSCAR, gives a structure or a problem.
   Each file and each named folder gives at least one or the other, even if it's empty. If reading
   ends with a problem the exit code isn't 0, and a collection with one isn't used. That every file
@@ -108,10 +124,13 @@ exact whole numbers, but the distance and the strain are formulas in floating po
 **Only tested:**
 - That the search finds the matches that exist, as with other axes, a repeated cell or an exact
   copy. One that found nothing would meet every proof above.
+- That the pairing is the closest, or else the entry says that the search was cut short. Tests
+  compare it with every possible pairing of up to seven atoms.
 - That narrowing by volume loses no match.
 - That those floating-point formulas are the true distance and strain. Scripts recheck the printed
   transformations in exact fractions, on cells up to the longest and flattest that can be read.
 - That the screening is given the first argument as its collection, and that the search goes no
   further than `--max-repeat`.
+- That a trajectory is refused.
 - Reading a file's numbers, converting Cartesian positions to the right fractions, and the words and
   numbers in an entry or a message, such as how many references were compared.
