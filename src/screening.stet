@@ -248,6 +248,8 @@ fn compare_with_each(
   subject = Subject.new(predicted, settings)
   for at, reference in candidates {
     invariant screening.findings.size == count_found(predicted, candidates[..at], settings)
+
+    // Each candidate so far that has a verdict is among those findings.
     invariant every candidate in candidates[..at] {
       verdict_for(predicted, candidate.structure, settings) is none
         or any finding in screening.findings {
