@@ -1,9 +1,9 @@
 # Notes
 
 ## Open questions
-- Should a crowded crystal that can't be divided into its smaller cells get a warning? A distorted
-  hydride that's more than `--max-repeat` of a reference's cells can still be missed in silence,
-  since the two are never lined up. A larger `--max-repeat` finds it, and is slower.
+- Should a CIF block with no `_cell` or `_atom_site` tags be reported if it's damaged? It holds no
+  crystal, so it's skipped even with an unfinished loop. It's only reported if it has a text that
+  never ends, since that can swallow the crystals after it.
 
 ## What must always hold
 1. Crystals that match, or nearly match, have exactly the same whole-number ratio of elements.
@@ -17,6 +17,9 @@
    folder.
 7. Once two cells are lined up, the closest pairing within the limit is found, to within 0.0005 Å,
    or the entry says that the search was cut short.
+8. A CIF gets the same verdicts as its atoms written out in full, and reordering its sites or
+   operations never changes one.
+9. A disordered reference never matches, and every prediction with exactly its elements names it.
 
 ## Other rules
 - Every reference that matches or nearly matches is listed: matches first, then by distance, then by
@@ -26,16 +29,32 @@
 - A mirror image is the same crystal.
 - Predictions are compared with the collection, and not with each other. Names needn't be unique,
   and a POSCAR is named by its path.
-- A formula lists its symbols in alphabetical order. Only the 118 element symbols are accepted, with
-  no charges, isotopes or partly occupied sites.
+- A formula lists its symbols in alphabetical order. Only the 118 element symbols are accepted, in
+  their usual case, so `FE` is refused. Only a CIF may have charges, `D` or partly occupied sites.
 - A structure is refused if it has no atoms, an axis over 10,000 Å, a cell that repeats in under
   0.5 Å, a volume under 1/100,000 of its edges' product, or a coordinate beyond ±1,000. A repeat of
   under 0.5 Å inside a larger cell isn't looked for.
 - Fractional coordinates are rounded to 15 decimal places. A POSCAR's Cartesian ones are rounded to
   24 before they're converted, and are refused under a scale of over 10^12.
-- A file is JSON Lines if its name ends in .jsonl or it starts with `{`, and otherwise a POSCAR.
-  Only velocities may follow a POSCAR's atoms, so an XDATCAR with several structures is refused.
-  There a line with only a comment counts as blank.
+- A file is CIF if its name ends in .cif, in any case. Any other is JSON Lines if its name ends in
+  .jsonl or it starts with `{`, and otherwise a POSCAR. Only velocities may follow a POSCAR's atoms,
+  so an XDATCAR with several structures is refused. There a line with only a comment counts as
+  blank.
+- A CIF block is unreadable if it has a tag with no value, a value with no tag, a quote that isn't
+  closed on its line, a loop with no rows or a save frame. So is one that gives a tag that's read
+  twice, or has its sites' columns in different loops. A crystal before the first `data_` is a
+  problem.
+- A `?` or a `.` is a missing value, except as an occupancy or a space group's name or number. A
+  site whose type symbol is missing doesn't fall back on its label.
+- A cell's angles are between 0 and 180 degrees. Any number is an occupancy, even one over 1.
+- An operation may multiply x, y or z by a whole number up to 1,000, as in `x+2y`. Operations needn't
+  suit the cell's shape or the space group's name. One that's `x,y,z` to within whole cells and
+  0.001 counts as `x,y,z`.
+- The limit of ±1,000 holds for every copy of a site, and for the mean beside each copy. Every copy
+  counts toward a mean, even if a site or an operation is listed twice. Copies that are exactly
+  0.1 Å or 0.5 Å apart are within that distance.
+- Only a CIF can be disordered. A disordered reference's elements are those of all its sites, even
+  one with an occupancy of 0.
 - Everything in a folder is read, except names that start with a dot. A folder inside it, or a link
   that leads out of it, is reported as unreadable.
 - The summary and all problems go to standard error. A file or a folder that's empty or can't be
