@@ -4,6 +4,8 @@ import extra/space { Mat3 }
 
 pub data Steps { x: Int, y: Int, z: Int }
 
+Steps is Ordered
+
 pub const no_steps = Steps { x: 0, y: 0, z: 0 }
 
 pub fn steps(x: Int, y: Int, z: Int) -> Steps { Steps { x, y, z } }
@@ -34,11 +36,18 @@ pub fn nearest_int(number: F64) -> Int {
 // Three new axes, each counted in steps along the old ones. As in a Mat3, they are the columns.
 pub data Basis { a: Steps, b: Steps, c: Steps }
 
+Basis is Ordered
+
 pub const identity = Basis { a: steps(1, 0, 0), b: steps(0, 1, 0), c: steps(0, 0, 1) }
 
 // Converts steps along the new axes to steps along the old ones.
 pub fn Basis.apply(self, along: Steps) -> Steps {
   @a.scale(along.x).plus(@b.scale(along.y)).plus(@c.scale(along.z))
+}
+
+// The same for exact coordinates, whose products may not fit in an Int.
+pub fn Basis.apply_wide(self, x: i128, y: i128, z: i128) -> (i128, i128, i128) {
+  (x * @a.x + y * @b.x + z * @c.x, x * @a.y + y * @b.y + z * @c.y, x * @a.z + y * @b.z + z * @c.z)
 }
 
 pub fn Basis.map(self, f: fn(Steps) -> Steps) -> Basis { Basis { a: f(@a), b: f(@b), c: f(@c) } }

@@ -169,3 +169,23 @@ pub fn face_centered(edge: F64, atoms: [(Int, F64)]) -> Structure {
 }
 
 pub fn rock_salt(edge: F64) -> Structure { face_centered(edge, [(11, 0.0), (17, 0.5)]) }
+
+// The 192 operations of rock salt's space group, as a CIF writes them.
+pub fn face_centered_operations() -> List<Text> {
+  var all = List<Text>()
+  for order in ["xyz", "yzx", "zxy", "yxz", "xzy", "zyx"] {
+    for flips in 0..8 {
+      for halves in [0, 3, 5, 6] {
+        parts = [0, 1, 2].map(at => {
+          sign = if ((flips >> at) & 1) == 1 { "-" } else { "" }
+          shift = if ((halves >> at) & 1) == 1 { "+1/2" } else { "" }
+          "{sign}{order[at..at + 1]}{shift}"
+        })
+
+        all.push(parts.join(","))
+      }
+    }
+  }
+
+  all
+}
