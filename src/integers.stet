@@ -28,6 +28,24 @@ pub fn Steps.gcd(self) -> Int { @x.gcd(@y).gcd(@z) }
 
 pub fn Steps.floats(self) -> Vec3<F64> { vec3(F64(@x), F64(@y), F64(@z)) }
 
+// For exact coordinates, whose sums and multiples may not fit in an Int.
+pub data Wide { x: i128, y: i128, z: i128 }
+
+pub fn wide(x: i128, y: i128, z: i128) -> Wide { Wide { x, y, z } }
+
+pub fn Steps.wide(self) -> Wide { wide(@x, @y, @z) }
+
+pub fn Wide.plus(self, other: Wide) -> Wide { wide(@x + other.x, @y + other.y, @z + other.z) }
+
+pub fn Wide.scale(self, factor: i128) -> Wide { wide(@x * factor, @y * factor, @z * factor) }
+
+pub fn Wide.map(self, f: fn(i128) -> i128) -> Wide { wide(f(@x), f(@y), f(@z)) }
+
+// `f` has to bring each part within an Int.
+pub fn Wide.narrowed(self, f: fn(i128) -> i128) -> Steps {
+  steps(Int(f(@x)), Int(f(@y)), Int(f(@z)))
+}
+
 // Rounds a number that the limits on a cell keep far inside an Int.
 pub fn nearest_int(number: F64) -> Int {
   number.round().to_int() else panic("a count of cells is out of range")
@@ -45,9 +63,8 @@ pub fn Basis.apply(self, along: Steps) -> Steps {
   @a.scale(along.x).plus(@b.scale(along.y)).plus(@c.scale(along.z))
 }
 
-// The same for exact coordinates, whose products may not fit in an Int.
-pub fn Basis.apply_wide(self, x: i128, y: i128, z: i128) -> (i128, i128, i128) {
-  (x * @a.x + y * @b.x + z * @c.x, x * @a.y + y * @b.y + z * @c.y, x * @a.z + y * @b.z + z * @c.z)
+pub fn Basis.apply_wide(self, along: Wide) -> Wide {
+  @a.wide().scale(along.x).plus(@b.wide().scale(along.y)).plus(@c.wide().scale(along.z))
 }
 
 pub fn Basis.map(self, f: fn(Steps) -> Steps) -> Basis { Basis { a: f(@a), b: f(@b), c: f(@c) } }

@@ -3,7 +3,7 @@ import decimal
 import vectors { vec3 }
 import ./cells { Cell, Vector }
 import ./elements { Element }
-import ./integers
+import ./integers { Wide }
 
 // Coordinates are exact, to this many decimal places, so that shifting the origin rounds nothing.
 const places = 15
@@ -18,6 +18,16 @@ const longest_axis = 10_000.0
 const flattest = 1e-5  // A cell's volume, over that of a box with the same edges.
 
 pub data Atom { element: Element, x: Coordinate, y: Coordinate, z: Coordinate }
+
+// Returns none if it's beyond the limit on a coordinate.
+pub fn Atom.at(element: Element, position: Wide) -> Atom? {
+  Atom {
+    element,
+    x: try Coordinate.of(position.x),
+    y: try Coordinate.of(position.y),
+    z: try Coordinate.of(position.z),
+  }
+}
 
 pub fn Atom.position(self) -> Vector { vec3(F64(@x), F64(@y), F64(@z)) / F64(whole_cell) }
 

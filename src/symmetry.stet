@@ -1,5 +1,5 @@
 // Symmetry operations, such as "-y, x-y, 1/2+z". All of their arithmetic is exact.
-import ./integers { Basis, Steps, no_steps, steps }
+import ./integers { Basis, Steps, no_steps, steps, wide }
 import ./structures { Atom, Coordinate, Invalid, whole_cell }
 
 // It takes a position to `turn.apply(position) + shift`. The shift is in a Coordinate's units.
@@ -72,13 +72,7 @@ fn parse_constant(text: Str) -> Coordinate? {
 
 // Returns none if the copy is beyond the limit on a coordinate.
 pub fn Operation.copy_of(self, site: Atom) -> Atom? {
-  (x, y, z) = @turn.apply_wide(site.x, site.y, site.z)
-  Atom {
-    element: site.element,
-    x: try Coordinate.of(x + @shift.x),
-    y: try Coordinate.of(y + @shift.y),
-    z: try Coordinate.of(z + @shift.z),
-  }
+  Atom.at(site.element, @turn.apply_wide(wide(site.x, site.y, site.z)).plus(@shift.wide()))
 }
 
 pub fn Operation.is_identity(self) -> Bool {
