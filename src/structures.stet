@@ -19,6 +19,8 @@ const flattest = 1e-5  // A cell's volume, over that of a box with the same edge
 
 pub data Atom { element: Element, x: Coordinate, y: Coordinate, z: Coordinate }
 
+Atom is Ordered
+
 // Returns none if it's beyond the limit on a coordinate.
 pub fn Atom.at(element: Element, position: Wide) -> Atom? {
   Atom {
