@@ -1,0 +1,194 @@
+// Reads the crystal in a data block of a CIF.
+import vectors { vec3 }
+import ./cells { Cell }
+import ./cif_syntax { Block, Column }
+import ./elements { Element }
+import ./expansion
+import ./structures { Atom, Coordinate, Invalid, Structure }
+import ./symmetry { Operation }
+
+// A site with less than this is only partly occupied.
+const full_occupancy = 0.99
+
+// A text that never ends may have swallowed crystals, so its block is never skipped.
+pub fn is_skipped(block: Block) -> Bool {
+  not block.takes_the_rest and not block.columns.any(column => {
+    ["_cell", "_atom_site"].any(prefix => column.tag.bytes.starts_with_no_case_ascii(prefix))
+  })
+}
+
+pub fn parse(block: Block, name: Str) -> Structure {
+  if block.flaw is some(flaw) { fail Invalid { reason: flaw } }
+  if block.name is none {
+    fail Invalid { reason: "a crystal comes before the first data_ line" }
+  }
+
+  cell = read_cell(block)
+  sites = read_sites(block)
+  is_partly_occupied = has_partial_site(block)
+  atoms = expansion.atoms(cell, sites, read_operations(block))
+  if is_partly_occupied {
+    fail Invalid { reason: "it is disordered: a site is partly occupied" }
+  }
+
+  Structure.new(name, cell, atoms
+    else fail Invalid { reason: "it is disordered: two atoms are within 0.5 Å" })
+}
+
+fn find(block: Block, tag: Str) -> read Column? {
+  if block.columns.count(column => column.tag.bytes.equals_no_case_ascii(tag)) > 1 {
+    fail Invalid { reason: "{tag} is given more than once" }
+  }
+
+  block.columns.first_where(column => column.tag.bytes.equals_no_case_ascii(tag))
+}
+
+fn required(block: Block, tag: Str) -> read Column {
+  find(block, tag) else fail Invalid { reason: "{tag} is missing" }
+}
+
+fn value_at(column: Column, row: Int) -> Str {
+  (column.values[row] else fail Invalid { reason: "a value of {column.tag} is missing" }).trim()
+}
+
+// Leaves off an uncertainty, such as the "(2)" of "5.640(2)".
+fn without_uncertainty(text: Str) -> Str {
+  (number, some(rest)) = text.cut('(') else return text
+  digits = rest.strip_suffix(")") else return text
+  if digits.is_empty() or not digits.bytes.all(c => c.is_digit()) { text } else { number }
+}
+
+fn number_at(column: Column, row: Int) -> F64 {
+  text = value_at(column, row)
+  without_uncertainty(text).to_float()
+    else fail Invalid { reason: "{column.tag}: \"{text}\" isn't a number" }
+}
+
+fn single_number(block: Block, tag: Str) -> F64 {
+  column = required(block, tag)
+  if column.values.size > 1 { fail Invalid { reason: "{tag} has more than one value" } }
+  number_at(column, 0)
+}
+
+// The first axis lies along x, and the second in the plane of x and y.
+fn read_cell(block: Block) -> Cell {
+  (a, b, c) = (length(block, "a"), length(block, "b"), length(block, "c"))
+  (alpha, beta, gamma) = (cosine(block, "alpha"), cosine(block, "beta"), cosine(block, "gamma"))
+  sine = (1.0 - gamma * gamma).sqrt()
+  lean = (alpha - beta * gamma) / sine
+  height = (1.0 - beta * beta - lean * lean).sqrt()
+  if height.is_nan() { fail Invalid { reason: "no cell has these angles" } }
+
+  cell = Cell {
+    x: vec3(a, 0.0, 0.0),
+    y: vec3(gamma, sine, 0.0) * b,
+    z: vec3(beta, lean, height) * c,
+  }
+
+  structures.check_cell(cell)
+  cell
+}
+
+fn length(block: Block, axis: Str) -> F64 {
+  number = single_number(block, "_cell_length_{axis}")
+  if number < 0.0 { fail Invalid { reason: "_cell_length_{axis} is negative" } }
+  number
+}
+
+fn cosine(block: Block, angle: Str) -> F64 {
+  degrees = single_number(block, "_cell_angle_{angle}")
+  if not (0.0 < degrees < 180.0) {
+    fail Invalid { reason: "_cell_angle_{angle} has to be between 0 and 180 degrees" }
+  }
+
+  (90.0 - degrees).to_radians().sin()  // This is exactly 0 for a right angle.
+}
+
+// Finds a column that has a row for each site.
+fn site_column(block: Block, tag: Str) -> read Column? {
+  column = try find(block, tag)
+  if column.loop_start != required(block, "_atom_site_fract_x").loop_start {
+    fail Invalid { reason: "{tag} isn't in the same loop as _atom_site_fract_x" }
+  }
+
+  column
+}
+
+fn read_sites(block: Block) -> List<Atom> {
+  (xs, ys, zs) = (coordinates(block, "x"), coordinates(block, "y"), coordinates(block, "z"))
+  names = site_column(block, "_atom_site_type_symbol")
+    else site_column(block, "_atom_site_label")
+    else fail Invalid { reason: "_atom_site_type_symbol and _atom_site_label are both missing" }
+
+  List.filled_by(xs.size, row => {
+    Atom { element: element_of(value_at(names, row)), x: xs[row], y: ys[row], z: zs[row] }
+  })
+}
+
+fn coordinates(block: Block, axis: Str) -> List<Coordinate> {
+  tag = "_atom_site_fract_{axis}"
+  column = site_column(block, tag) else fail Invalid { reason: "{tag} is missing" }
+  List.filled_by(column.values.size, row => {
+    structures.parse_coordinate(without_uncertainty(value_at(column, row)))
+  })
+}
+
+const letters = ascii_set_where(c => c.is_letter())
+
+fn element_of(name: Str) -> Element {
+  symbol = name[..name.bytes.skip(0, letters)]
+  elements.from_symbol(if symbol == "D" { "H" } else { symbol })
+    else fail Invalid { reason: "\"{name}\" doesn't name an element" }
+}
+
+fn has_partial_site(block: Block) -> Bool {
+  column = site_column(block, "_atom_site_occupancy") else return false
+  var is_found = false
+  for row, value in column.values {
+    if value is not none and number_at(column, row) < full_occupancy { is_found = true }
+  }
+
+  is_found
+}
+
+fn read_operations(block: Block) -> List<Operation> {
+  listed =
+    find(block, "_space_group_symop_operation_xyz") else find(block, "_symmetry_equiv_pos_as_xyz")
+  operations: List<Operation> = if listed is some(column) {
+    List.filled_by(column.values.size, row => symmetry.parse(value_at(column, row)))
+  } else {
+    [symmetry.identity]
+  }
+
+  if not symmetry.is_group(operations) {
+    fail Invalid { reason: "the symmetry operations don't form a group" }
+  }
+
+  if operations.all(operation => operation.is_identity()) { check_is_p1(block) }
+  operations
+}
+
+// Without its operations, a crystal of any other space group would be missing most of its atoms.
+fn check_is_p1(block: Block) {
+  for column in block.columns {
+    // Newer dictionaries write a dot for one of the underscores.
+    tag = column.tag.lower_ascii().replace(".", "_")
+    is_name =
+      tag.starts_with("_space_group_name_") or tag.starts_with("_symmetry_space_group_name_")
+    is_number = tag == "_space_group_it_number" or tag == "_symmetry_int_tables_number"
+    if not is_name and not is_number { continue }
+
+    for value in column.values {
+      group = (value else continue).trim()
+      if not is_p1(group) {
+        fail Invalid { reason: "the space group is \"{group}\", but its operations aren't listed" }
+      }
+    }
+  }
+}
+
+// C1^1 and C1.1 are its Schoenflies symbol.
+fn is_p1(group: Str) -> Bool {
+  symbol = group.words().list().join("").replace("_", "").upper_ascii()
+  symbol is "" | "P1" | "C1^1" | "C1.1" or symbol.to_int() == 1
+}

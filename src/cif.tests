@@ -1,0 +1,124 @@
+import ./samples { atom_at, box }
+
+const sample = """
+  data_sample
+  _cell_length_a 4.0(1)
+  _cell_length_b '5'
+  _cell_length_c 6e0
+  _cell_angle_alpha 90
+  _cell_angle_beta 90.
+  _cell_angle_gamma 90.00
+  loop_ _atom_site_label _atom_site_fract_x _atom_site_fract_y _atom_site_fract_z
+  _atom_site_occupancy
+  Fe1 0 0 0 1
+  D2 .25(12) 0.5 -1.5 ?
+
+  """
+
+fn read(text: Str) -> Structure {
+  parse(cif_syntax.blocks(text).last() else panic("one"), "name")
+}
+
+fn reason(text: Str) -> Text {
+  _ = read(text) catch e { return e.reason }
+  "it was read"
+}
+
+// The sample, with one change.
+fn changed(from: Str, to: Str) -> Text { sample.replace_first(from, to) }
+
+test "a cell and its sites are read, with tags in any case" {
+  structure = read(each(sample, sample.replace("_cell", "_CELL").replace("_site", "_Site")))
+  expect structure.cell == box(4.0, 5.0, 6.0)
+  expect structure.atoms == [atom_at(26, vec3(0.0, 0.0, 0.0)), atom_at(1, vec3(0.25, 0.5, -1.5))]
+}
+
+test "each angle is between the other two axes" {
+  cell = read(changed("alpha 90", "alpha 70").replace("90.00", "115").replace("90.", "85")).cell
+  angles = [(cell.y, cell.z), (cell.x, cell.z), (cell.x, cell.y)].map(((one, other)) => {
+    (one.dot(other) / (one.length() * other.length())).acos().to_degrees().round_to(9)
+  })
+
+  expect angles == [70.0, 85.0, 115.0]
+  expect [cell.x, cell.y, cell.z].map(axis => axis.length().round_to(9)) == [4.0, 5.0, 6.0]
+}
+
+test "a lone site needs no loop, and its type symbol outranks its label" {
+  site = "_atom_site_label Cl1 _atom_site_type_symbol Fe3+ _atom_site_fract_z 0.5 "
+    + "_atom_site_fract_y 0 _atom_site_fract_x 0"
+  cell = sample.cut_text("loop_").0
+  expect read(cell + site).atoms == [atom_at(26, vec3(0.0, 0.0, 0.5))]
+  expect reason(cell + site.replace("Fe3+", "?")) == "a value of _atom_site_type_symbol is missing"
+}
+
+expect ["Fe3+", "Fe1", "D", "D1", "Dy", "O2-", "C1A"].map(element_of) == [26, 26, 1, 1, 66, 8, 6]
+expect element_of(each("OW1", "FE1", "fe", "Wat", "1H", "T", "")) fails _
+
+test "what's missing or bad is refused, with its reason" {
+  (from, to, expected) = each(
+    ("_cell_length_a", "_other", "_cell_length_a is missing"),
+    ("4.0(1)", "?", "a value of _cell_length_a is missing"),
+    ("4.0(1)", "4.0(", `_cell_length_a: "4.0(" isn't a number`),
+    ("4.0(1)", "4.0()", `_cell_length_a: "4.0()" isn't a number`),
+    ("4.0(1)", "nan", `_cell_length_a: "nan" isn't a number`),
+    ("4.0(1)", "-4", "_cell_length_a is negative"),
+    ("4.0(1)", "0.4", "each axis has to be from 0.5 to 10000 Å long"),
+    ("4.0(1)", "4 _CELL_LENGTH_A 5", "_cell_length_a is given more than once"),
+    ("_cell_length_a", "loop_ _cell_length_a 3", "_cell_length_a has more than one value"),
+    ("90.00", "270", "_cell_angle_gamma has to be between 0 and 180 degrees"),
+    ("90.00", "179.9999", "the cell is flat"),
+    ("90\n_cell_angle_beta 90.", "20 _cell_angle_beta 30", "no cell has these angles"),
+    ("_label", "_other", "_atom_site_type_symbol and _atom_site_label are both missing"),
+    ("fract_y", "cartn_y", "_atom_site_fract_y is missing"),
+    ("D2", "OW1", `"OW1" doesn't name an element`),
+    ("-1.5", ".", "a value of _atom_site_fract_z is missing"),
+    ("-1.5", "1001", `"1001" isn't a coordinate from -1000 to 1000`),
+    ("?", "most", `_atom_site_occupancy: "most" isn't a number`),
+    ("?", "", "the loop of _atom_site_label is unfinished"),
+    (
+      "?",
+      "? loop_ _atom_site_type_symbol H Fe",
+      "_atom_site_type_symbol isn't in the same loop as _atom_site_fract_x",
+    ),
+    ("?", "? _symmetry_equiv_pos_as_xyz x,y", `"x,y" isn't a symmetry operation`),
+    ("?", "? _symmetry_equiv_pos_as_xyz -x,y,z", "the symmetry operations don't form a group"),
+    ("data_sample", "", "a crystal comes before the first data_ line"),
+  )
+
+  expect reason(changed(from, to)) == expected
+}
+
+test "the newer tag for operations outranks the older" {
+  older = "loop_ _symmetry_equiv_pos_as_xyz x,y,z -x,-y,-z\n"
+  newer = "loop_ _space_group_symop_operation_xyz x,y,z x,y,z+1/2\n"
+  expect read(sample + older).atoms.size == 3
+  expect read(sample + each(older + newer, newer + older)).atoms.size == 4
+}
+
+test "a space group other than P1 needs its operations" {
+  operations =
+    each("", "_symmetry_equiv_pos_as_xyz X,Y,Z", "loop_ _symmetry_equiv_pos_as_xyz x,y,z x+1,y,z")
+  (tag, p1, other) = each(
+    ("_symmetry_space_group_name_H-M", "'P 1'", "P-1"),
+    ("_space_group_name_H-M_alt", "p1", "C1"),
+    ("_space_group_name_Hall", "' P 1'", "-P_1"),
+    ("_symmetry_space_group_name_Hall", "?", "P2yb"),
+    ("_space_group.name_Schoenflies", "C1^1", "Oh^5"),
+    ("_space_group_IT_number", "1", "225"),
+    ("_symmetry_Int_Tables_number", ".", "11"),
+  )
+
+  expect read("{sample}{operations} {tag} {p1}").atoms.size == 2
+  expect reason("{sample}{operations} {tag} {other}")
+    == "the space group is \"{other}\", but its operations aren't listed"
+}
+
+test "a site under 0.99 is partly occupied" {
+  expect read(changed("?", each(".", "0.99", "0.990(5)", "1.02"))).atoms.size == 2
+  expect reason(changed("?", each("0.9899", "0"))) == "it is disordered: a site is partly occupied"
+}
+
+test "only a block with no sign of a crystal is skipped" {
+  text = "data_a _title x data_b loop_ _x data_c _CELL_volume 9 data_d _atom_site_label C data_e\n;"
+  expect cif_syntax.blocks(text).map(is_skipped) == [true, true, true, false, false, false]
+}
