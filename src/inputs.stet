@@ -1,6 +1,8 @@
 // Reads the structures in the files and folders that the user named.
 import io
 import parallel
+import ./cif
+import ./cif_syntax { Block }
 import ./json_line
 import ./poscar
 import ./structures { Structure }
@@ -29,11 +31,15 @@ pub fn Batch.add(edit self, path: Path, name: Str) {
 }
 
 fn Batch.add_file(edit self, path: Path, name: Str) {
-  // Every file gives a structure or a problem, and only JSON Lines gives more than one.
+  // Every file gives a structure or a problem, and only JSON Lines or CIF gives more than one.
   claim @size() > (old self).size()
-  claim @size() == (old self).size() + 1 or Batch.add_json_lines called
+  claim @size() == (old self).size() + 1 or Batch.add_json_lines called or Batch.add_cif called
 
   contents = io.read(path) catch e { return @problems.push(e.unquoted()) }
+
+  if name.bytes.ends_with_no_case_ascii(".cif") {
+    return @add_cif(cif_syntax.blocks(contents.utf8_lossy()), name)
+  }
 
   // A pipe's name says nothing of its format.
   if name.ends_with(".jsonl") or contents.trim_start().starts_with("\{") {
@@ -70,6 +76,25 @@ fn Batch.add_json_lines(edit self, contents: [u8], name: Str) {
   }
 }
 
+fn Batch.add_cif(edit self, blocks: [Block], name: Str) {
+  // Each block that isn't skipped gives a structure or a problem, and it's a problem if none does.
+  claim @size() == (old self).size() + max(1, blocks.count(block => not cif.is_skipped(block)))
+
+  if blocks.all(block => cif.is_skipped(block)) {
+    return @problems.push("{name}: the file has no data block with a crystal")
+  }
+
+  for at, parsed in take parallel.map(blocks, block => parse_block(block, name)) {
+    invariant @size() == (old self).size() + blocks[..at].count(block => not cif.is_skipped(block))
+
+    match take parsed {
+      :blank => {}
+      :valid(structure) => @structures.push(structure)
+      :invalid(problem) => @problems.push(problem)
+    }
+  }
+}
+
 pub spec fn Batch.size(self) -> Int { @structures.size + @problems.size }
 
 fn parse_line(line: [u8]) -> Parsed {
@@ -77,4 +102,12 @@ fn parse_line(line: [u8]) -> Parsed {
 
   if line.trim().is_empty() { return :blank }
   :valid(json_line.parse(line) catch e { return :invalid(e.reason) })
+}
+
+fn parse_block(block: Block, file_name: Str) -> Parsed {
+  claim (result is :blank) == cif.is_skipped(block)
+
+  if cif.is_skipped(block) { return :blank }
+  name = if block.name is some(own) { "{file_name}:{own}" } else { "{file_name}" }
+  :valid(cif.parse(block, name) catch e { return :invalid("{name}: {e.reason}") })
 }

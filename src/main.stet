@@ -14,7 +14,7 @@ import ./transformations { Tolerance }
 
 // Matches predicted crystal structures against a known collection.
 data Options {
-  reference: cli.File,  // the known collection: a JSON Lines file, a POSCAR or a folder of those
+  reference: cli.File,  // the known collection: a CIF, JSON Lines, a POSCAR or a folder of those
   predicted: Files,  // the structures to look for in it
   tolerance: Distance = 0.1,  // how far an atom may be from its partner, in Å
   strain: Percent = 3.0,  // how much a cell may stretch in any direction, in percent
