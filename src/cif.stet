@@ -2,6 +2,7 @@
 import vectors { vec3 }
 import ./cells { Cell }
 import ./cif_syntax { Block, Column }
+import ./disorder { Disordered }
 import ./elements { Element }
 import ./expansion
 import ./structures { Atom, Coordinate, Invalid, Structure }
@@ -17,6 +18,7 @@ pub fn is_skipped(block: Block) -> Bool {
   })
 }
 
+// Fails with Disordered only if there's nothing else wrong with the block.
 pub fn parse(block: Block, name: Str) -> Structure {
   if block.flaw is some(flaw) { fail Invalid { reason: flaw } }
   if block.name is none {
@@ -26,13 +28,18 @@ pub fn parse(block: Block, name: Str) -> Structure {
   cell = read_cell(block)
   sites = read_sites(block)
   is_partly_occupied = has_partial_site(block)
-  atoms = expansion.atoms(cell, sites, read_operations(block))
-  if is_partly_occupied {
-    fail Invalid { reason: "it is disordered: a site is partly occupied" }
-  }
+  expanded = expansion.atoms(cell, sites, read_operations(block))
+  if expanded is some(atoms) and not is_partly_occupied { return Structure.new(name, cell, atoms) }
 
-  Structure.new(name, cell, atoms
-    else fail Invalid { reason: "it is disordered: two atoms are within 0.5 Å" })
+  fail Disordered {
+    name,
+    elements: disorder.elements_of(sites),
+    reason: if is_partly_occupied {
+      "a site is partly occupied"
+    } else {
+      "two atoms are within 0.5 Å"
+    },
+  }
 }
 
 fn find(block: Block, tag: Str) -> read Column? {

@@ -20,7 +20,13 @@ fn read(text: Str) -> Structure {
 }
 
 fn reason(text: Str) -> Text {
-  _ = read(text) catch e { return e.reason }
+  _ = read(text) catch e {
+    return match e {
+      Invalid(invalid) => invalid.reason
+      Disordered(disordered) => "it is disordered: {disordered.reason}"
+    }
+  }
+
   "it was read"
 }
 
@@ -116,6 +122,23 @@ test "a space group other than P1 needs its operations" {
 test "a site under 0.99 is partly occupied" {
   expect read(changed("?", each(".", "0.99", "0.990(5)", "1.02"))).atoms.size == 2
   expect reason(changed("?", each("0.9899", "0"))) == "it is disordered: a site is partly occupied"
+}
+
+test "a disordered block has all of its sites' elements, unless something else is wrong" {
+  text = each(changed("?", "0"), changed(".25(12) 0.5 -1.5", "0 0 0"))
+  elements = disorder.elements_of(read(sample).atoms)
+  expect read(text) fails Disordered { name: "name", .. }
+  _ = read(text) catch Disordered(found) { expect found.elements == elements }
+
+  damaged = each(
+    text.replace("4.0(1)", "0.4"),
+    text + "Xx 0 0 0 1",
+    text + "O 0 0 0 half",
+    text + "_space_group_IT_number 2",
+    text + "O 1000 0 0 1 loop_ _symmetry_equiv_pos_as_xyz x,y,z x+1/2,y,z",
+  )
+
+  expect read(damaged) fails Invalid { .. }
 }
 
 test "only a block with no sign of a crystal is skipped" {

@@ -3,17 +3,26 @@ import io
 import parallel
 import ./cif
 import ./cif_syntax { Block }
+import ./disorder { Disordered }
 import ./json_line
 import ./poscar
-import ./structures { Structure }
+import ./structures { Invalid, Structure }
 
-// Whatever can't be read is listed in `problems`, with where it is and why.
-pub data Batch { structures: List<Structure> = [], problems: List<Text> = [] }
+pub type Role = collection | predictions
+
+// Whatever can't be read is listed in `problems`, with where it is and why. A disordered prediction
+// is a problem too, but a disordered reference is set aside.
+pub data Batch {
+  role: Role,
+  structures: List<Structure> = [],
+  set_aside: List<Disordered> = [],
+  problems: List<Text> = [],
+}
 
 // A folder stands for everything in it that isn't hidden. Nothing is skipped for its name's sake,
 // since a structure in a format that can't be read has to be reported.
 pub fn Batch.add(edit self, path: Path, name: Str) {
-  // Whatever is named gives a structure or a problem.
+  // Whatever is named gives a crystal or a problem.
   claim @size() > (old self).size()
 
   found = io.stat(path) catch e { return @problems.push(e.unquoted()) }
@@ -31,7 +40,7 @@ pub fn Batch.add(edit self, path: Path, name: Str) {
 }
 
 fn Batch.add_file(edit self, path: Path, name: Str) {
-  // Every file gives a structure or a problem, and only JSON Lines or CIF gives more than one.
+  // Every file gives a crystal or a problem, and only JSON Lines or CIF gives more than one.
   claim @size() > (old self).size()
   claim @size() == (old self).size() + 1 or Batch.add_json_lines called or Batch.add_cif called
 
@@ -76,8 +85,10 @@ fn Batch.add_json_lines(edit self, contents: [u8], name: Str) {
   }
 }
 
+type ParsedBlock = skipped | valid(Structure) | disordered(Disordered) | invalid(Text)
+
 fn Batch.add_cif(edit self, blocks: [Block], name: Str) {
-  // Each block that isn't skipped gives a structure or a problem, and it's a problem if none does.
+  // Each block that isn't skipped gives a crystal or a problem, and it's a problem if none does.
   claim @size() == (old self).size() + max(1, blocks.count(block => not cif.is_skipped(block)))
 
   if blocks.all(block => cif.is_skipped(block)) {
@@ -88,14 +99,19 @@ fn Batch.add_cif(edit self, blocks: [Block], name: Str) {
     invariant @size() == (old self).size() + blocks[..at].count(block => not cif.is_skipped(block))
 
     match take parsed {
-      :blank => {}
+      :skipped => {}
       :valid(structure) => @structures.push(structure)
+      :disordered(crystal) if @role == :collection => @set_aside.push(crystal)
+      :disordered(crystal) => @problems.push("{crystal.name}: it is disordered: {crystal.reason}")
       :invalid(problem) => @problems.push(problem)
     }
   }
 }
 
-pub spec fn Batch.size(self) -> Int { @structures.size + @problems.size }
+// A prediction can't be set aside, so one that was wouldn't count.
+pub spec fn Batch.size(self) -> Int {
+  @structures.size + @problems.size + if @role == :collection { @set_aside.size } else { 0 }
+}
 
 fn parse_line(line: [u8]) -> Parsed {
   claim (result is :blank) == line.trim().is_empty()
@@ -104,10 +120,17 @@ fn parse_line(line: [u8]) -> Parsed {
   :valid(json_line.parse(line) catch e { return :invalid(e.reason) })
 }
 
-fn parse_block(block: Block, file_name: Str) -> Parsed {
-  claim (result is :blank) == cif.is_skipped(block)
+fn parse_block(block: Block, file_name: Str) -> ParsedBlock {
+  claim (result is :skipped) == cif.is_skipped(block)
 
-  if cif.is_skipped(block) { return :blank }
+  if cif.is_skipped(block) { return :skipped }
   name = if block.name is some(own) { "{file_name}:{own}" } else { "{file_name}" }
-  :valid(cif.parse(block, name) catch e { return :invalid("{name}: {e.reason}") })
+  structure = cif.parse(block, name) catch e {
+    return match e {
+      Disordered(crystal) => :disordered(crystal)
+      Invalid(invalid) => :invalid("{name}: {invalid.reason}")
+    }
+  }
+
+  :valid(structure)
 }

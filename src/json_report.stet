@@ -14,6 +14,7 @@ data Entry is Json {
   compared: Int,
   search_complete: Bool,
   findings: List<Finding>,
+  disordered: List<Text>,
 }
 
 data Finding {
@@ -42,6 +43,7 @@ pub fn entry(predicted: Structure, screening: Screening) -> Text {
     compared: screening.compared,
     search_complete: screening.is_complete(),
     findings: screening.findings.map(likeness => finding(likeness)),
+    disordered: screening.disordered,
   })
 
   line + "\n"

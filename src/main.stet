@@ -4,7 +4,7 @@
 import cli
 import io
 import printf
-import ./inputs { Batch }
+import ./inputs { Batch, Role }
 import ./json_report
 import ./screening { Screening }
 import ./search { Settings }
@@ -50,10 +50,10 @@ fn tell(message: Str) {
   io.print_error("crystal-new: {printf.replace_control_chars(message)}")
 }
 
-fn read_all(files: [cli.File]) -> Batch {
-  claim result.size() >= files.size
+fn read_all(files: [cli.File], role: Role) -> Batch {
+  claim result.role == role and result.size() >= files.size
 
-  var batch = Batch {}
+  var batch = Batch { role }
   for file in files { batch.add(file.path(), file.text()) }
   for problem in batch.problems { tell(problem) }
   batch
@@ -83,14 +83,16 @@ fn print_report(predicted: [Structure], screenings: [Screening], options: Option
 
 fn main() -> u8 {
   // Nothing is screened against a collection that's empty, or that had a problem.
-  claim before screening.screen(_, known, _) {
-    known.size > 0 and any read_all(_) returned batch {
-      batch.problems.is_empty() and identical(batch.structures, known)
+  claim before screening.screen(_, known, _, set_aside) {
+    known.size + set_aside.size > 0 and any read_all(_, _) returned batch {
+      batch.problems.is_empty()
+        and identical(batch.structures, known)
+        and identical(batch.set_aside, set_aside)
     }
   }
 
   // The screening is given the limits that were asked for.
-  claim before screening.screen(_, _, settings) {
+  claim before screening.screen(_, _, settings, _) {
     last cli.read<Options> returned asked
       and settings.max_repeat == asked.max_repeat
       and identical(settings.close.distance, asked.tolerance)
@@ -102,8 +104,9 @@ fn main() -> u8 {
   // What's printed is the screening of all the predictions that were read.
   claim before print_report(printed, results, _) {
     last read_all returned batch
+      and batch.role == :predictions
       and identical(batch.structures, printed)
-      and any screening.screen(screened, _, _) returned found {
+      and any screening.screen(screened, _, _, _) returned found {
         identical(screened, printed) and identical(found, results)
       }
   }
@@ -111,24 +114,33 @@ fn main() -> u8 {
   // Once anything is read, the exit code is 0 only if all of it could be, and the report was
   // written.
   claim if result == 0 {
-    every read_all(_) returned batch { batch.problems.is_empty() }
+    every read_all(_, _) returned batch { batch.problems.is_empty() }
       and (read_all never called or print_report returned _)
   }
 
   options = cli.read<Options>("crystal-new") catch e { return cli.report(e) }
 
   // A reference that went missing would make a known crystal look new.
-  references = read_all([options.reference])
+  references = read_all([options.reference], :collection)
   if not references.problems.is_empty() {
     tell("nothing was screened, because the reference collection can't all be read")
     return 2
   }
 
-  predicted = read_all(options.predicted)
-  screenings = screening.screen(predicted.structures, references.structures, options.settings())
+  predicted = read_all(options.predicted, :predictions)
+  screenings = screening.screen(
+    predicted.structures,
+    references.structures,
+    options.settings(),
+    references.set_aside,
+  )
   print_report(predicted.structures, screenings, options) catch e {
     tell("the report is incomplete: {e}")
     return 3
+  }
+
+  if not references.set_aside.is_empty() {
+    tell("disordered references set aside: {references.set_aside.size}")
   }
 
   tell(text_report.summary(screenings, predicted.problems.size))

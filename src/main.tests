@@ -109,7 +109,7 @@ test "--json gives a line for each prediction" with scenarios {
     expect lines.size == 4 and lines[0].contains(`"verdict":"match"`)
     expect lines[1].contains(`"reference":"cubic perovskite","verdict":"near match"`)
     expect lines[2]
-      == `{"id":"run-3","formula":"Cu","verdict":"no match found","same_composition":1,"compared":1,"search_complete":true,"findings":[]}`
+      == `{"id":"run-3","formula":"Cu","verdict":"no match found","same_composition":1,"compared":1,"search_complete":true,"findings":[],"disordered":[]}`
   })
 }
 
@@ -574,5 +574,63 @@ test "a reference that names a space group but has no operations stops the scree
 
         """,
     }
+  })
+}
+
+const ordered_line =
+  `{"id":"ordered","cell":[[8.06,0,0],[0,4.03,0],[0,0,4.03]],"atoms":[["Cs",0,0,0],`
+    + `["Rb",0.5,0,0],["Cl",0.25,0.5,0.5],["Cl",0.75,0.5,0.5]]}`
+
+const cube = "4.03 4.03 4.03 90 90 90"
+
+test "disordered references are set aside, and named by predictions with their elements"
+    with scenarios {
+  with_tool(() => {
+    occupied = site_tags + "_atom_site_occupancy\n"
+    blocks = [
+      cif_block("vacant", brick) + occupied + "Cs1 0 0 0 0.98\nCl1 0.5 0.5 0.5 .\n",
+      cif_block("plain", brick) + occupied + "Cs1 0 0 0 ?\nCl1 0.5 0.5 0.5 1\n",
+      cif_block("mixed", cube) + occupied + "Cs1 0 0 0 0.5\nRb1 0 0 0 0.5\nCl1 0.5 0.5 0.5 1\n",
+      cif_block("crammed", brick) + site_tags + brick_sites + "Cl2 0.5 0.5 0.55\n",
+    ]
+
+    rubidium = `{"id":"rubidium","cell":[[3.94,0,0],[0,3.94,0],[0,0,3.94]],"atoms":[["Rb",0,0,0],`
+      + `["Cl",0.5,0.5,0.5]]}`
+    write_file("known.cif", blocks.join(""))
+    write_file("runs.jsonl", "{brick_line.replace("CsCl", "run")}\n{ordered_line}\n{rubidium}\n")
+    expect run_command("known.cif runs.jsonl") == CommandResult {
+      stdout: """
+        run (ClCs): match
+          match with known.cif:plain: atoms within 0.000 Å, strain 0.00%
+            axes (a, b, c) -> (a, b, c), shift (0.0000, 0.0000, 0.0000), 2 pairs
+          not compared with known.cif:vacant: it is disordered
+          not compared with known.cif:crammed: it is disordered
+        ordered (Cl2CsRb): no match found (no reference has this composition)
+          not compared with known.cif:mixed: it is disordered
+        rubidium (ClRb): no match found (no reference has this composition)
+
+        """,
+      stderr: """
+        crystal-new: disordered references set aside: 3
+        crystal-new: 1 matched, 0 nearly matched, 2 with no match found
+
+        """,
+    }
+  })
+}
+
+test "screening goes on with only disordered references, and --json lists them" with scenarios {
+  with_tool(() => {
+    write_file(
+      "known.cif",
+      cif_block("mixed", cube) + site_tags + "Cs1 0 0 0\nRb1 0 0 0\nCl1 0.5 0.5 0.5\n",
+    )
+    write_file("runs.jsonl", "{ordered_line}\n{brick_line.replace("CsCl", "run")}\n")
+    result = run_command("known.cif runs.jsonl --json")
+    expect result.exit_code == 0 and result.stderr.contains("set aside: 1\n")
+    expect result.stdout.lines() == [
+      `{"id":"ordered","formula":"Cl2CsRb","verdict":"no match found","same_composition":0,"compared":0,"search_complete":true,"findings":[],"disordered":["known.cif:mixed"]}`,
+      `{"id":"run","formula":"ClCs","verdict":"no match found","same_composition":0,"compared":0,"search_complete":true,"findings":[],"disordered":[]}`,
+    ]
   })
 }

@@ -4,6 +4,7 @@ part screening_rules
 import parallel
 import ./comparison { Closeness, Likeness, Subject }
 import ./composition { Ratio, lowest_terms, ratio }
+import ./disorder { Disordered }
 import ./integers { Steps }
 import ./search { Settings, Untried }
 import ./structures { Atom, Structure }
@@ -14,6 +15,7 @@ pub data Screening {
   same_composition: Int,     // How many references have the same ratio of elements.
   compared: Int,             // How many of those have a volume per atom that's close enough.
   untried: Untried,
+  disordered: List<Text> = [],  // The references with its elements that were set aside.
 }
 
 // None means that no match was found.
@@ -25,6 +27,7 @@ pub fn screen(
   predicted: [Structure],
   references: [Structure],
   settings: Settings,
+  set_aside: [Disordered] = [],
 ) -> List<Screening> {
   claim result.size == predicted.size
   claim every at, structure in predicted { result[at].is_sound(structure, references, settings) }
@@ -41,10 +44,12 @@ pub fn screen(
   by_ratio = prepare_references(predicted, references, settings)
   counts = count_ratios(references)
   collection: ProofOnly<List<Structure>> = proof_only(references)
-  parallel.map(
-    predicted,
-    structure => screen_one(structure, by_ratio, counts, collection, settings),
-  )
+  by_elements = disorder.Index.new(set_aside)
+  parallel.map(predicted, structure => {
+    var screening = screen_one(structure, by_ratio, counts, collection, settings)
+    screening.disordered = by_elements.names_for(structure.atoms)
+    screening
+  })
 }
 
 fn count_ratios(references: [Structure]) -> Map<Ratio, Int> {

@@ -22,6 +22,10 @@ pub fn entry(predicted: Structure, screening: Screening, shows_pairs: Bool) -> T
     if shows_pairs { text.add(pairs(predicted, likeness)) }
   }
 
+  for name in screening.disordered {
+    text.add("  not compared with {replace_control_chars(name)}: it is disordered\n")
+  }
+
   if screening.untried.fits {
     text.add("  the search was cut short: some cells fit together in too many ways to try\n")
   }

@@ -39,3 +39,14 @@ test "an entry ends with each way that its search was cut short, and its JSON sa
   expect text.cut('\n').1 == if cut.untried.fits { cells + atoms } else { atoms }
   expect json_report.entry(rock_salt(7.0), cut.screening()).contains(`"search_complete":false`)
 }
+
+test "disordered references come after the findings, and before a search that was cut short" {
+  found = Drawn { verdict: :matched, untried: Untried { fits: true } }.screening()
+  text = entry(rock_salt(5.0), Screening { ..found, disordered: ["b", "a\nforged"] }, true)
+  expect text.lines()[4].starts_with("      Cl 1")
+    and text.lines()[5..] == [
+      "  not compared with b: it is disordered",
+      "  not compared with a\u{FFFD}forged: it is disordered",
+      "  the search was cut short: some cells fit together in too many ways to try",
+    ]
+}
