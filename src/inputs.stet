@@ -85,21 +85,22 @@ fn Batch.add_json_lines(edit self, contents: [u8], name: Str) {
   }
 }
 
-type ParsedBlock = skipped | valid(Structure) | disordered(Disordered) | invalid(Text)
+type ParsedBlock = valid(Structure) | disordered(Disordered) | invalid(Text)
 
-fn Batch.add_cif(edit self, blocks: [Block], name: Str) {
+fn Batch.add_cif(edit self, take blocks: List<Block>, name: Str) {
   // Each block that isn't skipped gives a crystal or a problem, and it's a problem if none does.
-  claim @size() == (old self).size() + max(1, blocks.count(block => not cif.is_skipped(block)))
+  claim @size()
+    == (old self).size() + max(1, (old blocks).count(block => not cif.is_skipped(block)))
 
-  if blocks.all(block => cif.is_skipped(block)) {
+  blocks.retain(block => not cif.is_skipped(block))
+  if blocks.is_empty() {
     return @problems.push("{name}: the file has no data block with a crystal")
   }
 
   for at, parsed in take parallel.map(blocks, block => parse_block(block, name)) {
-    invariant @size() == (old self).size() + blocks[..at].count(block => not cif.is_skipped(block))
+    invariant @size() == (old self).size() + at
 
     match take parsed {
-      :skipped => {}
       :valid(structure) => @structures.push(structure)
       :disordered(crystal) if @role == :collection => @set_aside.push(crystal)
       :disordered(crystal) => @problems.push("{crystal.name}: it is disordered: {crystal.reason}")
@@ -121,9 +122,6 @@ fn parse_line(line: [u8]) -> Parsed {
 }
 
 fn parse_block(block: Block, file_name: Str) -> ParsedBlock {
-  claim (result is :skipped) == cif.is_skipped(block)
-
-  if cif.is_skipped(block) { return :skipped }
   name = if block.name is some(own) { "{file_name}:{own}" } else { "{file_name}" }
   structure = cif.parse(block, name) catch e {
     return match e {
