@@ -1,4 +1,5 @@
 // Reads the structures in the files and folders that the user named.
+import cores
 import io
 import parallel
 import ./cif
@@ -34,9 +35,20 @@ pub fn Batch.add(edit self, path: Path, name: Str) {
     @problems.push("{name}: the folder is empty, or has only hidden files")
   }
 
-  for entry in shown {
-    @add_file("{path}/{entry}", "{name.trim_suffix("/")}/{entry}")
-  }
+  role = @role
+  parts = cores.map(shown, entry => {
+    var part = Batch { role }
+    part.add_file("{path}/{entry}", "{name.trim_suffix("/")}/{entry}")
+    part
+  })
+
+  for part in take parts { @append(part) }
+}
+
+fn Batch.append(edit self, take part: Batch) {
+  @structures.append(take part.structures)
+  @set_aside.append(take part.set_aside)
+  @problems.append(take part.problems)
 }
 
 fn Batch.add_file(edit self, path: Path, name: Str) {
