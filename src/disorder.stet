@@ -1,5 +1,5 @@
 // Disordered crystals can't be compared, but a prediction may be an ordered form of one.
-import ./structures { Atom }
+import ./structures { Atom, Structure }
 
 // Whether a crystal has each element, by atomic number.
 pub type ElementSet = [Bool; 119]
@@ -17,15 +17,24 @@ pub fn elements_of(atoms: [Atom]) -> ElementSet {
   is_there
 }
 
-// The references that were set aside, filed by their elements.
-pub type Index { groups: Map<ElementSet, List<Disordered>> }
-
-pub fn Index.new(references: [Disordered]) -> Index {
-  Index { groups: references.group_by(reference => reference.elements) }
+// Names the references that have exactly these atoms' elements, in the collection's order.
+pub spec fn names_for(atoms: [Atom], references: [Disordered]) -> [Text] {
+  references.filter(one => has_elements(one, atoms)).map(one => one.name)
 }
 
-// Names those with exactly these atoms' elements, in the collection's order.
-pub fn Index.names_for(self, atoms: [Atom]) -> List<Text> {
-  alike = @groups.get(elements_of(atoms)) else return []
-  alike.map(reference => reference.name)
+spec fn has_elements(reference: Disordered, atoms: [Atom]) -> Bool {
+  every element in 0..119 {
+    reference.elements[element] == atoms.any(atom => atom.element == element)
+  }
+}
+
+pub fn names_for_each(predicted: [Structure], references: [Disordered]) -> List<List<Text>> {
+  claim result.size == predicted.size
+  claim every at, structure in predicted { result[at] == names_for(structure.atoms, references) }
+
+  groups = references.group_by(one => one.elements)
+  predicted.map(structure => {
+    alike = groups.get(elements_of(structure.atoms)) else return []
+    alike.map(one => one.name)
+  })
 }

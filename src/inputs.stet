@@ -13,12 +13,15 @@ pub type Role = collection | predictions
 
 // Whatever can't be read is listed in `problems`, with where it is and why. A disordered prediction
 // is a problem too, but a disordered reference is set aside.
-pub data Batch {
-  role: Role,
-  structures: List<Structure> = [],
-  set_aside: List<Disordered> = [],
-  problems: List<Text> = [],
+pub type Batch {
+  pub readonly role: Role,
+  pub readonly structures: List<Structure> = [],
+  pub readonly set_aside: List<Disordered> = [],
+  pub readonly problems: List<Text> = [],
 }
+  claim @role == :collection or @set_aside.is_empty()
+
+pub fn Batch.new(role: Role) -> Batch { Batch { role } }
 
 // A folder stands for everything in it that isn't hidden. Nothing is skipped for its name's sake,
 // since a structure in a format that can't be read has to be reported.
@@ -32,20 +35,32 @@ pub fn Batch.add(edit self, path: Path, name: Str) {
   entries = io.list_names(path) catch e { return @problems.push(e.unquoted()) }
   shown = entries.filter(entry => not entry.starts_with("."))
   if shown.is_empty() {
-    @problems.push("{name}: the folder is empty, or has only hidden files")
+    return @problems.push("{name}: the folder is empty, or has only hidden files")
   }
 
   role = @role
-  parts = cores.map(shown, entry => {
-    var part = Batch { role }
-    part.add_file("{path}/{entry}", "{name.trim_suffix("/")}/{entry}")
-    part
-  })
+  parts =
+    cores.map(shown, entry => read_file("{path}/{entry}", "{name.trim_suffix("/")}/{entry}", role))
 
-  for part in take parts { @append(part) }
+  for at, part in take parts {
+    invariant @role == role and @size() >= (old self).size() + at
+
+    @append(part)
+  }
+}
+
+fn read_file(path: Path, name: Str, role: Role) -> Batch {
+  claim result.role == role and result.size() > 0
+
+  var batch = Batch { role }
+  batch.add_file(path, name)
+  batch
 }
 
 fn Batch.append(edit self, take part: Batch) {
+  require part.role == @role
+  claim @size() == (old self).size() + (old part).size()
+
   @structures.append(take part.structures)
   @set_aside.append(take part.set_aside)
   @problems.append(take part.problems)
@@ -121,10 +136,7 @@ fn Batch.add_cif(edit self, take blocks: List<Block>, name: Str) {
   }
 }
 
-// A prediction can't be set aside, so one that was wouldn't count.
-pub spec fn Batch.size(self) -> Int {
-  @structures.size + @problems.size + if @role == :collection { @set_aside.size } else { 0 }
-}
+pub spec fn Batch.size(self) -> Int { @structures.size + @set_aside.size + @problems.size }
 
 fn parse_line(line: [u8]) -> Parsed {
   claim (result is :blank) == line.trim().is_empty()

@@ -53,7 +53,7 @@ fn tell(message: Str) {
 fn read_all(files: [cli.File], role: Role) -> Batch {
   claim result.role == role and result.size() >= files.size
 
-  var batch = Batch { role }
+  var batch = Batch.new(role)
   for file in files { batch.add(file.path(), file.text()) }
   for problem in batch.problems { tell(problem) }
   batch
@@ -104,7 +104,7 @@ fn main() -> u8 {
   // What's printed is the screening of all the predictions that were read.
   claim before print_report(printed, results, _) {
     last read_all returned batch
-      and batch.role == :predictions
+      and batch.set_aside.is_empty()
       and identical(batch.structures, printed)
       and any screening.screen(screened, _, _, _) returned found {
         identical(screened, printed) and identical(found, results)

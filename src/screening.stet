@@ -41,14 +41,17 @@ pub fn screen(
       and result[at].verdict() == best_verdict(structure, references, settings)
   }
 
+  claim every at, structure in predicted {
+    result[at].disordered == disorder.names_for(structure.atoms, set_aside)
+  }
+
   by_ratio = prepare_references(predicted, references, settings)
   counts = count_ratios(references)
   collection: ProofOnly<List<Structure>> = proof_only(references)
-  by_elements = disorder.Index.new(set_aside)
-  parallel.map(predicted, structure => {
-    var screening = screen_one(structure, by_ratio, counts, collection, settings)
-    screening.disordered = by_elements.names_for(structure.atoms)
-    screening
+  names = disorder.names_for_each(predicted, set_aside)
+  parallel.filled_by(predicted.size, at => {
+    screening = screen_one(predicted[at], by_ratio, counts, collection, settings)
+    Screening { ..screening, disordered: names[at] }
   })
 }
 

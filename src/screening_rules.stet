@@ -151,20 +151,23 @@ spec fn is_grouped(structure: Structure, groups: Map<Ratio, List<Structure>>) ->
   }
 }
 
-// Any of the predictions and the references may be rewritten, each in a way of its own.
+// Any of the predictions and the references may be rewritten, each in a way of its own. The
+// references that were set aside make no difference either.
 pub proof fn order_and_origin_never_change_a_screening(
   predicted: [Structure],
   references: [Structure],
   new_predicted: [Structure],
   new_references: [Structure],
   settings: Settings,
+  set_aside: [Disordered],
+  new_set_aside: [Disordered],
 ) {
   require new_predicted.size == predicted.size, new_references.size == references.size
   require every at, before in predicted { comparison.is_rewriting(before, new_predicted[at]) }
   require every at, before in references { comparison.is_rewriting(before, new_references[at]) }
 
-  claim if screen(predicted, references, settings) returns was
-      and screen(new_predicted, new_references, settings) returns now {
+  claim if screen(predicted, references, settings, set_aside) returns was
+      and screen(new_predicted, new_references, settings, new_set_aside) returns now {
     every at in 0..predicted.size { now[at].verdict() == was[at].verdict() }
   }
 
