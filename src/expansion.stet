@@ -1,18 +1,29 @@
 // Writes out in full the atoms that a CIF's sites and operations stand for.
+part expansion_invariance
+
 import ./cells { Cell }
-import ./integers { wide }
-import ./merging
+import ./comparison { is_rewriting, is_rewritten }
+import ./integers { Steps, wide }
+import ./merging { Merged }
 import ./standard { Site }
-import ./structures { Atom, Invalid, whole_cell }
+import ./structures { Atom, Invalid, Structure, whole_cell }
 import ./symmetry { Operation }
 import ./transformations { Placed }
 
 // Atoms are listed by their first copy, and each stays beside it. Returns none if the copies are
 // disordered. The cell has to have passed `check_cell`.
 pub fn atoms(cell: Cell, sites: [Atom], operations: [Operation]) -> List<Atom>? {
+  claim if succeeds {
+    merged_copies(cell, sites.sorted(), operations.sorted()) returns found
+      and (result is none) == (found is none)
+      and if result is some(listed) and found is some(all) {
+        is_permutation(listed.map(inside), all.atoms)
+      }
+  }
+
   // The atoms are worked out from sorted lists, so the written order only decides their numbers.
   (sorted_sites, sorted_operations) = (sites.sorted(), operations.sorted())
-  merged = try merging.merge(cell, copies(sorted_sites, sorted_operations))
+  merged = try merged_copies(cell, sorted_sites, sorted_operations)
 
   columns = operations.map(operation => sorted_operations.partition_point(one => one < operation))
   places = sites.flat_map(site => {
@@ -23,13 +34,13 @@ pub fn atoms(cell: Cell, sites: [Atom], operations: [Operation]) -> List<Atom>? 
   numbered(merged.atoms, places)
 }
 
-fn copies(sites: [Atom], operations: [Operation]) -> List<Atom> {
+fn merged_copies(cell: Cell, sites: [Atom], operations: [Operation]) -> Merged? {
   var all = List<Atom>()
   for site in sites {
     for operation in operations { all.push(operation.copy_of(site) else fail too_far()) }
   }
 
-  all
+  merging.merge(cell, all)
 }
 
 fn too_far() -> Invalid {
@@ -38,14 +49,28 @@ fn too_far() -> Invalid {
 
 // `places` has each copy's atom, in the written order.
 fn numbered(merged: [Site], places: [Placed]) -> List<Atom> {
-  var listed = List<Atom>(), is_listed = List.filled(merged.size, false)
-  for place in places {
+  claim if succeeds { is_permutation(result.map(inside), merged) }
+
+  var firsts = List.filled(merged.size, places.size)
+  for at, place in places {
     // Any copy could have been written first, so the limit applies beside each of them.
-    site = merged[place.atom]
-    position = wide(site.x, site.y, site.z).plus(place.cell.wide().scale(whole_cell))
-    atom = Atom.at(site.element, position) else fail too_far()
-    if not replace(edit is_listed[place.atom], true) { listed.push(atom) }
+    _ = beside(merged[place.atom], place.cell)
+    firsts[place.atom] = min(firsts[place.atom], at)
   }
 
-  listed
+  var listed =
+    List.filled_by(merged.size, at => (firsts[at], beside(merged[at], places[firsts[at]].cell)))
+  spec unsorted = listed
+  prove unsorted.map(pair => inside(pair.1)) == merged
+  listed.sort_by(pair => pair.0)
+  proof permutation_map(listed, unsorted, pair => inside(pair.1))
+  prove listed.map(pair => pair.1).map(inside) == listed.map(pair => inside(pair.1))
+  listed.map(pair => pair.1)
+}
+
+fn beside(site: Site, cell: Steps) -> Atom {
+  claim if succeeds { inside(result) == site }
+
+  position = wide(site.x, site.y, site.z).plus(cell.wide().scale(whole_cell))
+  Atom.at(site.element, position) else fail too_far()
 }
