@@ -1,3 +1,4 @@
+import random
 import ./samples { atom_at, box }
 
 const sample = """
@@ -144,4 +145,20 @@ test "a disordered block has all of its sites' elements, unless something else i
 test "only a block with no sign of a crystal is skipped" {
   text = "data_a _title x data_b loop_ _x data_c _CELL_volume 9 data_d _atom_site_label C data_e\n;"
   expect cif_syntax.blocks(text).map(is_skipped) == [true, true, true, false, false, false]
+}
+
+const odd_words: List<Text> = [
+  "?", "0", "-1000", "1000", "0.5", "9999", "1e400", "0.001", "179.99", "é", "'", "loop_", "_x",
+  "data_", "", "x,y,z", "-x+1000,y,z", "1000x+999y,x+y,z", "x+1000y,-y,z",
+]
+
+test "a damaged block is read or refused, and never stops the program" (seed: u32) {
+  var rng = random.new(seed)
+  text = sample + "loop_ _symmetry_equiv_pos_as_xyz x,y,z -x,-y,-z"
+  var words = text.words().map(word => "{word}")
+  for _ in 0..1 + rng.below(3) {
+    words[rng.below(words.size)] = odd_words[rng.below(odd_words.size)]
+  }
+
+  expect not reason(words.join("\n")).is_empty()
 }
