@@ -36,8 +36,8 @@ folder with nothing to read, counts as one that can't be read.
 
 ## Input
 
-A file is either a VASP 5 or 6 POSCAR or CONTCAR, or JSON Lines with a structure on each line. The
-cell's rows are its axes in Å, and positions are fractional. Other fields are ignored.
+A file is a CIF, a VASP 5 or 6 POSCAR or CONTCAR, or JSON Lines with a structure on each line. In
+JSON, the cell's rows are its axes in Å, and positions are fractional. Other fields are ignored.
 
     {"id": "CsCl", "cell": [[4.12,0,0], [0,4.12,0], [0,0,4.12]], "atoms": [["Cs",0,0,0], ["Cl",0.5,0.5,0.5]]}
 
@@ -45,6 +45,61 @@ A POSCAR holds one structure. After its atoms, a block of velocities begins wher
 starts with three numbers comes straight after a blank line, `Direct` or `Cartesian`. A file with
 more than one such block is a trajectory, and is refused. A single further frame can't be told from
 velocities, so of two frames written that way only the first is read.
+
+### CIF
+
+A file whose name ends in `.cif`, in any case, is CIF 1.1. Each data block is a crystal, named
+`PATH:BLOCK`, and one with no `_cell` or `_atom_site` tags is skipped.
+
+    data_magnesium
+    _cell_length_a     3.209(1)
+    _cell_length_b     3.209(1)
+    _cell_length_c     5.211(2)
+    _cell_angle_alpha  90
+    _cell_angle_beta   90
+    _cell_angle_gamma  120
+    loop_
+    _space_group_symop_operation_xyz
+    'x, y, z'
+    '-x, -y, -z'
+    loop_
+    _atom_site_label
+    _atom_site_fract_x
+    _atom_site_fract_y
+    _atom_site_fract_z
+    _atom_site_occupancy
+    Mg1 0.3333 0.6667 0.25 1.0
+
+- A site's element is the letters that begin its `_atom_site_type_symbol` or, without that column,
+  its label. `Fe3+` and `Fe1` are Fe, and `D` is H. Others, such as `OW1` or `FE1`, are refused.
+- Every site is copied by every operation in `_space_group_symop_operation_xyz`, or else in
+  `_symmetry_equiv_pos_as_xyz`. They have to form a group, to within whole cells and 0.001.
+- Copies of one element within 0.1 Å of each other are one atom, at their mean, whatever the
+  options. For `--pairs` and `--json`, atoms are numbered by their first copy: by site, and then by
+  operation. Each stays beside that copy, and isn't wrapped into the cell.
+- A block that can't be read is reported with its reason, and counts as one. The others still read,
+  though a text that never ends takes the rest of its file. A file with no crystal is a problem.
+
+**What isn't read:** operations are never worked out from a space group's name or number, so a block
+that gives one other than P1 and has no operation besides `x,y,z` is refused. So are blocks with
+only Cartesian positions, with mmCIF's tags such as `_cell.length_a`, or with save frames. CIF 2.0's
+lists and tables aren't understood. Uncertainties, charges and all other tags are ignored, including
+the formula, disorder groups, attached hydrogens, and magnetic or modulated structure.
+
+### Disorder
+
+A CIF's crystal is disordered if an `_atom_site_occupancy` is under 0.99, where `?`, `.` or none
+mean 1. It's also disordered if two copies are within 0.5 Å, but differ in element or are over 0.1 Å
+apart. A disordered prediction is unreadable.
+
+A disordered reference is set aside. It isn't a problem, and isn't compared or counted as having a
+composition. Standard error says how many there were, before the summary. A "new" crystal is often
+an ordered form of one, so each prediction lists those that have exactly its elements, in any ratio:
+
+    ordered (Cl2CsRb): no match found (no reference has this composition)
+      not compared with known.cif:mixed: it is disordered
+
+With `--json`, every entry ends with `disordered`, a list of those names.
 
 ## Reading a transformation
 
@@ -87,7 +142,7 @@ copy is found at any tolerance.
 On four cores, 10,000 predictions against 150,000 references take 5 to 20 seconds. Two highly
 symmetric cells of 1,000 atoms each can take 10 seconds. Looser options are far slower: two unlike
 cells of 200 carbon atoms take 10 seconds at `--tolerance 0.3`, and 20 at `--tolerance 1`, before
-the search is cut short.
+the search is cut short. Reading a folder of 50,000 CIFs takes 4 to 7 seconds.
 
 ## What's proved, checked and tested
 
@@ -102,9 +157,16 @@ the search is cut short.
   That holds for a search that's cut short, and for a Cartesian POSCAR. It starts from the numbers
   as they were read, which is to 15 places, or 24 if they're Cartesian. So it doesn't cover a shift
   that has more places, or that was rounded as the file was written, or a Cartesian atom that was
-  wrapped back into the cell.
-- Each line of a JSON Lines file that isn't blank, and each POSCAR, gives a structure or a problem.
-  Each file and each named folder gives at least one or the other, even if it's empty. If reading
+  wrapped back into the cell. For a CIF it starts from the merged atoms, and that merging ignores
+  the origin is only tested.
+- Reordering a CIF's sites or operations, once they've been read, changes no verdict, nor whether
+  its copies are too close together. That a block which is refused in one order is refused in
+  another is only tested.
+- Each prediction names exactly the references that were set aside with its elements, in the order
+  they were set aside. They change no verdict, and are never compared.
+- Each line of a JSON Lines file that isn't blank, each POSCAR, and each CIF block that isn't
+  skipped gives a structure, a problem or a reference that's set aside. A prediction is never set
+  aside. Each file and each named folder gives at least one of those, even if it's empty. If reading
   ends with a problem the exit code isn't 0, and a collection with one isn't used. That every file
   in a folder is read, and that what they give is gathered unchanged, is only tested.
 - The screening is given the tolerances and the `--max-repeat` that you chose.
@@ -132,5 +194,9 @@ exact whole numbers, but the distance and the strain are formulas in floating po
 - That the screening is given the first argument as its collection, and that the search goes no
   further than `--max-repeat`.
 - That a trajectory is refused.
+- Splitting a CIF into blocks and values, which blocks are skipped, and the check for a group.
+- That a CIF gets the same verdicts as its atoms written out in full, how its atoms are numbered,
+  and telling which crystals are disordered and what elements they have. A script compares those
+  with a plain version that measures every pair of copies, in seven space groups.
 - Reading a file's numbers, converting Cartesian positions to the right fractions, and the words and
   numbers in an entry or a message, such as how many references were compared.
