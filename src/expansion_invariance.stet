@@ -54,6 +54,7 @@ proof fn same_sites_are_a_rewriting(before: Structure, after: Structure) {
     prove inside(moved[at]) == inside(atom)
   }
 
+  // The origin stays where it was.
   prove is_rewritten(before, Steps { x: 0, y: 0, z: 0 }, moved, after)
 }
 

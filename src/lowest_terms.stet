@@ -144,5 +144,6 @@ proof fn euclid_is_greatest(a: Int, b: Int, divisor: Int) {
 proof fn euclid_is_gcd(a: Size, b: Size) {
   claim if b > 0 { euclid(a, b) == Int(a).gcd(b) }
 
+  // The gcd divides both numbers, and so divides Euclid's answer.
   if b > 0 { euclid_is_greatest(a, b, Int(a).gcd(b)) }
 }

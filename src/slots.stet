@@ -34,12 +34,12 @@ proof fn same_atoms_share_a_slot(
     (a, b, c) = (axes.a, axes.b, axes.c)
     whole = volume(a, b, c)
     sign = if whole < 0 { -1 } else { 1 }
-    prove cells_in(axes) == sign * whole
+    prove cells_in(axes) == sign * whole  // The count of cells is the volume's size.
 
     // Whole new axes change each of the three volumes by a multiple of the cell's.
     prove volume(second.cell, b, c) == volume(first.cell, b, c) + repeats.a * whole
-    prove volume(a, second.cell, c) == volume(a, first.cell, c) + repeats.b * whole
-    prove volume(a, b, second.cell) == volume(a, b, first.cell) + repeats.c * whole
+    prove volume(a, second.cell, c) == volume(a, first.cell, c) + repeats.b * whole  // Along b.
+    prove volume(a, b, second.cell) == volume(a, b, first.cell) + repeats.c * whole  // Along c.
     multiples_leave_nothing(
       sign * volume(first.cell, b, c),
       sign * volume(second.cell, b, c),
