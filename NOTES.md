@@ -1,16 +1,11 @@
 # Notes
 
-## Open questions
-- Should a CIF block with no `_cell` or `_atom_site` tags be reported if it's damaged? It holds no
-  crystal, so it's skipped even with an unfinished loop. It's only reported if it has a text that
-  never ends, since that can swallow the crystals after it.
-
 ## What must always hold
 1. Crystals that match, or nearly match, have exactly the same whole-number ratio of elements.
 2. Reordering a crystal's atoms or shifting its origin never changes a verdict, even when a search
    is cut short.
 3. Every match comes with a transformation that pairs atoms one to one, element for element, within
-   the tolerance.
+   the tolerance. With `--rescale`, that's after its factor, and within the strain too.
 4. A known crystal isn't called new because its axes are reordered or its cell is repeated.
 5. Narrowing by composition and volume never throws away a reference that would have matched.
 6. A crystal that couldn't be read is never passed over in silence, and nor is an empty file or
@@ -25,6 +20,10 @@
 - Every reference that matches or nearly matches is listed: matches first, then by distance, then by
   strain. Of equally close pairings, one with no strain is preferred, and then the one with the
   smallest cell.
+- With `--rescale`, every reference with the prediction's composition is compared, however large or
+  small the factor. The limits on a cell are for the cell as it's written, and not as it's scaled.
+- With `--rescale`, strains that print alike are a tie. So are changes of size that agree to nine
+  places, so that a rounding error doesn't overrule the collection's order.
 - A distance or a strain that's exactly at a tolerance is within it.
 - A mirror image is the same crystal.
 - Predictions are compared with the collection, and not with each other. Names needn't be unique,
@@ -44,6 +43,9 @@
   closed on its line, a loop with no rows or a save frame. So is one that gives a tag that's read
   twice, or has its sites' columns in different loops. A crystal before the first `data_` is a
   problem.
+- A block with no `_cell` or `_atom_site` tags is skipped, unless it has a text that never ends, or
+  it's damaged and one of its texts has a line that begins with either. A text is what's between two
+  `;` lines, with a tag or without, and its first line starts after the `;`. A quoted value isn't one.
 - A `?` or a `.` is a missing value, except as an occupancy or a space group's name or number. A
   site whose type symbol is missing doesn't fall back on its label.
 - A cell's angles are between 0 and 180 degrees. Any number is an occupancy, even one over 1.
