@@ -79,6 +79,9 @@ A file whose name ends in `.cif`, in any case, is CIF 1.1. Each data block is a 
   operation. Each stays beside that copy, and isn't wrapped into the cell.
 - A block that can't be read is reported with its reason, and counts as one. The others still read,
   though a text that never ends takes the rest of its file. A file with no crystal is a problem.
+- Two texts that lack their closing `;` can swallow the crystal between them. So a damaged block
+  with no `_cell` or `_atom_site` tags is unreadable, and not skipped, if one of its texts has a line
+  that begins with either, in any case and after any blanks.
 
 **What isn't read:** operations are never worked out from a space group's name or number, so a block
 that gives one other than P1 and has no operation besides `x,y,z` is refused. So are blocks with

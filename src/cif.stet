@@ -11,16 +11,34 @@ import ./symmetry { Operation }
 // A site with less than this is only partly occupied.
 const full_occupancy = 0.99
 
-// A text that never ends may have swallowed crystals, so its block is never skipped.
 pub fn is_skipped(block: Block) -> Bool {
-  not block.takes_the_rest and not block.columns.any(column => {
-    ["_cell", "_atom_site"].any(prefix => column.tag.bytes.starts_with_no_case_ascii(prefix))
+  not is_always_read(block) and not may_hide_a_crystal(block)
+}
+
+// A text that never ends may have swallowed crystals, so its block is never skipped.
+fn is_always_read(block: Block) -> Bool {
+  block.takes_the_rest or block.columns.any(column => starts_with_crystal_tag(column.tag))
+}
+
+// A text that lacks its closing `;` runs on to where the next one opens. What that one holds is
+// then out of place, which damages the block.
+fn may_hide_a_crystal(block: Block) -> Bool {
+  block.flaw is not none and block.texts.any(text => {
+    text.split_in(cif_syntax.line_ends).any(line => starts_with_crystal_tag(line.trim_start()))
   })
+}
+
+fn starts_with_crystal_tag(text: Str) -> Bool {
+  ["_cell", "_atom_site"].any(prefix => text.bytes.starts_with_no_case_ascii(prefix))
 }
 
 // Fails with Disordered only if there's nothing else wrong with the block.
 pub fn parse(block: Block, name: Str) -> Structure {
-  if block.flaw is some(flaw) { fail Invalid { reason: flaw } }
+  if block.flaw is some(flaw) {
+    if is_always_read(block) or not may_hide_a_crystal(block) { fail Invalid { reason: flaw } }
+    fail Invalid { reason: "{flaw}, and a text with no closing \";\" may have swallowed a crystal" }
+  }
+
   if block.name is none {
     fail Invalid { reason: "a crystal comes before the first data_ line" }
   }

@@ -147,6 +147,39 @@ test "only a block with no sign of a crystal is skipped" {
   expect cif_syntax.blocks(text).map(is_skipped) == [true, true, true, false, false, false]
 }
 
+fn skips(text: Str) -> List<Bool> { cif_syntax.blocks(text)[1..].map(is_skipped) }
+
+test "a damaged block is reported if a line of any of its texts begins like a crystal" {
+  line = each("_cell_length_a 3", " \t_CELL", "_Atom_Site_label")
+  text = each(";{line}\n;", ";\nOn copper\n{line}\nmore\n;")
+  block = each(
+    "_title\n{text} stray",
+    "stray _title\n{text}",
+    "\n{text}",
+    "loop_\n{text}",
+    "loop_ _a _b\n;other\n; 1\n{text}",
+  )
+
+  file = "data_before stray\ndata_x {block}\ndata_after stray"
+  expect skips(file.replace("\n", each("\n", "\r\n", "\r"))) == [true, false, true]
+}
+
+test "a block is still skipped if it isn't damaged, or no line of a text begins like a crystal" {
+  block = each(
+    "_title\n;\n_cell_length_a 3\n;",
+    "_title\n;\nSee _cell_length_a\n# _cell\n_atom_type_symbol\n; stray",
+    "_title '_cell_length_a' \"_atom_site_label\"",
+  )
+
+  expect skips("data_x {block}\ndata_y stray") == [true, true]
+}
+
+test "a block that would be reported anyway gives only its flaw" {
+  text = "_title\n;\n_cell_length_a 3\n; stray"
+  expect reason(sample + text) == `the value "stray" has no tag`
+  expect reason("data_x {text}\n;").ends_with("never ends, and takes the rest of the file")
+}
+
 const odd_words: List<Text> = [
   "?", "0", "-1000", "1000", "0.5", "9999", "1e400", "0.001", "179.99", "é", "'", "loop_", "_x",
   "data_", "", "x,y,z", "-x+1000,y,z", "1000x+999y,x+y,z", "x+1000y,-y,z",

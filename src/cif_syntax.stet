@@ -11,6 +11,7 @@ pub data Column {
 pub data Block {
   name: Str?,  // None for whatever comes before the first `data_`.
   columns: List<Column> = [],
+  texts: List<Str> = [],         // Its values between `;` lines, even those with no tag.
   flaw: Text? = none,            // Why it isn't well formed.
   takes_the_rest: Bool = false,  // It has a text that never ends.
 }
@@ -19,7 +20,7 @@ type Token =
   | heading(Str)
   | loop_start
   | tag(Str)
-  | value(Str?)
+  | value(Str?, is_text: Bool)
   | reserved(Str)
   | open_quote
   | open_text
@@ -30,7 +31,7 @@ type Reader { scanner: Scanner, token: Token = :end, block: Block = Block { name
 
 const blanks = ascii_set(" \t\r\n")
 const spaces = ascii_set(" \t")
-const line_ends = ascii_set("\r\n")
+pub const line_ends = ascii_set("\r\n")
 
 // A flaw spoils only the block that it's in.
 pub fn blocks(text: Str) -> List<Block> {
@@ -44,7 +45,7 @@ pub fn blocks(text: Str) -> List<Block> {
       :heading(name) => all.push(replace(edit reader.block, Block { name }))
       :tag(tag) => reader.read_single(tag)
       :loop_start => reader.read_loop()
-      :value(value) => reader.spoil("the value \"{value else "?"}\" has no tag")
+      :value(value, _) => reader.spoil("the value \"{value else "?"}\" has no tag")
       :reserved(word) => reader.spoil("\"{word}\" doesn't belong in a data block")
       :open_quote => reader.spoil("a quote isn't closed on its line")
       :open_text => {
@@ -60,7 +61,10 @@ pub fn blocks(text: Str) -> List<Block> {
   all
 }
 
-fn Reader.advance(edit self) { @token = next_token(edit @scanner) }
+fn Reader.advance(edit self) {
+  if @token is :value(some(text), true) { @block.texts.push(text) }
+  @token = next_token(edit @scanner)
+}
 
 // The first flaw is kept, since the others often follow from it.
 fn Reader.spoil(edit self, flaw: Str) {
@@ -71,7 +75,7 @@ fn Reader.read_single(edit self, tag: Str) {
   from tag
 
   var column = Column { tag, loop_start: none, values: [] }
-  if @token is :value(value) {
+  if @token is :value(value, _) {
     column.values.push(value)
     @advance()
   } else if @token is not :open_quote {
@@ -91,7 +95,7 @@ fn Reader.read_loop(edit self) {
   if columns.is_empty() { return @spoil("a loop has no tags") }
 
   var count = 0
-  while @token is :value(value) {
+  while @token is :value(value, _) {
     columns[count % columns.size].values.push(value)
     count += 1
     @advance()
@@ -130,7 +134,7 @@ fn quoted(edit scanner: Scanner, quote: Str) -> Token {
   loop {
     _ = scanner.eat_until_one_of(blanks)
     so_far = scanner.text_since(start)
-    if so_far[1..].strip_suffix(quote) is some(value) { return :value(value) }
+    if so_far[1..].strip_suffix(quote) is some(value) { return :value(value, is_text: false) }
     scanner.skip_while(spaces)
     next = scanner.peek_byte() else return :open_quote
     if line_ends.has(next) { return :open_quote }
@@ -144,19 +148,19 @@ fn text_field(edit scanner: Scanner) -> Token {
     _ = scanner.eat_until(';')
     (value, is_closing) = (scanner.text_since(start), is_at_line_start(scanner))
     if not scanner.eat(";") { return :open_text }
-    if is_closing { return :value(value) }
+    if is_closing { return :value(value, is_text: true) }
   }
 }
 
 fn bare(word: Str) -> Token {
   if word.starts_with("_") { return :tag(word) }
-  if word == "?" or word == "." { return :value(none) }
-  if not word.has('_') { return :value(word) }
+  if word == "?" or word == "." { return :value(none, is_text: false) }
+  if not word.has('_') { return :value(word, is_text: false) }
 
   match word.lower_ascii().cut('_') {
     ("data", _) => :heading(word["data_".size..])
     ("loop", some("")) => :loop_start
     ("save", _) | ("global", some("")) | ("stop", some("")) => :reserved(word)
-    else => :value(word)
+    else => :value(word, is_text: false)
   }
 }

@@ -554,6 +554,37 @@ test "a crystal that an endless text swallows, or that has no block, isn't passe
   })
 }
 
+test "a crystal between two titles that lack their closing semicolons isn't passed over"
+    with scenarios {
+  with_tool(() => {
+    write_file(
+      "known.jsonl",
+      `{"id":"known","cell":[[3,0,0],[0,4,0],[0,0,5]],"atoms":[["Cu",0,0,0]]}`,
+    )
+    parts = [
+      "data_journal\n_journal_name_full Acta Cryst\n",
+      "data_paper1\n_publ_section_title\n;\nOn copper\n",
+      cif_block("copper", "3 4 5 90 90 90") + site_tags + "Cu1 0 0 0\n",
+      "data_paper2\n_publ_section_title\n;\nOn iron\n",
+      cif_block("iron", "3 4 5 90 90 90") + site_tags + "Fe1 0 0 0\n",
+    ]
+
+    write_file("runs.cif", parts.join(""))
+    expect run_command("known.jsonl runs.cif") == CommandResult {
+      exit_code: 1,
+      stdout: "runs.cif:iron (Fe): no match found (no reference has this composition)\n",
+      stderr: """
+        crystal-new: runs.cif:paper1: the value "On" has no tag, and a text with no closing ";" may have swallowed a crystal
+        crystal-new: 0 matched, 0 nearly matched, 1 with no match found, 1 unreadable
+
+        """,
+    }
+
+    as_collection = run_command("runs.cif known.jsonl")
+    expect as_collection.exit_code == 2 and as_collection.stdout == ""
+  })
+}
+
 test "a reference that names a space group but has no operations stops the screening"
     with scenarios {
   with_tool(() => {
