@@ -11,6 +11,12 @@ pub type Cell = Mat3<F64>
 
 pub fn volume(cell: Cell) -> F64 { cell.determinant().abs() }
 
+// A factor on every length of a cell.
+pub type Scale = F64 where it > 0.0
+
+// With no scale, the cell stays as it is.
+pub fn scaled(cell: Cell, scale: Scale?) -> Cell { cell * (scale else return cell) }
+
 pub fn inverse(cell: Cell) -> Mat3<F64> { cell.inverse() else panic("a cell is flat") }
 
 // How far each fractional coordinate can change in a move of 1 Å.

@@ -20,6 +20,16 @@ pub spec fn is_sound(
     }
     and gaps_are_within(how, predicted, reference, tolerance.distance + 1e-6)
     and strain_is_under(how, predicted, reference, tolerance.strain + 1e-6)
+    and scale_fits(how, predicted, reference)
+}
+
+// Any scale gives the prediction the reference's volume per atom, give or take a millionth.
+pub spec fn scale_fits(how: Transformation, predicted: Structure, reference: Structure) -> Bool {
+  opaque
+  factor = how.scale else return true
+  ours = predicted.cell.determinant().abs() / F64(predicted.atoms.size)
+  theirs = reference.cell.determinant().abs() / F64(reference.atoms.size)
+  (ours * factor * factor * factor / theirs - 1.0).abs() <= 1e-6
 }
 
 // `distance` is the widest gap and `strain` the greatest stretch, give or take a millionth.
@@ -102,8 +112,8 @@ pub spec fn place_in(axes: Basis, structure: Structure, placed: Placed) -> Vecto
   (try matrix(axes).inverse()).apply(written + vector(placed.cell))
 }
 
-// In going from one repeated cell to the other, every length, in every direction, changes by a
-// factor of less than 1 + `limit`.
+// In going from one repeated cell to the other, after any scale, every length, in every direction,
+// changes by a factor of less than 1 + `limit`.
 pub spec fn strain_is_under(
   how: Transformation,
   predicted: Structure,
@@ -111,7 +121,7 @@ pub spec fn strain_is_under(
   limit: F64,
 ) -> Bool {
   opaque
-  from = repeated(predicted, how.predicted_axes)
+  from = predicted_cell(how, predicted)
   squares = squared_stretch(from, repeated(reference, how.reference_axes)) else return false
   most = (1.0 + limit) * (1.0 + limit)
   is_positive_definite(Cell.identity() * most - squares)
@@ -135,6 +145,12 @@ pub spec fn is_positive_definite(m: Cell) -> Bool {
     - m.x.z * (m.z.x / x_weight)
     - (m.y.z - m.x.z * (m.y.x / x_weight)) * ((m.z.y - m.x.y * (m.z.x / x_weight)) / y_weight)
   x_weight > 0.0 and y_weight > 0.0 and z_weight > 0.0
+}
+
+pub spec fn predicted_cell(how: Transformation, predicted: Structure) -> Cell {
+  opaque
+  cell = repeated(predicted, how.predicted_axes)
+  if how.scale is some(factor) { cell * factor } else { cell }
 }
 
 pub spec fn repeated(structure: Structure, axes: Basis) -> Cell {

@@ -2,7 +2,7 @@
 // as they were written, and uses nothing that the search worked out.
 part slots
 
-import ./cells { Cell, Vector }
+import ./cells { Cell, Scale, Vector }
 import ./integers { Basis, Steps }
 import ./soundness { Repeats, cells_in, is_same_atom, leads, lists_each_once }
 import ./structures { Structure }
@@ -21,6 +21,7 @@ pub data Pair { predicted: Placed, reference: Placed }
 // Each structure is repeated along new axes, which gives two cells of nearly the same shape. Adding
 // `shift` to a predicted atom's fractional position in its new cell then gives its partner's.
 pub data Transformation {
+  scale: Scale? = none,  // What the prediction's lengths are multiplied by first, if it's rescaled.
   predicted_axes: Basis,
   reference_axes: Basis,
   shift: Vector,
@@ -28,7 +29,7 @@ pub data Transformation {
 }
 
 pub fn Transformation.strain(self, predicted: Structure, reference: Structure) -> F64 {
-  cells.strain(repeated(predicted, @predicted_axes), repeated(reference, @reference_axes))
+  cells.strain(@predicted_cell(predicted), repeated(reference, @reference_axes))
 }
 
 // Says which atom of the repeated cell this is. Two that are whole repeated cells apart are the
@@ -55,6 +56,15 @@ pub fn Transformation.passes_check(
     })
     and @has_gaps_within(predicted, reference, tolerance.distance + rounding)
     and @has_strain_under(predicted, reference, tolerance.strain + rounding)
+    and @has_fitting_scale(predicted, reference)
+}
+
+fn Transformation.has_fitting_scale(self, predicted: Structure, reference: Structure) -> Bool {
+  claim result == soundness.scale_fits(self, predicted, reference)
+
+  factor = @scale else return true
+  growth = predicted.volume_per_atom() * factor * factor * factor / reference.volume_per_atom()
+  (growth - 1.0).abs() <= rounding
 }
 
 // Checks the figures that are reported for a transformation, which may be neither low nor high.
@@ -105,6 +115,12 @@ fn position(structure: Structure, axes: Basis, placed: Placed) -> Vector? {
   (try axes.floats().inverse()).apply(written)
 }
 
+fn Transformation.predicted_cell(self, predicted: Structure) -> Cell {
+  claim identical(result, soundness.predicted_cell(self, predicted))
+
+  cells.scaled(repeated(predicted, @predicted_axes), @scale)
+}
+
 fn repeated(structure: Structure, axes: Basis) -> Cell {
   claim identical(result, soundness.repeated(structure, axes))
 
@@ -120,7 +136,7 @@ fn Transformation.has_strain_under(
 ) -> Bool {
   claim result == soundness.strain_is_under(self, predicted, reference, limit)
 
-  from = repeated(predicted, @predicted_axes)
+  from = @predicted_cell(predicted)
   squares = squared_stretch(from, repeated(reference, @reference_axes)) else return false
   most = (1.0 + limit) * (1.0 + limit)
   has_positive_pivots(Cell.identity() * most - squares)

@@ -64,6 +64,19 @@ test "a distance or a strain that's reported too low or too high is refused" {
   expect not by_hand().has_figures(doubled(), single(4.08), 0.08, 0.02 + error)
 }
 
+test "a scale is applied before the strain is measured, and leaves the distance alone" {
+  large = with_cell(doubled(), doubled().cell * 1.25)
+  how = Transformation { ..by_hand(), scale: 0.8 }
+  expect not by_hand().passes_check(large, single(4.0), tolerance)
+  expect how.passes_check(large, single(4.0), tolerance)
+  expect how.has_figures(large, single(4.0), 0.08, 0.0) and how.strain(large, single(4.0)) < 1e-9
+}
+
+test "a scale that doesn't make the volumes equal is refused, even within the strain" {
+  how = Transformation { ..by_hand(), scale: each(0.99999, 1.00001, F64.infinity()) }
+  expect not how.passes_check(doubled(), single(4.0), tolerance)
+}
+
 type Percent = Int where -30 <= it <= 30
 
 // The stretches are along turned directions, and two or all three of them are often equal.
