@@ -1,6 +1,7 @@
 // Compares one predicted structure with one reference, and gives checked evidence for a match.
 part invariance
 
+import ./cells { Scale }
 import ./composition { shares_are_equal }
 import ./integers { Basis, Steps, identity, nearest_int, steps }
 import ./pairing { Pairing }
@@ -22,23 +23,50 @@ pub fn Closeness.tolerance(self, settings: Settings) -> Tolerance {
   }
 }
 
-// A structure that's ready to be compared with many others.
-pub type Subject { pub readonly structure: Structure, origin: Atom, prepared: Prepared }
-
-// It was prepared from its own structure, with these settings.
-pub spec fn Subject.is_ready(self, settings: Settings) -> Bool {
-  opaque
-  sites = standard.sites(@structure.atoms)
-  search.prepare(@structure.cell, sites, settings) returns _
-    and identical(@prepared, search.prepare(@structure.cell, sites, settings))
+// What a prediction's lengths are multiplied by before it's compared with this reference.
+pub fn scale_for(predicted: Structure, reference: Structure, settings: Settings) -> Scale? {
+  if not settings.rescales { return none }
+  (reference.volume_per_atom() / predicted.volume_per_atom()).cbrt()
 }
 
-pub fn Subject.new(structure: Structure, settings: Settings) -> Subject {
-  claim identical(result.structure, structure) and result.is_ready(settings)
+// A structure that's ready to be compared with many others. The search sees it at `scale`.
+pub type Subject {
+  pub readonly structure: Structure,
+  pub readonly scale: Scale?,
+  origin: Atom,
+  prepared: Prepared,
+}
+
+// It was prepared from its own structure, with these settings, at this scale.
+pub spec fn Subject.is_ready(self, settings: Settings, scale: Scale?) -> Bool {
+  opaque
+  (cell, sites) = (cells.scaled(@structure.cell, scale), standard.sites(@structure.atoms))
+  identical(@scale, scale)
+    and @origin == standard.origin_of(@structure.atoms)
+    and search.prepare(cell, sites, settings) returns _
+    and identical(@prepared, search.prepare(cell, sites, settings))
+}
+
+pub fn Subject.new(structure: Structure, settings: Settings, scale: Scale? = none) -> Subject {
+  claim identical(result.structure, structure) and result.is_ready(settings, scale)
 
   origin = standard.origin_of(structure.atoms)
+  Subject { structure, scale, origin, prepared: prepare(structure, origin, scale, settings) }
+}
+
+// Which smaller cells a crystal repeats is judged in Å, so each size has to be prepared afresh.
+pub fn Subject.set_scale(edit self, scale: Scale?, settings: Settings) {
+  proved require @is_ready(settings, @scale)
+  claim identical(@structure, old @structure) and @is_ready(settings, scale)
+
+  if scale == @scale { return }
+  @prepared = prepare(@structure, @origin, scale, settings)
+  @scale = scale
+}
+
+fn prepare(structure: Structure, origin: Atom, scale: Scale?, settings: Settings) -> Prepared {
   sites = standard.view(structure.atoms, origin)
-  Subject { structure, origin, prepared: search.prepare(structure.cell, sites, settings) }
+  search.prepare(cells.scaled(structure.cell, scale), sites, settings)
 }
 
 // Findings are sorted by these, which a NaN would upset.
@@ -63,6 +91,7 @@ pub spec fn Likeness.is_sound(
   opaque
   @reference == reference.name
     and shares_are_equal(predicted.atoms, reference.atoms)
+    and (@transformation.scale is not none) == settings.rescales
     and soundness.is_sound(
       @transformation,
       predicted,
@@ -75,11 +104,15 @@ pub spec fn Likeness.is_sound(
 pub data Comparison { likeness: Likeness?, untried: Untried }
 
 pub fn compare(predicted: Subject, reference: Subject, settings: Settings) -> Comparison {
+  require (predicted.scale is not none) == settings.rescales
   claim if result.likeness is some(likeness) {
     likeness.is_sound(predicted.structure, reference.structure, settings)
   }
 
-  claim if predicted.is_ready(settings) and reference.is_ready(settings) {
+  claim if predicted.is_ready(
+    settings,
+    scale_for(predicted.structure, reference.structure, settings),
+  ) and reference.is_ready(settings, none) {
     result.likeness?.closeness
       == verdict_between(predicted.structure, reference.structure, settings)
   }
@@ -128,7 +161,8 @@ pub spec fn verdict_between(
   claim if result is not none { shares_are_equal(predicted.atoms, reference.atoms) }
 
   if not shares_are_equal(predicted.atoms, reference.atoms) { return none }
-  ours = search.prepare(predicted.cell, standard.sites(predicted.atoms), settings)
+  cell = cells.scaled(predicted.cell, scale_for(predicted, reference, settings))
+  ours = search.prepare(cell, standard.sites(predicted.atoms), settings)
   theirs = search.prepare(reference.cell, standard.sites(reference.atoms), settings)
   if judge(ours, theirs, settings).0 is some((closeness, _)) { closeness } else { none }
 }
@@ -172,7 +206,13 @@ fn as_written(best: Pairing, predicted: Subject, reference: Subject) -> Transfor
   })
 
   pairs.sort_by(pair => pair.predicted.atom)
-  Transformation { predicted_axes, reference_axes, shift: shift - whole_shift.floats(), pairs }
+  Transformation {
+    scale: predicted.scale,
+    predicted_axes,
+    reference_axes,
+    shift: shift - whole_shift.floats(),
+    pairs,
+  }
 }
 
 // Keeps the predicted axes as written if they needn't be repeated, which is easier to read. Axes

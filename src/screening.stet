@@ -2,7 +2,7 @@
 part screening_rules
 
 import parallel
-import ./comparison { Closeness, Likeness, Subject }
+import ./comparison { Closeness, Likeness, Subject, scale_for }
 import ./composition { Ratio, lowest_terms, ratio }
 import ./disorder { Disordered }
 import ./integers { Steps }
@@ -12,8 +12,8 @@ import ./transformations
 
 pub data Screening {
   findings: List<Likeness>,  // Matches come before near matches, and the closest of each first.
-  same_composition: Int,     // How many references have the same ratio of elements.
-  compared: Int,             // How many of those have a volume per atom that's close enough.
+  same_composition: Int,  // How many references have the same ratio of elements.
+  compared: Int,  // How many of those are close enough in volume, as all are if rescaled.
   untried: Untried,
   disordered: List<Text> = [],  // The references with its elements that were set aside.
 }
@@ -177,7 +177,7 @@ fn subject_if_wanted(
   settings: Settings,
 ) -> Subject? {
   claim if result is some(subject) {
-    identical(subject.structure, reference) and subject.is_ready(settings)
+    identical(subject.structure, reference) and subject.is_ready(settings, none)
   }
 
   claim (result is not none) == any key, alike in wanted {
@@ -223,7 +223,7 @@ fn compare_with_each(
   same_composition: Int,
   settings: Settings,
 ) -> Screening {
-  proved require every candidate in candidates { candidate.is_ready(settings) }
+  proved require every candidate in candidates { candidate.is_ready(settings, none) }
   claim every finding in result.findings {
     any candidate in candidates {
       finding.is_sound(predicted, candidate.structure, settings)
@@ -242,19 +242,17 @@ fn compare_with_each(
   claim is_ranked(result.findings)
 
   // Preparing a cell that has collapsed is slow.
-  claim before Subject.new(_, _) {
-    any candidate in candidates {
-      volumes_are_close(predicted, candidate.structure, settings.near.strain)
-    }
+  claim before Subject.new(_, _, _) {
+    any candidate in candidates { volumes_are_close(predicted, candidate.structure, settings) }
   }
 
   var screening = Screening { findings: [], same_composition, compared: 0, untried: Untried {} }
-  if not candidates.any(reference => is_close_in_volume(predicted, reference.structure, settings)) {
-    return screening
-  }
+  first = candidates.first_where(known => is_close_in_volume(predicted, known.structure, settings))
+    else return screening
 
-  subject = Subject.new(predicted, settings)
+  var subject = Subject.new(predicted, settings, scale_for(predicted, first.structure, settings))
   for at, reference in candidates {
+    invariant identical(subject.structure, predicted) and subject.is_ready(settings, subject.scale)
     invariant screening.findings.size == count_found(predicted, candidates[..at], settings)
 
     // Each candidate so far that has a verdict is among those findings.
@@ -268,6 +266,7 @@ fn compare_with_each(
     if not is_close_in_volume(predicted, reference.structure, settings) { continue }
 
     screening.compared += 1
+    subject.set_scale(scale_for(predicted, reference.structure, settings), settings)
     outcome = comparison.compare(subject, reference, settings)
     screening.untried = screening.untried.plus(outcome.untried)
     if outcome.likeness is some(likeness) { screening.findings.push(likeness) }
@@ -277,10 +276,12 @@ fn compare_with_each(
   screening
 }
 
-// A strain changes the volume most when it stretches all three ways at once.
+// A strain changes the volume most when it stretches all three ways at once. Rescaling makes any
+// two volumes equal.
 fn is_close_in_volume(first: Structure, second: Structure, settings: Settings) -> Bool {
-  claim result == volumes_are_close(first, second, settings.near.strain)
+  claim result == volumes_are_close(first, second, settings)
 
+  if settings.rescales { return true }
   growth = first.volume_per_atom() / second.volume_per_atom()
   max(growth, 1.0 / growth) <= (1.0 + settings.near.strain + transformations.rounding).powi(3)
 }

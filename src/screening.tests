@@ -342,3 +342,81 @@ fn listed(predicted: Structure, references: [Structure]) -> List<(Text, Closenes
   screen([predicted], numbered(references), usual)[0].findings
     .map(one => (one.reference, one.closeness, one.distance, one.strain))
 }
+
+const rescaling = Settings { ..usual, rescales: true }
+
+// From about a third to 30, which keeps the sample cells within the limits on a cell.
+fn random_factor(edit rng: Rng) -> F64 { 10.0.pow(rng.float() * 2.0 - 0.5) }
+
+fn resized(structure: Structure, factor: F64) -> Structure {
+  with_cell(structure, structure.cell * factor)
+}
+
+test "rescaling compares every reference of the composition, each with its own factor" {
+  references = [rock_salt(5.0), face_centered(9.0, [(11, 0.0), (17, 0.25)]), rock_salt(40.0)]
+  found = screen([rock_salt(4.0)], numbered(references), rescaling)[0]
+  expect (found.same_composition, found.compared) == (3, 3)
+  expect found.findings
+      .map(one => (one.reference, one.transformation.scale.map(factor => factor.round_to(9))))
+      .sorted_by(((name, _)) => name[..])
+    == [("0", some(1.25)), ("2", some(10.0))]
+}
+
+// The noise and the strain are around the tolerances, so that every verdict comes up.
+test "rescaling finds what scaling the prediction by hand for each reference does" (seed: u32) {
+  var rng = random.new(seed)
+  original = random_structure(edit rng)
+  rough = shaken(repeated(original, diagonal(1 + rng.below(3), 1, 1)), 0.05, edit rng)
+  predicted = resized(rough, random_factor(edit rng))
+  references = numbered(List.filled_by(4, _ => {
+    known =
+      shaken(repeated(original, diagonal(1, 1 + rng.below(2), 1)), rng.float() * 0.2, edit rng)
+    stretch = Cell.from_scale(random_vector(edit rng) * 0.1 + 1.0)
+    with_cell(known, stretch.times(known.cell) * (0.8 + rng.float()))
+  }))
+
+  found = screen([predicted], references, rescaling)[0].findings
+  for known in references {
+    factor = (known.volume_per_atom() / predicted.volume_per_atom()).cbrt()
+    by_hand = screen([resized(predicted, factor)], [known], usual)[0].findings
+    ours = found.filter(one => one.reference == known.name)
+    expect ours.map(one => (one.closeness, one.distance))
+      == by_hand.map(one => (one.closeness, one.distance))
+    for at, one in ours {
+      expect one.strain.is_near(by_hand[at].strain, 1e-7) and one.transformation.scale == factor
+    }
+  }
+}
+
+// The large cell has to be divided, and at its own size its atoms are much further out of place, or
+// much less. The first reference has another factor.
+test "a large repeat that's pulled apart to the limit is found at any size" (
+  closeness: Closeness,
+  seed: u32,
+) {
+  var rng = random.new(seed)
+  settings = Settings { ..random_settings(edit rng), rescales: true }
+  small = random_structure(edit rng)
+  large = pulled_apart(
+    repeated(small, diagonal(3, 3, 1)),
+    closeness.tolerance(settings).distance,
+    edit rng,
+  )
+  predicted = resized(large, random_factor(edit rng))
+  found = screen([predicted], numbered([resized(small, 20.0), small]), settings)[0].findings
+  expect found.any(one => one.reference == "1" and Int(one.closeness) <= Int(closeness))
+}
+
+test "a prediction may be scaled past the limits on a cell" {
+  cells = [
+    box(0.5, 0.5, 0.5),
+    box(0.5, 0.5, 10_000.0),
+    box(0.5, 10_000.0, 10_000.0),
+    box(10_000.0, 10_000.0, 10_000.0),
+  ]
+
+  crystals = numbered(cells.map(cell => made(cell, [atom_at(29, Vector.zero())])))
+  expect screen(crystals, crystals, rescaling)
+      .map(found => { found.findings.map(one => one.reference).sorted().join(" ") })
+    == ["0 3", "1", "2", "0 3"]
+}

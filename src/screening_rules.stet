@@ -95,22 +95,23 @@ pub spec fn verdict_for(
   reference: Structure,
   settings: Settings,
 ) -> Closeness? {
-  if volumes_are_close(predicted, reference, settings.near.strain) {
+  if volumes_are_close(predicted, reference, settings) {
     comparison.verdict_between(predicted, reference, settings)
   } else {
     none
   }
 }
 
-spec fn volumes_are_close(first: Structure, second: Structure, strain: F64) -> Bool {
+spec fn volumes_are_close(first: Structure, second: Structure, settings: Settings) -> Bool {
   opaque
+  if settings.rescales { return true }
   growth = (first.cell.determinant().abs() / F64(first.atoms.size))
     / (second.cell.determinant().abs() / F64(second.atoms.size))
-  max(growth, 1.0 / growth) <= (1.0 + strain + 1e-6).powi(3)
+  max(growth, 1.0 / growth) <= (1.0 + settings.near.strain + 1e-6).powi(3)
 }
 
 spec fn is_close_to_any(predicted: [Structure], reference: Structure, settings: Settings) -> Bool {
-  any one in predicted { volumes_are_close(one, reference, settings.near.strain) }
+  any one in predicted { volumes_are_close(one, reference, settings) }
 }
 
 // The groups hold only the collection's references, and among them all that have the prediction's
@@ -128,14 +129,15 @@ spec fn covers(
       == count_verdicts(predicted, references, settings)
     and every reference in references {
       if lowest_terms(reference.atoms) == lowest_terms(predicted.atoms)
-          and volumes_are_close(predicted, reference, settings.near.strain) {
+          and volumes_are_close(predicted, reference, settings) {
         is_filed(reference, by_ratio)
       }
     }
 }
 
 spec fn is_one_of(known: Subject, references: [Structure], settings: Settings) -> Bool {
-  known.is_ready(settings) and any reference in references { identical(known.structure, reference) }
+  known.is_ready(settings, none)
+    and any reference in references { identical(known.structure, reference) }
 }
 
 spec fn is_filed(reference: Structure, by_ratio: Map<Ratio, List<Subject>>) -> Bool {

@@ -15,6 +15,7 @@ pub data Settings {
   close: Tolerance,
   near: Tolerance,
   max_repeat: Int,
+  rescales: Bool = false,  // A prediction is first given each reference's volume per atom.
   budget: Budget = Budget { steps: 300_000_000 },
 }
 
