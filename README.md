@@ -26,6 +26,7 @@ The first argument is the collection, and the rest are predictions. Each is a fi
 | `--strain` | 3 | How much the cell may stretch, in any direction, in percent |
 | `--near` | 3 | A near match is within this many times both of those |
 | `--max-repeat` | 8 | How many of one crystal's smallest cells may make up the other's |
+| `--rescale` | | First scale each prediction to each reference's volume per atom |
 | `--pairs` | | List which atom is paired with which |
 | `--json` | | Print a line of JSON for each prediction, with its pairs |
 
@@ -33,6 +34,25 @@ The exit code is 0 if everything was screened, whatever the verdicts, and 1 if s
 couldn't be read. It's 2 for a wrong option, or a collection that can't all be read, and then
 nothing is screened. It's 3 if the report couldn't be written. A file with no structures, or a
 folder with nothing to read, counts as one that can't be read.
+
+## Comparing at equal volume
+
+A calculation often gives the right arrangement at the wrong size, which uses up the strain. With
+`--rescale`, a prediction is scaled by one factor in all directions, to have a reference's volume
+per atom, and is then compared with that reference. Each reference has its own factor.
+
+    tmp/crystal-new examples/known.jsonl examples/predicted.jsonl --rescale
+
+```
+run-1 (ClNa): match
+  match with rock salt: atoms within 0.011 Å, strain 0.00%, scaled by 0.9912
+    axes (a, b, c) -> (a-b+c, -a+b+c, -a-b+c), shift (-0.1000, 0.0000, 0.4980), 8 pairs
+…
+```
+
+The strain is what's left after scaling, even if that's more than before. Distances are still
+measured in the reference's cell, and the other options keep their meanings. With `--json`, each
+finding has the factor as `scale`, unrounded, after `strain_percent`.
 
 ## Input
 
@@ -114,12 +134,21 @@ the names that `--json` uses:
     (position + predicted_cell) · inverse(predicted_axes) + shift
       ≈ (partner's position + reference_cell) · inverse(reference_axes)
 
-The difference is measured in Å in the reference's repeated cell.
+The difference is measured in Å in the reference's repeated cell. The strain is the most that any
+length grows, in going from either of these cells to the other:
+
+    scale · predicted_axes · (the prediction's cell)
+    reference_axes · (the reference's cell)
+
+`scale` is 1 without `--rescale`. With it, it's the cube root of the reference's volume per atom over
+the prediction's, which gives those two cells the same volume. It enters only there: positions are
+fractional, so it's no part of the shift or the pairs.
 
 ## How far the search goes
 
 Only references with the same formula, and a volume per atom that the strain could reach, are
-compared. Each crystal is divided into the smallest cells that it repeats, exactly and to within
+compared. With `--rescale`, all with the same formula are, and the search sees the prediction at
+each one's size. Each crystal is divided into the smallest cells that it repeats, exactly and to within
 the tolerances. Two such cells are lined up in every way that the strain allows, if one has the
 atoms of at most `--max-repeat` of the other. So a plain repeat is found however large it is.
 

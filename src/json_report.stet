@@ -22,6 +22,7 @@ data Finding {
   verdict: Text,
   distance: F64,
   strain_percent: F64,
+  scale: F64?,  // It's left out unless the prediction was rescaled.
   predicted_axes: [[Int; 3]; 3],
   reference_axes: [[Int; 3]; 3],
   shift: [F64; 3],
@@ -56,6 +57,7 @@ fn finding(likeness: Likeness) -> Finding {
     verdict: likeness.closeness.label,
     distance: likeness.distance,
     strain_percent: 100.0 * likeness.strain,
+    scale: how.scale,
     predicted_axes: rows(how.predicted_axes),
     reference_axes: rows(how.reference_axes),
     shift: [how.shift.x, how.shift.y, how.shift.z],

@@ -20,6 +20,7 @@ data Options {
   strain: Percent = 3.0,  // how much a cell may stretch in any direction, in percent
   near: Factor = 3.0,  // a near match is within this many times both of those
   max_repeat: Repeat = 8,  // how many of one crystal's smallest cells may make up the other's
+  rescale: Bool,  // first scale each structure to each reference's volume per atom
   pairs: Bool,  // list which atom is paired with which
   json: Bool,  // print a line of JSON for each structure, with its pairs
 }
@@ -43,7 +44,7 @@ Options is cli.Cli {
 fn Options.settings(self) -> Settings {
   close = Tolerance { distance: @tolerance, strain: @strain / 100.0 }
   near = Tolerance { distance: close.distance * @near, strain: close.strain * @near }
-  Settings { close, near, max_repeat: @max_repeat }
+  Settings { close, near, max_repeat: @max_repeat, rescales: @rescale }
 }
 
 fn tell(message: Str) {
@@ -95,6 +96,7 @@ fn main() -> u8 {
   claim before screening.screen(_, _, settings, _) {
     last cli.read<Options> returned asked
       and settings.max_repeat == asked.max_repeat
+      and settings.rescales == asked.rescale
       and identical(settings.close.distance, asked.tolerance)
       and identical(settings.close.strain, asked.strain / 100.0)
       and identical(settings.near.distance, asked.tolerance * asked.near)

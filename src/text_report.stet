@@ -49,8 +49,10 @@ fn why_none(screening: Screening) -> Text {
 fn finding(likeness: Likeness) -> Text {
   how = likeness.transformation
   shift = [how.shift.x, how.shift.y, how.shift.z].map(n => fixed(n, 4)).join(", ")
+  scaling = if how.scale is some(factor) { ", scaled by {fixed(factor, 4)}" } else { "" }
   "  {likeness.closeness.label} with {replace_control_chars(likeness.reference)}: "
-    + "atoms within {fixed(likeness.distance, 3)} Å, strain {fixed(100.0 * likeness.strain, 2)}%\n"
+    + "atoms within {fixed(likeness.distance, 3)} Å, strain {fixed(100.0 * likeness.strain, 2)}%"
+    + "{scaling}\n"
     + "    axes ({axes(how.predicted_axes)}) -> ({axes(how.reference_axes)}), "
     + "shift ({shift}), {how.pairs.size.with_noun("pair", "pairs")}\n"
 }
