@@ -54,6 +54,10 @@ The strain is what's left after scaling, even if that's more than before. Distan
 measured in the reference's cell, and the other options keep their meanings. With `--json`, each
 finding has the factor as `scale`, unrounded, after `strain_percent`.
 
+Findings then go by verdict, and by distance and then strain as the text prints them. Ties go to the
+least change of size, which is the larger of the factor and its inverse, and then to the
+collection's order. So of one crystal at several pressures, the nearest in size comes first.
+
 ## Input
 
 A file is a CIF, a VASP 5 or 6 POSCAR or CONTCAR, or JSON Lines with a structure on each line. In

@@ -777,3 +777,31 @@ test "--json has a scale after the strain, but only with --rescale" with scenari
     expect report_on([reference], [run], "--json") == line.replace(`"scale":1,`, "")
   })
 }
+
+test "a crystal that's held at several pressures is listed by the least change of size"
+    with scenarios {
+  with_tool(() => {
+    references = [
+      boxed("bent", "4.1 5.125 6.15", bent_atoms),
+      boxed("10 GPa", "3.8 4.75 5.7"),
+      boxed("0 GPa", "4 5 6"),
+      boxed("hot", "4.16 5.2 6.24"),
+      boxed("0 GPa again", "4 5 6"),
+    ]
+
+    expect report_on(references, [boxed("run", "4.1 5.125 6.15")], "--rescale") == """
+      run (AlLiSi): match
+        match with hot: atoms within 0.000 Å, strain 0.00%, scaled by 1.0146
+          axes (a, b, c) -> (a, b, c), shift (0.0000, 0.0000, 0.0000), 3 pairs
+        match with 0 GPa: atoms within 0.000 Å, strain 0.00%, scaled by 0.9756
+          axes (a, b, c) -> (a, b, c), shift (0.0000, 0.0000, 0.0000), 3 pairs
+        match with 0 GPa again: atoms within 0.000 Å, strain 0.00%, scaled by 0.9756
+          axes (a, b, c) -> (a, b, c), shift (0.0000, 0.0000, 0.0000), 3 pairs
+        match with 10 GPa: atoms within 0.000 Å, strain 0.00%, scaled by 0.9268
+          axes (a, b, c) -> (a, b, c), shift (0.0000, 0.0000, 0.0000), 3 pairs
+        match with bent: atoms within 0.097 Å, strain 0.00%, scaled by 1.0000
+          axes (a, b, c) -> (a, b, c), shift (0.0000, 0.0190, 0.0000), 3 pairs
+
+      """
+  })
+}

@@ -286,6 +286,7 @@ fn is_close_in_volume(first: Structure, second: Structure, settings: Settings) -
   max(growth, 1.0 / growth) <= (1.0 + settings.near.strain + transformations.rounding).powi(3)
 }
 
+// Findings that tie stay in the collection's order.
 fn put_in_order(edit findings: List<Likeness>) {
   claim is_ranked(findings) and is_permutation(findings, old findings)
 
@@ -293,8 +294,12 @@ fn put_in_order(edit findings: List<Likeness>) {
 }
 
 // Distances that print alike count as equal, so that the strain decides and not a rounding error.
-fn rank(likeness: Likeness) -> (Int, F64, F64) {
-  claim not result.1.is_nan()
+// After rescaling, so do strains that print alike, and changes of size that agree to nine places.
+fn rank(likeness: Likeness) -> (Int, F64, F64, F64) {
+  claim not result.1.is_nan() and not result.2.is_nan() and not result.3.is_nan()
 
-  (Int(likeness.closeness), likeness.distance.round_to(3), likeness.strain)
+  (closeness, distance) = (Int(likeness.closeness), likeness.distance.round_to(3))
+  factor = likeness.transformation.scale else return (closeness, distance, likeness.strain, 1.0)
+  change = max(factor, 1.0 / factor)
+  (closeness, distance, (100.0 * likeness.strain).round_to(2), change.round_to(9))
 }

@@ -356,10 +356,9 @@ test "rescaling compares every reference of the composition, each with its own f
   references = [rock_salt(5.0), face_centered(9.0, [(11, 0.0), (17, 0.25)]), rock_salt(40.0)]
   found = screen([rock_salt(4.0)], numbered(references), rescaling)[0]
   expect (found.same_composition, found.compared) == (3, 3)
-  expect found.findings
-      .map(one => (one.reference, one.transformation.scale.map(factor => factor.round_to(9))))
-      .sorted_by(((name, _)) => name[..])
-    == [("0", some(1.25)), ("2", some(10.0))]
+  expect found.findings.map(
+    one => (one.reference, one.transformation.scale.map(factor => factor.round_to(9)))
+  ) == [("0", some(1.25)), ("2", some(10.0))]
 }
 
 // The noise and the strain are around the tolerances, so that every verdict comes up.
@@ -419,4 +418,42 @@ test "a prediction may be scaled past the limits on a cell" {
   expect screen(crystals, crystals, rescaling)
       .map(found => { found.findings.map(one => one.reference).sorted().join(" ") })
     == ["0 3", "1", "2", "0 3"]
+}
+
+fn order_for(predicted: Structure, references: [Structure], settings: Settings) -> Text {
+  screen([predicted], numbered(references), settings)[0].findings.map(one => one.reference).join("")
+}
+
+// The strains are 0.02%, two that print as 0.01%, and none.
+test "after rescaling, strains that print alike are a tie, and the others outrank the size" {
+  predicted = made(box(4.0, 5.0, 6.0), [atom_at(8, Vector.zero())])
+  references = [(1.0, 1.0003), (1.2, 1.0001), (1.1, 1.0002), (1.5, 1.0)].map(((size, stretch)) => {
+    with_cell(predicted, box(4.0, 5.0, 6.0 * stretch) * size)
+  })
+
+  expect order_for(predicted, references, rescaling) == "3210"
+}
+
+test "without rescaling, strains that print alike still decide" {
+  expect order_for(rock_salt(5.0), [rock_salt(5.0002), rock_salt(5.0001)], usual) == "10"
+}
+
+test "the least change of size goes by the factor or its inverse, beyond the places that print" {
+  references = [0.8, 1.24, 1.00002, 1.00001].map(factor => rock_salt(5.0 * factor))
+  expect order_for(rock_salt(5.0), references, rescaling) == "3210"
+}
+
+test "equal changes of size keep the collection's order, however the cells are written" (
+  axes: [SmallBasis; 4],
+  seed: u32,
+) {
+  var rng = random.new(seed)
+  predicted = random_structure(edit rng)
+  factor = 1.0 + rng.float()
+  references = axes.map(one => {
+    size = if rng.chance(0.5) { factor } else { 1.0 / factor }
+    disguised(resized(predicted, size), one.basis(), edit rng)
+  })
+
+  expect order_for(predicted, references, rescaling) == "0123"
 }

@@ -23,7 +23,20 @@ pub spec fn is_ranked(findings: [Likeness]) -> Bool {
 spec fn is_better(one: Likeness, other: Likeness) -> Bool {
   if one.closeness != other.closeness { return one.closeness == :matched }
   (ours, theirs) = (one.distance.round_to(3), other.distance.round_to(3))
-  ours < theirs or (ours == theirs and one.strain < other.strain)
+  if ours != theirs { return ours < theirs }
+  if ranked_strain(one) != ranked_strain(other) { return ranked_strain(one) < ranked_strain(other) }
+  change_of_size(one) < change_of_size(other)
+}
+
+// After rescaling, it's the percentage that's printed.
+spec fn ranked_strain(finding: Likeness) -> F64 {
+  if finding.transformation.scale is none { return finding.strain }
+  (100.0 * finding.strain).round_to(2)
+}
+
+spec fn change_of_size(finding: Likeness) -> F64 {
+  factor = finding.transformation.scale else return 1.0
+  max(factor, 1.0 / factor).round_to(9)
 }
 
 // The findings are the references that have a verdict, with that verdict.
