@@ -90,18 +90,22 @@ def strained(rng, crystal, most):
     return {**crystal, "cell": [[n * f for n, f in zip(row, factors)] for row in crystal["cell"]]}
 
 
+def resized(crystal, factor):
+    return {**crystal, "cell": [[n * factor for n in axis] for axis in crystal["cell"]]}
+
+
 def run(*arguments, seconds=None):
     command = [os.environ["PROGRAM"], *arguments]
     done = subprocess.run(command, check=True, stdout=subprocess.PIPE, timeout=seconds)
     return done.stdout.decode().splitlines()
 
 
-def screen(references, predictions, seconds=None):
+def screen(references, predictions, *options, seconds=None):
     """Runs the built program, and returns its entries."""
     for name, crystals in [("known.jsonl", references), ("predicted.jsonl", predictions)]:
         with open(name, "w") as file:
             file.writelines(json.dumps(crystal) + "\n" for crystal in crystals)
-    lines = run("known.jsonl", "predicted.jsonl", "--json", seconds=seconds)
+    lines = run("known.jsonl", "predicted.jsonl", "--json", *options, seconds=seconds)
     entries = [json.loads(line) for line in lines]
     assert [entry["id"] for entry in entries] == [crystal["id"] for crystal in predictions]
     return entries
@@ -141,6 +145,10 @@ def check_finding(predicted, reference, finding):
         for ours, theirs in zip(places["predicted"], places["reference"])
     )
     assert widest <= tolerance + 1e-6 and abs(widest - finding["distance"]) < 1e-6
+
+    if "scale" in finding:
+        cells["predicted"] = [[Fraction(finding["scale"]) * n for n in axis] for axis in cells["predicted"]]
+        assert abs(abs(determinant(cells["predicted"]) / determinant(cells["reference"])) - 1) < 1e-9
 
     reported = finding["strain_percent"] / 100
     assert reported <= strain + 1e-6

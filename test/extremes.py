@@ -5,7 +5,7 @@ import random
 import sys
 
 sys.dont_write_bytecode = True
-from crystals import apply, check_finding, determinant, disguised, random_crystal, screen, times
+from crystals import apply, check_finding, determinant, disguised, random_crystal, resized, screen, times
 
 rng = random.Random(3)
 
@@ -39,5 +39,15 @@ for n in range(600):
 references = {crystal["id"]: sheared(crystal) for crystal in originals}
 predictions = [sheared(disguised(rng, crystal, 0.09)) for crystal in originals]
 for crystal, entry in zip(predictions, screen(references.values(), predictions)):
+    assert entry["verdict"] == "match" and entry["findings"][0]["reference"] == entry["id"], entry
+    check_finding(crystal, references[entry["id"]], entry["findings"][0])
+
+# Each prediction is as small as it can be written, or as large.
+rescaled = []
+for crystal in originals:
+    lengths = [math.hypot(*axis) for axis in crystal["cell"]]
+    factor = rng.choice([1 / min(lengths), 9_999 / max(lengths)])
+    rescaled.append(sheared(resized(disguised(rng, crystal, 0.09), factor)))
+for crystal, entry in zip(rescaled, screen(references.values(), rescaled, "--rescale")):
     assert entry["verdict"] == "match" and entry["findings"][0]["reference"] == entry["id"], entry
     check_finding(crystal, references[entry["id"]], entry["findings"][0])

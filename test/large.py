@@ -4,7 +4,7 @@ import random
 import sys
 
 sys.dont_write_bytecode = True
-from crystals import check_finding, disguised, random_crystal, repeated, screen
+from crystals import check_finding, disguised, random_crystal, repeated, resized, screen
 
 rng = random.Random(2)
 metals = "Li Na K Mg Ca Sr Ba Ti Zr V Nb Cr Mn Fe Co Ni Cu Zn Al Ga".split()
@@ -15,6 +15,10 @@ collection = [
 doubled = [[1, 1, 0], [-1, 1, 0], [0, 0, 1]]
 predictions = [disguised(rng, repeated(crystal, doubled), 0.05) for crystal in collection[:2000]]
 for entry in screen(collection, predictions):
+    assert entry["verdict"] == "match" and entry["findings"][0]["reference"] == entry["id"]
+
+swollen = [resized(crystal, 1.3) for crystal in predictions[:500]]
+for entry in screen(collection, swollen, "--rescale"):
     assert entry["verdict"] == "match" and entry["findings"][0]["reference"] == entry["id"]
 
 copper = {
@@ -31,6 +35,11 @@ assert [entry["verdict"] for entry in entries] == ["match", "match", "no match f
 for crystal, entry in zip(predictions[:2], entries):
     check_finding(crystal, copper, entry["findings"][0])
 
+shrunken = resized(predictions[0], 0.1)
+[entry] = screen([resized(copper, 0.9), copper], [shrunken], "--rescale")
+assert [round(finding["scale"], 9) for finding in entry["findings"]] == [9, 10]
+check_finding(shrunken, copper, entry["findings"][1])
+
 # A cell that was written in nanometers is a thousand times too dense to be worth a look.
 carbon = random_crystal(rng, "carbon", ["C"] * 300)
 collapsed = {**carbon, "id": "collapsed", "cell": [[n / 10 for n in axis] for axis in carbon["cell"]]}
@@ -38,3 +47,7 @@ collapsed = {**carbon, "id": "collapsed", "cell": [[n / 10 for n in axis] for ax
 assert (entry["verdict"], entry["same_composition"], entry["compared"]) == ("match", 2, 1)
 [entry] = screen([carbon], [collapsed], seconds=20)
 assert (entry["verdict"], entry["same_composition"], entry["compared"]) == ("no match found", 1, 0)
+
+# With --rescale it's only ever seen at the reference's size, so it's as quick as any other.
+[entry] = screen([carbon], [collapsed], "--rescale", seconds=20)
+assert entry["verdict"] == "match" and round(entry["findings"][0]["scale"], 9) == 10
