@@ -1,5 +1,11 @@
 # Notes
 
+## Open questions
+- With `--rescale`, should a reference that's impossibly dense be left out or reported, such as one
+  that was written in nanometers? It's compared like any other, since the ticket puts no limit on
+  the factor. Distances are measured in its shrunken cell, so unrelated crystals of its shape can
+  nearly match it, and with 300 atoms it costs over a minute for each prediction of its composition.
+
 ## What must always hold
 1. Crystals that match, or nearly match, have exactly the same whole-number ratio of elements.
 2. Reordering a crystal's atoms or shifting its origin never changes a verdict, even when a search

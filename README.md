@@ -73,7 +73,7 @@ velocities, so of two frames written that way only the first is read.
 ### CIF
 
 A file whose name ends in `.cif`, in any case, is CIF 1.1. Each data block is a crystal, named
-`PATH:BLOCK`, and one with no `_cell` or `_atom_site` tags is skipped.
+`PATH:BLOCK`, and one with no `_cell` or `_atom_site` tags is skipped, unless it may hide one.
 
     data_magnesium
     _cell_length_a     3.209(1)
@@ -180,6 +180,12 @@ symmetric cells of 1,000 atoms each can take 10 seconds. Looser options are far 
 cells of 200 carbon atoms take 10 seconds at `--tolerance 0.3`, and 20 at `--tolerance 1`, before
 the search is cut short. Reading a folder of 50,000 CIFs takes 4 to 7 seconds.
 
+`--rescale` is slower, because it compares more references and divides the prediction again at each
+one's size. With 800 references of each composition, 2,000 predictions take 17 seconds in place of
+4, and a symmetric cell of 1,000 atoms can take 0.3 seconds for each reference. A prediction that's
+far too small or large costs nothing extra. But a reference that's far too dense, as when it's
+written in nanometers, can take minutes, and unrelated crystals can nearly match it.
+
 ## What's proved, checked and tested
 
 **Proved,** for a run that finishes:
@@ -189,12 +195,16 @@ the search is cut short. Reading a folder of 50,000 CIFs takes 4 to 7 seconds.
   the search would pair with the prediction, is listed. Matches come first, then the closest to
   three decimal places, and the verdict is the best of them. There are exactly as many findings as
   such references, even if they share a name.
+- With `--rescale`, no reference is left out for its volume, and each is compared with the
+  prediction at its own factor. Findings that are equally close go by their strain in percent, to
+  two places, and then by their change of size, to nine. A finding has a factor with `--rescale`,
+  and never without it.
 - Reordering the atoms or shifting the origin of any predictions and references changes no verdict.
-  That holds for a search that's cut short, and for a Cartesian POSCAR. It starts from the numbers
-  as they were read, which is to 15 places, or 24 if they're Cartesian. So it doesn't cover a shift
-  that has more places, or that was rounded as the file was written, or a Cartesian atom that was
-  wrapped back into the cell. For a CIF it starts from the merged atoms, and that merging ignores
-  the origin is only tested.
+  That holds with `--rescale`, for a search that's cut short, and for a Cartesian POSCAR. It starts
+  from the numbers as they were read, which is to 15 places, or 24 if they're Cartesian. So it
+  doesn't cover a shift that has more places, or that was rounded as the file was written, or a
+  Cartesian atom that was wrapped back into the cell. For a CIF it starts from the merged atoms, and
+  that merging ignores the origin is only tested.
 - Reordering a CIF's sites or operations, once they've been read, changes no verdict, nor whether
   its copies are too close together. That a block which is refused in one order is refused in
   another is only tested.
@@ -205,19 +215,20 @@ the search is cut short. Reading a folder of 50,000 CIFs takes 4 to 7 seconds.
   aside. Each file and each named folder gives at least one of those, even if it's empty. If reading
   ends with a problem the exit code isn't 0, and a collection with one isn't used. That every file
   in a folder is read, and that what they give is gathered unchanged, is only tested.
-- The screening is given the tolerances and the `--max-repeat` that you chose.
+- The screening is given the tolerances, the `--max-repeat` and the `--rescale` that you chose.
 - A report that's written in full has one entry for each prediction that was read, in order, made
   from its own findings.
 
 **Checked on every finding,** with a proof that the check can't be skipped. If it failed, the
 program would stop.
 - The transformation pairs every atom of the two repeated cells once, element for element, within
-  the tolerance and the strain.
+  the tolerance and the strain. With `--rescale`, that's after its factor.
+- The factor gives the prediction the reference's volume per atom.
 - The distance and the strain that are reported are the transformation's own.
 
-Distances and strains hold give or take a millionth. src/soundness.stet states these rules without
-any of the program's arithmetic, and the check is proved to imply them. The pairing is stated in
-exact whole numbers, but the distance and the strain are formulas in floating point.
+Distances, strains and the ratio of volumes hold give or take a millionth. src/soundness.stet states
+these rules without any of the program's arithmetic, and the check is proved to imply them. The
+pairing is stated in exact whole numbers, but the rest are formulas in floating point.
 
 **Only tested:**
 - That the search finds the matches that exist, as with other axes, a repeated cell or an exact
@@ -225,8 +236,11 @@ exact whole numbers, but the distance and the strain are formulas in floating po
 - That the pairing is the closest, or else the entry says that the search was cut short. Tests
   compare it with every possible pairing of up to seven atoms.
 - That narrowing by volume loses no match.
-- That those floating-point formulas are the true distance and strain. Scripts recheck the printed
-  transformations in exact fractions, on cells up to the longest and flattest that can be read.
+- That `--rescale` finds what scaling the prediction by hand would, that the order is that of the
+  figures as they're printed, and that findings which tie keep the collection's order.
+- That those floating-point formulas are the true distance, strain and volume. Scripts recheck the
+  printed transformations in exact fractions, on cells up to the longest and flattest that can be
+  read.
 - That the screening is given the first argument as its collection, and that the search goes no
   further than `--max-repeat`.
 - That a trajectory is refused.
