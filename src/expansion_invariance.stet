@@ -50,6 +50,8 @@ proof fn same_sites_are_a_rewriting(before: Structure, after: Structure) {
 
   can_be_lined_up(after.atoms, before.atoms.map(inside))
   moved = lined_up(after.atoms, before.atoms.map(inside))
+
+  // Atoms with the same site are whole cells apart.
   prove every at, atom in before.atoms { standard.is_moved(atom, moved[at], 0, 0, 0) } by {
     prove inside(moved[at]) == inside(atom)
   }

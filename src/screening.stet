@@ -252,6 +252,7 @@ fn compare_with_each(
 
   var subject = Subject.new(predicted, settings, scale_for(predicted, first.structure, settings))
   for at, reference in candidates {
+    // The subject is still the prediction, at the size of the last reference that was compared.
     invariant identical(subject.structure, predicted) and subject.is_ready(settings, subject.scale)
     invariant screening.findings.size == count_found(predicted, candidates[..at], settings)
 
