@@ -51,7 +51,8 @@
   problem.
 - A block with no `_cell` or `_atom_site` tags is skipped, unless it has a text that never ends, or
   it's damaged and one of its texts has a line that begins with either. A text is what's between two
-  `;` lines, with a tag or without, and its first line starts after the `;`. A quoted value isn't one.
+  `;` lines, with a tag or without, and its first line starts after the `;`. A quoted value isn't a
+  text.
 - A `?` or a `.` is a missing value, except as an occupancy or a space group's name or number. A
   site whose type symbol is missing doesn't fall back on its label.
 - A cell's angles are between 0 and 180 degrees. Any number is an occupancy, even one over 1.

@@ -104,8 +104,8 @@ A file whose name ends in `.cif`, in any case, is CIF 1.1. Each data block is a 
 - A block that can't be read is reported with its reason, and counts as one. The others still read,
   though a text that never ends takes the rest of its file. A file with no crystal is a problem.
 - Two texts that lack their closing `;` can swallow the crystal between them. So a damaged block
-  with no `_cell` or `_atom_site` tags is unreadable, and not skipped, if one of its texts has a line
-  that begins with either, in any case and after any blanks.
+  with no `_cell` or `_atom_site` tags is unreadable, and not skipped, if one of its texts has a
+  line that begins with either, in any case and after any blanks.
 
 **What isn't read:** operations are never worked out from a space group's name or number, so a block
 that gives one other than P1 and has no operation besides `x,y,z` is refused. So are blocks with
@@ -144,9 +144,9 @@ length grows, in going from either of these cells to the other:
     scale · predicted_axes · (the prediction's cell)
     reference_axes · (the reference's cell)
 
-`scale` is 1 without `--rescale`. With it, it's the cube root of the reference's volume per atom over
-the prediction's, which gives those two cells the same volume. It enters only there: positions are
-fractional, so it's no part of the shift or the pairs.
+`scale` is 1 without `--rescale`. With it, it's the cube root of the reference's volume per atom
+over the prediction's, which gives those two cells the same volume. It enters only there: positions
+are fractional, so it's no part of the shift or the pairs.
 
 ## How far the search goes
 
