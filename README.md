@@ -188,33 +188,32 @@ written in nanometers, can take minutes, and unrelated crystals can nearly match
 
 ## What's proved, checked and tested
 
+A finding is a match or a near match with one reference. The proofs cover what the program works
+out from the crystals that it has read. Reading their numbers, and writing the findings out as text
+or JSON, are only tested.
+
 **Proved,** for a run that finishes:
-- Each finding under a prediction is about that prediction and a reference of the collection, and
-  the two have exactly the same ratio of elements.
-- Narrowing by composition loses nothing. Every reference that's close in volume per atom, and that
-  the search would pair with the prediction, is listed. Matches come first, then the closest to
-  three decimal places, and the verdict is the best of them. There are exactly as many findings as
-  such references, even if they share a name.
-- With `--rescale`, no reference is left out for its volume, and each is compared with the
-  prediction at its own factor. Findings that are equally close go by their strain in percent, to
-  two places, and then by their change of size, to nine. A finding has a factor with `--rescale`,
-  and never without it.
-- Reordering the atoms or shifting the origin of any predictions and references changes no verdict.
-  That holds with `--rescale`, for a search that's cut short, and for a Cartesian POSCAR. It starts
-  from the numbers as they were read, which is to 15 places, or 24 if they're Cartesian. So it
-  doesn't cover a shift that has more places, or that was rounded as the file was written, or a
-  Cartesian atom that was wrapped back into the cell. For a CIF it starts from the merged atoms, and
-  that merging ignores the origin is only tested.
-- Reordering a CIF's sites or operations, once they've been read, changes no verdict, nor whether
-  its copies are too close together. That a block which is refused in one order is refused in
-  another is only tested.
-- Each prediction names exactly the references that were set aside with its elements, in the order
-  they were set aside. They change no verdict, and are never compared.
-- Each line of a JSON Lines file that isn't blank, each POSCAR, and each CIF block that isn't
-  skipped gives a structure, a problem or a reference that's set aside. A prediction is never set
-  aside. Each file and each named folder gives at least one of those, even if it's empty. If reading
-  ends with a problem the exit code isn't 0, and a collection with one isn't used. That every file
-  in a folder is read, and that what they give is gathered unchanged, is only tested.
+- Each finding is about its own prediction and a reference of the collection, and the two have
+  exactly the same ratio of elements.
+- Narrowing by composition loses nothing. Each reference that's close in volume per atom, and that
+  the search would pair with the prediction, gets one finding, even if it shares its name.
+- Matches come first, then the closest to three decimal places. The verdict is the best finding's.
+- With `--rescale`, no reference is left out for its volume, and each is compared at its own factor.
+  Findings that are equally close go by their strain in percent, to two places, and then by their
+  change of size, to nine. A finding has a factor with `--rescale`, and never without it.
+- Reordering atoms or shifting the origin changes no verdict, in a prediction or a reference. That
+  holds with `--rescale`, for a search that's cut short, and for a Cartesian POSCAR. Every atom has
+  to move by exactly the same amount as it's read, which is to 15 places, or 24 if it's Cartesian.
+  So this doesn't cover positions that were rounded after the shift, or a Cartesian atom that was
+  wrapped back into the cell. For a CIF, it covers the atoms once their copies are merged.
+- Reordering a CIF's sites or operations changes no verdict, nor whether its copies are too close
+  together, if the block can be read in both orders.
+- Each prediction names exactly the disordered references that were set aside with its elements, in
+  the order they were set aside. They change no verdict, and are never compared. A prediction is
+  never set aside.
+- Each file or folder that's read gives at least one crystal or problem, even if it's empty. So does
+  each JSON line that isn't blank, and each CIF block that isn't skipped. Only the counts are proved.
+- If reading ends with a problem, the exit code isn't 0, and a collection with one isn't used.
 - The screening is given the tolerances, the `--max-repeat` and the `--rescale` that you chose.
 - A report that's written in full has one entry for each prediction that was read, in order, made
   from its own findings.
@@ -222,13 +221,17 @@ written in nanometers, can take minutes, and unrelated crystals can nearly match
 **Checked on every finding,** with a proof that the check can't be skipped. If it failed, the
 program would stop.
 - The transformation pairs every atom of the two repeated cells once, element for element, within
-  the tolerance and the strain. With `--rescale`, that's after its factor.
+  the tolerance and the strain, or `--near` times those for a near match. With `--rescale`, that's
+  after its factor.
 - The factor gives the prediction the reference's volume per atom.
-- The distance and the strain that are reported are the transformation's own.
+- The finding's distance and strain are the transformation's own.
 
 Distances, strains and the ratio of volumes hold give or take a millionth. src/soundness.stet states
 these rules without any of the program's arithmetic, and the check is proved to imply them. The
 pairing is stated in exact whole numbers, but the rest are formulas in floating point.
+
+The check is made before anything is rounded for printing. The text gives the shift to four places,
+which in a very long cell can put atoms past the tolerance. To recheck a finding, use `--json`.
 
 **Only tested:**
 - That the search finds the matches that exist, as with other axes, a repeated cell or an exact
@@ -239,14 +242,18 @@ pairing is stated in exact whole numbers, but the rest are formulas in floating 
 - That `--rescale` finds what scaling the prediction by hand would, that the order is that of the
   figures as they're printed, and that findings which tie keep the collection's order.
 - That those floating-point formulas are the true distance, strain and volume. Scripts recheck the
-  printed transformations in exact fractions, on cells up to the longest and flattest that can be
-  read.
-- That the screening is given the first argument as its collection, and that the search goes no
-  further than `--max-repeat`.
+  transformations from `--json` in exact fractions, on cells up to the longest and flattest that can
+  be read.
+- That the first argument is the collection and the rest are the predictions, that every file among
+  them or in their folders is read whole, and that what it gives is passed on unchanged.
+- That the search goes no further than `--max-repeat`.
 - That a trajectory is refused.
-- Splitting a CIF into blocks and values, which blocks are skipped, and the check for a group.
+- Splitting a CIF into blocks and values, which blocks are skipped or refused, and the check for a
+  group. That a block which is refused in one order is refused in another.
+- That merging a CIF's copies ignores the origin.
 - That a CIF gets the same verdicts as its atoms written out in full, how its atoms are numbered,
   and telling which crystals are disordered and what elements they have. A script compares those
   with a plain version that measures every pair of copies, in seven space groups.
-- Reading a file's numbers, converting Cartesian positions to the right fractions, and the words and
-  numbers in an entry or a message, such as how many references were compared.
+- Reading a file's numbers, and converting Cartesian positions to the right fractions.
+- That an entry shows its verdict, all its findings in order and its disordered references, that
+  each problem is printed, and every word and number, such as how many references were compared.
