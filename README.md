@@ -212,7 +212,8 @@ or JSON, are only tested.
   the order they were set aside. They change no verdict, and are never compared. A prediction is
   never set aside.
 - Each file or folder that's read gives at least one crystal or problem, even if it's empty. So does
-  each JSON line that isn't blank, and each CIF block that isn't skipped. Only the counts are proved.
+  each JSON line that isn't blank, and each CIF block that isn't skipped. Only the counts are
+  proved.
 - If reading ends with a problem, the exit code isn't 0, and a collection with one isn't used.
 - The screening is given the tolerances, the `--max-repeat` and the `--rescale` that you chose.
 - A report that's written in full has one entry for each prediction that was read, in order, made
