@@ -107,3 +107,89 @@ Each of these was seen, and none breaks a written rule outright.
 - **A crystal can still be swallowed in silence,** if the second title that lacks its closing `;` is
   empty. The block is then well formed, so it's skipped, as the ticket says.
 - **A POSCAR with two frames** is screened by its first alone, with exit code 0, as README.md says.
+
+## 2027-01-07, at b0d5955
+
+A second review of the same code, so the bugs above still stand. Tried, through the built program:
+- 12,000 superstructures that nearly repeat a smaller cell, 20,000 waves and symmetric distortions
+  up to exactly the tolerance, and 9,500 pairs with sheared axes and coordinates up to ±1,000. All
+  were found, and nothing panicked.
+- 2,000 pairs at seven tolerances each. Widening one never lost a finding without saying so.
+- Shaken supercells on both sides, sheets and wires in vacuum, long polytypes, solid H2 and N2, and
+  1,000 predictions against 300 references of the same composition.
+- A collection of 4.9 GB, 60,000 arguments, pipes that stall for two minutes, file names that aren't
+  UTF-8, odd options and exponents, and CIFs that are joined, nested or use other tags.
+
+### Bugs, worst first
+
+**4. Two rippled sheets take minutes, and the more vacuum, the longer.** No option is needed. As
+`sheet.py`, this writes graphene with each atom up to 0.15 Å out of the plane:
+
+    import json, random, sys
+    n, height, seed = map(int, sys.argv[1:]); r = random.Random(seed); a = 2.46 * n
+    atoms = [["C", (i+u)/n, (j+v)/n, .5 + r.uniform(-.15, .15)/height]
+             for i in range(n) for j in range(n) for u, v in ((0, 0), (1/3, 2/3))]
+    cell = [[a, 0, 0], [-a/2, a*.8660254, 0], [0, 0, height]]
+    print(json.dumps({"id": "sheet", "cell": cell, "atoms": atoms}))
+
+Compare the output of `sheet.py 20 50 1` with that of `sheet.py 20 50 2`.
+
+- Right: a near match, in seconds. README.md gives 10 seconds for two cells of 1,000 atoms. These
+  have 800, aren't crowded, and get the same distance and axes in 2 seconds at a height of 10 Å.
+- Seen: the right answer after 96 seconds, for one reference. It takes 14 seconds at a height of
+  20 Å, and 45 at 30 Å. With 288 atoms (`n` of 12), it takes 11 seconds at 50 Å, and 81 at 100 Å.
+
+**5. Operations under a dotted tag are dropped, so a known crystal is called new.** This needs a
+block that mixes the two styles of tag and names no space group, which is unlikely. As `known.cif`,
+with the two predictions of bug 1:
+
+    data_iron
+    _cell_length_a 2.87
+    _cell_length_b 2.87
+    _cell_length_c 2.87
+    _cell_angle_alpha 90
+    _cell_angle_beta 90
+    _cell_angle_gamma 90
+    loop_
+    _space_group_symop.operation_xyz
+    x,y,z
+    x+1/2,y+1/2,z+1/2
+    loop_
+    _atom_site_label
+    _atom_site_fract_x
+    _atom_site_fract_y
+    _atom_site_fract_z
+    Fe1 0 0 0
+
+- Right: the block is refused, since README.md refuses one with mmCIF's tags. Or else `bcc` matches,
+  as it does with an underscore for the dot.
+- Seen: `bcc` has no match, `simple` is a match at 0.000 Å, there's no warning, and the exit code is
+  0. It's the same with `_symmetry_equiv.pos_as_xyz`.
+
+**6. In a needle-shaped cell, a match is called a near match.** This one is very unlikely, and the
+entry does say that the search was cut short. The first line is the collection:
+
+    {"id":"known","cell":[[3,0,0],[0,3,0],[0,0,3500]],"atoms":[["C",0,0,0]]}
+    {"id":"wider","cell":[[3.06,0,0],[0,3.06,0],[0,0,3500]],"atoms":[["C",0,0,0]]}
+
+- Right: a match, as at a length of 3,000 Å. What was found is within 0.1 Å and 3%.
+- Seen: `near match with known: atoms within 0.000 Å, strain 2.00%`, and the summary counts it as
+  nearly matched.
+
+### For the owner to decide
+
+Each of these was seen, with no warning and exit code 0. None breaks a written rule.
+- **Attached hydrogens are ignored,** as README.md says. Take brucite, Mg(OH)2, whose oxygen has
+  `_atom_site_attached_hydrogens` of 1. A predicted MgO2 matches it at 0.000 Å, and the hydroxide
+  gets "no reference has this composition".
+- **Only the first letters of a site's name count.** A water site labeled `H2O1` is one hydrogen
+  atom. A mixed site named `Fe/Ni` or `Fe0.5Ni0.5`, with no occupancy, is iron and matches pure iron.
+- **Sites that aren't whole atoms can count as atoms.** A dummy site, whose `_atom_site_calc_flag`
+  is `dum`, changes the formula. An occupancy in percent, such as 50, is a full site.
+- **Symmetry that's given elsewhere is lost.** With the group and its operations in `data_global`,
+  and the cell and sites in the next block, bcc iron is read as simple cubic. So it is with just
+  `_space_group Im-3m` and no operations.
+- **Only a CIF merges an atom that's listed twice.** In JSON, bcc iron with all eight corners and
+  the center, as it's drawn, has no match with bcc iron.
+- **Time grows with the square of a cell's atoms.** A plain repeat of copper takes 1 second with
+  4,000 atoms, 6 with 11,000 and 52 with 32,000. README.md gives no figure above 1,000.
