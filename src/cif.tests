@@ -120,6 +120,55 @@ test "a space group other than P1 needs its operations" {
     == "the space group is \"{other}\", but its operations aren't listed"
 }
 
+const operation_tags: List<Text> = [
+  "_space_group_symop_operation_xyz", "_symmetry_equiv_pos_as_xyz",
+  "_space_group_symop.operation_xyz", "_symmetry_equiv.pos_as_xyz",
+]
+
+table Extra     | tag: Str                                     | hides_atoms: Bool {
+  magnetic_name | "_space_group_magn.name_BNS"                 | true
+  magnetic      | "_space_group_symop_magn_operation.xyz"      | true
+  magnetic_old  | "_magnetic_space_group_symop_operation_xyz"  | true
+  modulated     | "_space_group_symop_ssg_operation_algebraic" | true
+  dotted_name   | "_space_group.ssg_name"                      | true
+  superspace    | "_superspace_group_symop.id"                 | true
+  moment        | "_atom_site_moment.magnitude"                | false
+  supercell     | "_cell_supercell"                            | false
+  system        | "_space_group_crystal_system"                | false
+}
+
+type Copies = Int where 1 <= it <= 4
+
+// Each of the tags for operations may list a group that makes so many copies along the first axis.
+test "whatever gives a block's symmetry, it's read with all its atoms or refused" (
+  copies: [Copies?; 4],
+  extras: [Extra?; 2],
+  seed: u32,
+) {
+  var rng = random.new(seed), parts = List<Text>()
+  for at, listed in copies {
+    count = listed else continue
+    operations = List.filled_by(count, n => "x+{n}/{count},y,z")
+    parts.push("loop_ {operation_tags[at]} {operations.join(" ")}")
+  }
+
+  for extra in extras {
+    if extra is some(one) {
+      parts.push("{one.tag} {if rng.chance(0.5) { "?" } else { "2" }}")
+    }
+  }
+
+  rng.shuffle(edit parts)
+  cased = parts.map(part => if rng.chance(0.5) { part.upper_ascii() } else { part })
+  text = sample + cased.join("\n")
+  expected = copies.filter_map(listed => listed).first() else 1
+  if expected == 1 and extras.any(extra => extra?.hides_atoms == true) {
+    expect reason(text).contains("gives magnetic or modulated symmetry")
+  } else {
+    expect read(text).atoms.size == 2 * expected
+  }
+}
+
 test "a site under 0.99 is partly occupied" {
   expect read(changed("?", each(".", "0.99", "0.990(5)", "1.02"))).atoms.size == 2
   expect reason(changed("?", each("0.9899", "0"))) == "it is disordered: a site is partly occupied"
