@@ -21,6 +21,8 @@
 8. A CIF gets the same verdicts as its atoms written out in full, and reordering its sites or
    operations never changes one.
 9. A disordered reference never matches, and every prediction with exactly its elements names it.
+10. A CIF with only magnetic or modulated symmetry never gives a match, and is never passed over in
+    silence.
 
 ## Other rules
 - Every reference that matches or nearly matches is listed: matches first, then by distance, then by
@@ -55,6 +57,7 @@
   text.
 - A `?` or a `.` is a missing value, except as an occupancy or a space group's name or number. A
   site whose type symbol is missing doesn't fall back on its label.
+- A tag for magnetic or modulated symmetry counts whatever its value, even `?`.
 - A cell's angles are between 0 and 180 degrees. Any number is an occupancy, even one over 1.
 - An operation may multiply x, y or z by a whole number up to 1,000, as in `x+2y`. Operations needn't
   suit the cell's shape or the space group's name. One that's `x,y,z` to within whole cells and

@@ -96,8 +96,10 @@ A file whose name ends in `.cif`, in any case, is CIF 1.1. Each data block is a 
 
 - A site's element is the letters that begin its `_atom_site_type_symbol` or, without that column,
   its label. `Fe3+` and `Fe1` are Fe, and `D` is H. Others, such as `OW1` or `FE1`, are refused.
-- Every site is copied by every operation in `_space_group_symop_operation_xyz`, or else in
-  `_symmetry_equiv_pos_as_xyz`. They have to form a group, to within whole cells and 0.001.
+- Every site is copied by every operation under the first of these tags that the block has:
+  `_space_group_symop_operation_xyz`, `_symmetry_equiv_pos_as_xyz`,
+  `_space_group_symop.operation_xyz` and `_symmetry_equiv.pos_as_xyz`. They have to form a group, to
+  within whole cells and 0.001.
 - Copies of one element within 0.1 Å of each other are one atom, at their mean, whatever the
   options. For `--pairs` and `--json`, atoms are numbered by their first copy: by site, and then by
   operation. Each stays beside that copy, and isn't wrapped into the cell.
@@ -108,10 +110,15 @@ A file whose name ends in `.cif`, in any case, is CIF 1.1. Each data block is a 
   line that begins with either, in any case and after any blanks.
 
 **What isn't read:** operations are never worked out from a space group's name or number, so a block
-that gives one other than P1 and has no operation besides `x,y,z` is refused. So are blocks with
-only Cartesian positions, with mmCIF's tags such as `_cell.length_a`, or with save frames. CIF 2.0's
-lists and tables aren't understood. Uncertainties, charges and all other tags are ignored, including
-the formula, disorder groups, attached hydrogens, and magnetic or modulated structure.
+that gives one other than P1 and has no operation besides `x,y,z` is refused. Nor are magnetic or
+modulated operations read. A block with no operation besides `x,y,z` is refused if a tag's name holds
+`space_group` and also `magn`, `ssg` or `super`, in any case. With other ordinary operations, it's
+read by those.
+
+Blocks are also refused if they have only Cartesian positions, mmCIF's tags for the cell or the
+sites, such as `_cell.length_a`, or save frames. CIF 2.0's lists and tables aren't understood.
+Uncertainties, charges and all other tags are ignored, including the formula, disorder groups,
+attached hydrogens, magnetic moments and modulations.
 
 ### Disorder
 

@@ -177,8 +177,11 @@ fn has_partial_site(block: Block) -> Bool {
 }
 
 fn read_operations(block: Block) -> List<Operation> {
-  listed =
-    find(block, "_space_group_symop_operation_xyz") else find(block, "_symmetry_equiv_pos_as_xyz")
+  listed = find(block, "_space_group_symop_operation_xyz")
+    else find(block, "_symmetry_equiv_pos_as_xyz")
+    else find(block, "_space_group_symop.operation_xyz")
+    else find(block, "_symmetry_equiv.pos_as_xyz")
+
   operations: List<Operation> = if listed is some(column) {
     List.filled_by(column.values.size, row => symmetry.parse(value_at(column, row)))
   } else {
@@ -189,7 +192,11 @@ fn read_operations(block: Block) -> List<Operation> {
     fail Invalid { reason: "the symmetry operations don't form a group" }
   }
 
-  if operations.all(operation => operation.is_identity()) { check_is_p1(block) }
+  if operations.all(operation => operation.is_identity()) {
+    check_is_p1(block)
+    check_is_ordinary(block)
+  }
+
   operations
 }
 
@@ -208,6 +215,17 @@ fn check_is_p1(block: Block) {
       if not is_p1(group) {
         fail Invalid { reason: "the space group is \"{group}\", but its operations aren't listed" }
       }
+    }
+  }
+}
+
+// Magnetic and superspace operations aren't read, so the atoms that they'd add would be missing.
+fn check_is_ordinary(block: Block) {
+  for column in block.columns {
+    tag = column.tag.lower_ascii()
+    if tag.contains("space_group") and ["magn", "ssg", "super"].any(word => tag.contains(word)) {
+      kind = "magnetic or modulated symmetry"
+      fail Invalid { reason: "{column.tag} gives {kind}, but no ordinary operations are listed" }
     }
   }
 }
