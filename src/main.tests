@@ -929,3 +929,61 @@ test "a magnetic or modulated prediction is read only by ordinary operations" wi
     }
   })
 }
+
+const hydrogen_tags = site_tags + "_atom_site_attached_hydrogens\n"
+const dry_sites = "Li1 0 0 0 0\nAl1 0.4 0.3 0.2 ?\nSi1 0.2 0.6 0.55 .\n"
+
+fn brucite_block() -> Text {
+  cif_block("brucite", "3.147 3.147 4.769 90 90 120")
+    + cif_operations("x,y,z -x,-y,-z")
+    + hydrogen_tags
+    + "Mg1 0 0 0 0\nO1 0.3333 0.6667 0.22 1\n"
+}
+
+const dioxide_line =
+  `{"id":"dioxide","cell":[[3.147,0,0],[-1.5735,2.725382,0],[0,0,4.769]],"atoms":[["Mg",0,0,0],`
+    + `["O",0.3333,0.6667,0.22],["O",0.6667,0.3333,0.78]]}`
+
+test "a reference with attached hydrogens is set aside, with H among its elements" with scenarios {
+  with_tool(() => {
+    hydroxide = dioxide_line
+      .replace("dioxide", "hydroxide")
+      .replace("0.78]", `0.78],["H",0.3333,0.6667,0.42],["H",0.6667,0.3333,0.58]`)
+    dry = cif_block("dry", alloy_cell) + hydrogen_tags + dry_sites
+    write_file("known.cif", brucite_block() + dry)
+    write_file("runs.jsonl", "{dioxide_line}\n{hydroxide}\n{boxed("alloy", "4 5 6", alloy_atoms)}")
+    expect run_command("known.cif runs.jsonl") == CommandResult {
+      stdout: """
+        dioxide (MgO2): no match found (no reference has this composition)
+        hydroxide (H2MgO2): no match found (no reference has this composition)
+          not compared with known.cif:brucite: it is disordered
+        {plain_match("alloy (AlLiSi)", "known.cif:dry", 3)}
+        """,
+      stderr: """
+        crystal-new: disordered references set aside: 1
+        crystal-new: 1 matched, 0 nearly matched, 2 with no match found
+
+        """,
+    }
+  })
+}
+
+test "a prediction with attached hydrogens, or a word for their number, is unreadable"
+    with scenarios {
+  with_tool(() => {
+    worded = cif_block("worded", alloy_cell) + hydrogen_tags + dry_sites.replace("?", "two")
+    dry = cif_block("dry", alloy_cell) + hydrogen_tags + dry_sites
+    write_file("known.jsonl", "{dioxide_line}\n{boxed("alloy", "4 5 6", alloy_atoms)}")
+    write_file("runs.cif", brucite_block() + worded + dry)
+    expect run_command("known.jsonl runs.cif") == CommandResult {
+      exit_code: 1,
+      stdout: plain_match("runs.cif:dry (AlLiSi)", "alloy", 3),
+      stderr: """
+        crystal-new: runs.cif:brucite: it is disordered: a site has attached hydrogens with no positions
+        crystal-new: runs.cif:worded: _atom_site_attached_hydrogens: "two" isn't a number
+        crystal-new: 1 matched, 0 nearly matched, 0 with no match found, 2 unreadable
+
+        """,
+    }
+  })
+}
