@@ -191,6 +191,45 @@ test "a disordered block has all of its sites' elements, unless something else i
   expect read(damaged) fails Invalid { .. }
 }
 
+table Attached | text: Str | is_some: Bool? {
+  zero         | "0"       | false
+  padded_zero  | "0.00(1)" | false
+  unknown      | "?"       | false
+  inapplicable | "."       | false
+  negative     | "-1"      | false
+  one          | "1"       | true
+  quoted       | "'3'"     | true
+  fraction     | "0.01(1)" | true
+  word         | "two"     | none
+  quoted_mark  | "'?'"     | none
+}
+
+data Described { is_hydrogen: Bool, is_partial: Bool, attached: Attached }
+
+test "a crystal is compared only if its sites place all of its atoms, and no element is lost" (
+  first: Described,
+  others: [Described?; 2],
+) {
+  sites = [first] + others.filter_map(site => site)
+  var text = sample.cut_text("Fe1").0 + "_atom_site_Attached_Hydrogens\n"
+  for at, site in sites {
+    (label, occupancy) = (if site.is_hydrogen { "H" } else { "O" }, 1 - Int(site.is_partial))
+    text.add("{label} 0 0 0.{3 * at} {occupancy} {site.attached.text}\n")
+  }
+
+  if sites.any(site => site.attached.is_some is none) {
+    expect read(text) fails Invalid { .. }
+  } else if sites.all(site => site.attached.is_some == false and not site.is_partial) {
+    expect read(text).atoms.size == sites.size
+  } else {
+    var expected = [false; 119]
+    expected[1] = sites.any(site => site.is_hydrogen or site.attached.is_some == true)
+    expected[8] = sites.any(site => not site.is_hydrogen)
+    expect read(text) fails Disordered { .. }
+    _ = read(text) catch Disordered(found) { expect found.elements == expected }
+  }
+}
+
 test "only a block with no sign of a crystal is skipped" {
   text = "data_a _title x data_b loop_ _x data_c _CELL_volume 9 data_d _atom_site_label C data_e\n;"
   expect cif_syntax.blocks(text).map(is_skipped) == [true, true, true, false, false, false]
