@@ -21,8 +21,8 @@
 8. A CIF gets the same verdicts as its atoms written out in full, and reordering its sites or
    operations never changes one.
 9. A disordered reference never matches, and every prediction with exactly its elements names it.
-10. A CIF with only magnetic or modulated symmetry never gives a match, and is never passed over in
-    silence.
+10. A CIF with attached hydrogens, or with only magnetic or modulated symmetry, never gives a match,
+    and is never passed over in silence.
 
 ## Other rules
 - Every reference that matches or nearly matches is listed: matches first, then by distance, then by
@@ -55,10 +55,11 @@
   it's damaged and one of its texts has a line that begins with either. A text is what's between two
   `;` lines, with a tag or without, and its first line starts after the `;`. A quoted value isn't a
   text.
-- A `?` or a `.` is a missing value, except as an occupancy or a space group's name or number. A
-  site whose type symbol is missing doesn't fall back on its label.
+- A `?` or a `.` is a missing value, except as an occupancy, a count of attached hydrogens, or a
+  space group's name or number. A site whose type symbol is missing doesn't fall back on its label.
 - A tag for magnetic or modulated symmetry counts whatever its value, even `?`.
-- A cell's angles are between 0 and 180 degrees. Any number is an occupancy, even one over 1.
+- A cell's angles are between 0 and 180 degrees. Any number is an occupancy, even one over 1. A
+  negative count of attached hydrogens means none.
 - An operation may multiply x, y or z by a whole number up to 1,000, as in `x+2y`. Operations needn't
   suit the cell's shape or the space group's name. One that's `x,y,z` to within whole cells and
   0.001 counts as `x,y,z`.
@@ -66,7 +67,7 @@
   counts toward a mean, even if a site or an operation is listed twice. Copies that are exactly
   0.1 Å or 0.5 Å apart are within that distance.
 - Only a CIF can be disordered. A disordered reference's elements are those of all its sites, even
-  one with an occupancy of 0.
+  one with an occupancy of 0, and H if any site has attached hydrogens.
 - Everything in a folder is read, except names that start with a dot. A folder inside it, or a link
   that leads out of it, is reported as unreadable.
 - The summary and all problems go to standard error. A file or a folder that's empty or can't be

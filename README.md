@@ -118,13 +118,15 @@ read by those.
 Blocks are also refused if they have only Cartesian positions, mmCIF's tags for the cell or the
 sites, such as `_cell.length_a`, or save frames. CIF 2.0's lists and tables aren't understood.
 Uncertainties, charges and all other tags are ignored, including the formula, disorder groups,
-attached hydrogens, magnetic moments and modulations.
+magnetic moments and modulations.
 
 ### Disorder
 
 A CIF's crystal is disordered if an `_atom_site_occupancy` is under 0.99, where `?`, `.` or none
 mean 1. It's also disordered if two copies are within 0.5 Å, but differ in element or are over 0.1 Å
-apart. A disordered prediction is unreadable.
+apart. So is one with an `_atom_site_attached_hydrogens` over 0, where `?` and `.` mean 0, since
+those atoms have no positions. H is then among its elements. Anything else in either column that
+isn't a number makes the block unreadable. A disordered prediction is unreadable.
 
 A disordered reference is set aside. It isn't a problem, and isn't compared or counted as having a
 composition. Standard error says how many there were, before the summary. A "new" crystal is often

@@ -11,6 +11,8 @@ import ./symmetry { Operation }
 // A site with less than this is only partly occupied.
 const full_occupancy = 0.99
 
+const hydrogen: Element = 1
+
 pub fn is_skipped(block: Block) -> Bool {
   not is_always_read(block) and not may_hide_a_crystal(block)
 }
@@ -45,17 +47,24 @@ pub fn parse(block: Block, name: Str) -> Structure {
 
   cell = read_cell(block)
   sites = read_sites(block)
-  is_partly_occupied = has_partial_site(block)
+  is_partly_occupied = site_numbers(block, "_atom_site_occupancy").any(n => n < full_occupancy)
+  has_attached = site_numbers(block, "_atom_site_attached_hydrogens").any(n => n > 0.0)
   expanded = expansion.atoms(cell, sites, read_operations(block))
-  if expanded is some(atoms) and not is_partly_occupied { return Structure.new(name, cell, atoms) }
+  if expanded is some(atoms) and not is_partly_occupied and not has_attached {
+    return Structure.new(name, cell, atoms)
+  }
 
+  var present = disorder.elements_of(sites)
+  if has_attached { present[hydrogen] = true }
   fail Disordered {
     name,
-    elements: disorder.elements_of(sites),
+    elements: present,
     reason: if is_partly_occupied {
       "a site is partly occupied"
-    } else {
+    } else if expanded is none {
       "two atoms are within 0.5 Å"
+    } else {
+      "a site has attached hydrogens with no positions"
     },
   }
 }
@@ -166,14 +175,15 @@ fn element_of(name: Str) -> Element {
     else fail Invalid { reason: "\"{name}\" doesn't name an element" }
 }
 
-fn has_partial_site(block: Block) -> Bool {
-  column = site_column(block, "_atom_site_occupancy") else return false
-  var is_found = false
+// The numbers in a column that needn't be there, leaving out each `?` and `.`.
+fn site_numbers(block: Block, tag: Str) -> List<F64> {
+  column = site_column(block, tag) else return []
+  var numbers = List<F64>()
   for row, value in column.values {
-    if value is not none and number_at(column, row) < full_occupancy { is_found = true }
+    if value is not none { numbers.push(number_at(column, row)) }
   }
 
-  is_found
+  numbers
 }
 
 fn read_operations(block: Block) -> List<Operation> {
