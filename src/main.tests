@@ -987,3 +987,31 @@ test "a prediction with attached hydrogens, or a word for their number, is unrea
     }
   })
 }
+
+fn alloy_poscar(scale: Str, axes: Str = "2 0 0\n0 2.5 0\n0 0 3") -> Text {
+  "alloy\n{scale}\n{axes}\nLi Al Si\n1 1 1\nDirect\n0 0 0\n0.4 0.3 0.2\n0.2 0.6 0.55\n"
+}
+
+test "a POSCAR's scale is the one or three numbers that begin its line" with scenarios {
+  with_tool(() => {
+    write_file("known.jsonl", boxed("alloy", "4 5 6", alloy_atoms))
+    write_file("warm.vasp", alloy_poscar("2 at 300 K and 5 GPa"))
+    write_file("second.vasp", alloy_poscar("2 run 2"))
+    write_file("three.vasp", alloy_poscar("4 5 6 for the 2 x 2 run", "1 0 0\n0 1 0\n0 0 1"))
+    write_file("two.vasp", alloy_poscar("2 300 K 5 GPa"))
+    write_file("worded.vasp", alloy_poscar("scale 2"))
+    matches =
+      ["warm", "second", "three"].map(name => plain_match("{name}.vasp (AlLiSi)", "alloy", 3))
+    expect run_command("known.jsonl warm.vasp second.vasp three.vasp two.vasp worded.vasp")
+      == CommandResult {
+        exit_code: 1,
+        stdout: matches.join(""),
+        stderr: """
+          crystal-new: two.vasp: read as a POSCAR: line 2: expected a scale
+          crystal-new: worded.vasp: read as a POSCAR: line 2: expected a scale
+          crystal-new: 3 matched, 0 nearly matched, 0 with no match found, 2 unreadable
+
+          """,
+      }
+  })
+}
