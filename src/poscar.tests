@@ -42,6 +42,35 @@ test "other ways to write it give the same structure" {
   expect other.atoms == sample().atoms and (other.cell.z - sample().cell.z).length() < 1e-12
 }
 
+table Word | text: Str {
+  whole    | "300"
+  fraction | "1.5"
+  negative | "-2"
+  plain    | "at"
+  unit     | "5GPa"
+  comment  | "!"
+}
+
+// These are the lines that hold numbers and may go on after them: the scale, the axes and the
+// atoms.
+test "a remark after a line's numbers never changes the structure" (
+  remark: List<Word>,
+  is_cartesian: Bool,
+) {
+  scale = each("2.0", "-128", "2 3 4")
+  plain = direct
+    .replace("\n2.0\n", "\n{scale}\n")
+    .replace("Direct", if is_cartesian { "Cartesian" } else { "Direct" })
+  var lines = plain.lines().map(line => "{line}")
+  lines[each(1, 2, 3, 4, 8)].add(" run {remark.map(word => word.text).join(" ")}")
+  expect parse(lines.join("\n"), "POSCAR") == parse(plain, "POSCAR")
+}
+
+test "a scale's line has to begin with one number or three, whatever follows" (remark: List<Word>) {
+  line = "{each("", "2 2", "2 2 2 2")} run {remark.map(word => word.text).join(" ")}"
+  expect refusal(direct.replace("\n2.0\n", "\n{line}\n")) == "line 2: expected a scale"
+}
+
 // Five atoms in a leaning cell, at positions that are counted in 1e-16 Å.
 fn cartesian_file(points: [[Int; 3]]) -> Text {
   lines = points.map(point => point.map(n => decimal.text(n, 16)).join(" "))
