@@ -23,6 +23,7 @@
 9. A disordered reference never matches, and every prediction with exactly its elements names it.
 10. A CIF with attached hydrogens, or with only magnetic or modulated symmetry, never gives a match,
     and is never passed over in silence.
+11. A remark after a POSCAR's scale never changes its cell.
 
 ## Other rules
 - Every reference that matches or nearly matches is listed: matches first, then by distance, then by

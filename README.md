@@ -65,6 +65,10 @@ JSON, the cell's rows are its axes in Å, and positions are fractional. Other fi
 
     {"id": "CsCl", "cell": [[4.12,0,0], [0,4.12,0], [0,0,4.12]], "atoms": [["Cs",0,0,0], ["Cl",0.5,0.5,0.5]]}
 
+A POSCAR's scale is the one or three numbers that begin its second line. The first word that isn't a
+number starts a remark, which is ignored, as in `2.87 at 300 K`. Any other count of numbers makes
+the file unreadable.
+
 A POSCAR holds one structure. After its atoms, a block of velocities begins wherever a line that
 starts with three numbers comes straight after a blank line, `Direct` or `Cartesian`. A file with
 more than one such block is a trajectory, and is refused. A single further frame can't be told from

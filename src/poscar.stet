@@ -23,8 +23,7 @@ pub fn parse(text: Str, name: Str) -> Structure {
 
 fn Reader.cell_and_positions(edit self) -> (Cell, Positions) {
   _ = @words("a comment")
-  factors = @words("a scale").filter_map(word => word.to_float())
-  scale_line = Scale.of(factors)
+  scale_line = Scale.of(leading_numbers(@words("a scale")))
   unscaled = Cell { x: @vector("an axis"), y: @vector("an axis"), z: @vector("an axis") }
   scale = scale_line.factors(unscaled)
   cell = Cell.from_scale(scale).times(unscaled)
@@ -69,8 +68,15 @@ fn Reader.vector(edit self, what: Str) -> Vector {
 }
 
 fn leading_vector(words: [Text]) -> Vector? {
-  [x, y, z] = words.first_items(3).filter_map(word => word.to_float()) else return none
+  [x, y, z, ..] = leading_numbers(words) else return none
   vec3(x, y, z)
+}
+
+// The first word that isn't a number starts a remark.
+fn leading_numbers(words: [Text]) -> List<F64> {
+  var numbers = List<F64>()
+  for word in words { numbers.push(word.to_float() else break) }
+  numbers
 }
 
 type Scale = each_way(Vector) | to_volume(F64)
