@@ -49,6 +49,18 @@ def random_crystal(rng, name, symbols):
     return {"id": name, "cell": cell, "atoms": atoms}
 
 
+def sheet(name, size, height, move=lambda: (0, 0, 0), symbols="CC"):
+    """Graphene's arrangement, `size` cells each way. `move` gives each atom's move, in fractions."""
+    edge = 2.46 * size
+    atoms = [
+        [symbol] + plus([(i + u) / size, (j + v) / size, 0.5], move())
+        for i in range(size)
+        for j in range(size)
+        for symbol, (u, v) in zip(symbols, [(0, 0), (1 / 3, 2 / 3)])
+    ]
+    return {"id": name, "cell": [[edge, 0, 0], [-edge / 2, edge * 0.8660254, 0], [0, 0, height]], "atoms": atoms}
+
+
 def random_axes(rng, most):
     while True:
         axes = [[rng.randint(-2, 2) for _ in range(3)] for _ in range(3)]
