@@ -1,7 +1,10 @@
 import random
 import vectors { vec3 }
 import ./integers { identity, steps }
-import ./samples { atom_at, box, crystal_of, made, random_structure, repeated, shaken, shifted }
+import ./samples {
+  atom_at, box, crystal_of, diagonal, made, pulled_apart, random_structure, repeated, shaken,
+  shifted,
+}
 import ./structures { Structure }
 
 const as_they_are = Alignment { predicted_axes: identity, reference_axes: identity }
@@ -46,4 +49,44 @@ test "a cell is paired with its double" {
   down = Overlay.new(large, small, Alignment { ..as_they_are, reference_axes: twice })
   expect up.best_pairing(0.001)?.links.size == 4
   expect down.best_pairing(0.001)?.links.size == 4
+}
+
+// The plain search, which pairs every atom for every target.
+fn Overlay.best_of_all(self, limit: F64) -> Pairing? {
+  var best: Pairing? = none
+  for target in @reference.anchors {
+    widest = limit_after(best, limit) else break
+    if @pairing_at(target, widest) is some(found) and found.distance <= widest { best = found }
+  }
+
+  best
+}
+
+type Repeats = Int where 1 <= it <= 3
+
+// The limits are around the noise, and each target is about as good as the next.
+test "the search's shortcuts never change its pairing" (
+  ours: [Repeats; 2],
+  theirs: [Repeats; 2],
+  seed: u32,
+) {
+  var rng = random.new(seed)
+  original = random_structure(edit rng)
+  axes = [ours, theirs].map(counts => diagonal(counts[0], counts[1], 1))
+  crystals = axes.map(own => {
+    (large, noise) = (repeated(original, own), 0.12 * rng.float())
+    is_pulled = rng.chance(0.5)
+    crystal_of(
+      if is_pulled { pulled_apart(large, noise, edit rng) } else { shaken(large, noise, edit rng) }
+    )
+  })
+
+  overlay = Overlay.new(crystals[0], crystals[1], Alignment {
+    predicted_axes: crystals[0].axes.scaled_inverse().times(axes[1]),
+    reference_axes: crystals[1].axes.scaled_inverse().times(axes[0]),
+  })
+
+  loosest = overlay.best_of_all(0.25) else panic("the atoms are within their noise")
+  limit = each(0.25, loosest.distance + 1e-9, 0.25 * rng.float())
+  expect overlay.best_pairing(limit) == overlay.best_of_all(limit)
 }

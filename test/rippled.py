@@ -4,7 +4,7 @@ import random
 import sys
 
 sys.dont_write_bytecode = True
-from crystals import check_finding, run, screen, sheet
+from crystals import check_finding, disguised, random_axes, repeated, run, screen, sheet
 
 # Each run takes a second or two, on a machine with nothing else to do.
 SECONDS = 30
@@ -28,3 +28,16 @@ for size, height, distance, transformation in [
         f"  near match with sheet: atoms within {distance} Å, strain 0.00%",
         f"    axes (a, b, c) -> {transformation}",
     ]
+
+# Either sheet may be the smaller or the flat one, and its cell may be written in any way.
+rng = random.Random(7)
+shapes = [(1, 0), (16, 0), (16, 0.02), (16, 0.14), (8, 0.14)]
+for first in shapes:
+    for second in shapes:
+        height, symbols = rng.uniform(50, 100), rng.choice(["CC", "BN"])
+        known, predicted = (rippled(rng, size, height, depth, symbols) for size, depth in [first, second])
+        predicted = disguised(rng, repeated(predicted, random_axes(rng, 1)))
+        [entry] = screen([known], [predicted], seconds=SECONDS)
+        [finding] = entry["findings"]
+        assert entry["search_complete"] and finding["distance"] <= first[1] + second[1] + 0.0005
+        check_finding(predicted, known, finding)
