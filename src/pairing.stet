@@ -45,20 +45,42 @@ pub fn Overlay.best_pairing(self, limit: F64) -> Pairing? {
   for target in @reference.anchors {
     if is_tried[target] { continue }
     widest = limit_after(best, limit) else break
-    pairing = @pairing_at(target, widest) else continue
-
-    // The atoms that the anchor's other copies land on would give this pairing again.
     anchor = @predicted.anchors[0]
-    for cell in @copies {
-      landed = @landing(Placed { atom: anchor, cell }, @shift_onto(anchor, target))
-      twin = @reference.grid.nearest(landed, 2.0 * widest) else panic("each copy has a partner")
+    shift = @shift_onto(anchor, target)
+
+    // The atoms that the anchor's other copies land on would succeed or fail as this target does.
+    for cell in @copies[1..] {
+      landed = @landing(Placed { atom: anchor, cell }, shift)
+      twin = @reference.grid.nearest(landed, 2.0 * widest) else break
       is_tried[twin.placed.atom] = true
     }
 
+    if @is_too_wide(shift, widest) { continue }
+    pairing = @pairing_at(target, widest) else continue
     if pairing.distance <= widest { best = pairing }
   }
 
   best
+}
+
+// Whether some gaps to nearest partners already fit in no ball of radius `limit`. A few atoms
+// usually show that, and a sheet in a vacuum has a great many shifts that are nearly good enough.
+fn Overlay.is_too_wide(self, shift: Vector, limit: F64) -> Bool {
+  var outliers: List<Vector> = [Vector.zero()], center = Vector.zero()
+  for cell in @copies {
+    for atom in 0..@predicted.spots.size {
+      landed = @landing(Placed { atom, cell }, shift)
+      partner = @reference.grid.nearest(landed, 2.0 * limit) else return true
+      if (partner.gap - center).length() <= limit { continue }
+
+      outliers.push(partner.gap)
+      ball = balls.smallest_around(outliers)
+      if ball.radius > limit + transformations.rounding { return true }
+      center = ball.center
+    }
+  }
+
+  false
 }
 
 // Whether an atom's nearest partner could be the wrong one, if like atoms are `spacing` Å apart.
