@@ -38,8 +38,9 @@ pub fn Overlay.new(predicted: Crystal, reference: Crystal, alignment: Alignment)
 
 // Finds the pairing whose widest gap is least, if that's no more than `limit`. One atom has to be
 // paired with some atom of its element, so it tries each of those. The rest get their nearest
-// partners, which is only sure to be best if the reference isn't crowded.
-pub fn Overlay.best_pairing(self, limit: F64) -> Pairing? {
+// partners, which is only sure to be best if the reference isn't crowded. `order` lists the
+// predicted atoms. It's rearranged to make later tries quicker, and never changes their results.
+pub fn Overlay.best_pairing(self, limit: F64, edit order: [Int]) -> Pairing? {
   var best: Pairing? = none
   var is_tried = List.filled(@reference.spots.size, false)
   for target in @reference.anchors {
@@ -55,7 +56,7 @@ pub fn Overlay.best_pairing(self, limit: F64) -> Pairing? {
       is_tried[twin.placed.atom] = true
     }
 
-    if @is_too_wide(shift, widest) { continue }
+    if @is_too_wide(shift, widest, edit order) { continue }
     pairing = @pairing_at(target, widest) else continue
     if pairing.distance <= widest { best = pairing }
   }
@@ -65,14 +66,15 @@ pub fn Overlay.best_pairing(self, limit: F64) -> Pairing? {
 
 // Whether some gaps to nearest partners already fit in no ball of radius `limit`. A few atoms
 // usually show that, and a sheet in a vacuum has a great many shifts that are nearly good enough.
-fn Overlay.is_too_wide(self, shift: Vector, limit: F64) -> Bool {
+fn Overlay.is_too_wide(self, shift: Vector, limit: F64, edit order: [Int]) -> Bool {
   var outliers: List<Vector> = [Vector.zero()], center = Vector.zero()
   for cell in @copies {
-    for atom in 0..@predicted.spots.size {
-      landed = @landing(Placed { atom, cell }, shift)
+    for at in 0..order.size {
+      landed = @landing(Placed { atom: order[at], cell }, shift)
       partner = @reference.grid.nearest(landed, 2.0 * limit) else return true
       if (partner.gap - center).length() <= limit { continue }
 
+      order[..at + 1].rotate_right(1)  // An atom that's out of place here is likely to be again.
       outliers.push(partner.gap)
       ball = balls.smallest_around(outliers)
       if ball.radius > limit + transformations.rounding { return true }

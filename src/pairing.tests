@@ -9,9 +9,14 @@ import ./structures { Structure }
 
 const as_they_are = Alignment { predicted_axes: identity, reference_axes: identity }
 
+fn Overlay.best(self, limit: F64) -> Pairing? {
+  var order = List.filled_by(@predicted.spots.size, atom => atom)
+  @best_pairing(limit, edit order)
+}
+
 fn distance(predicted: Structure, reference: Structure, limit: F64) -> F64? {
   (first, second) = (crystal_of(predicted), crystal_of(reference))
-  Overlay.new(first, second, as_they_are).best_pairing(limit)?.distance
+  Overlay.new(first, second, as_they_are).best(limit)?.distance
 }
 
 // Atoms of one element, at these many Å along the longest axis.
@@ -47,8 +52,8 @@ test "a cell is paired with its double" {
   (small, large) = (crystal_of(single), crystal_of(repeated(single, twice)))
   up = Overlay.new(small, large, Alignment { ..as_they_are, predicted_axes: twice })
   down = Overlay.new(large, small, Alignment { ..as_they_are, reference_axes: twice })
-  expect up.best_pairing(0.001)?.links.size == 4
-  expect down.best_pairing(0.001)?.links.size == 4
+  expect up.best(0.001)?.links.size == 4
+  expect down.best(0.001)?.links.size == 4
 }
 
 // The plain search, which pairs every atom for every target.
@@ -88,5 +93,9 @@ test "the search's shortcuts never change its pairing" (
 
   loosest = overlay.best_of_all(0.25) else panic("the atoms are within their noise")
   limit = each(0.25, loosest.distance + 1e-9, 0.25 * rng.float())
-  expect overlay.best_pairing(limit) == overlay.best_of_all(limit)
+  atoms = List.filled_by(crystals[0].spots.size, atom => atom)
+  var order = atoms
+  rng.shuffle(edit order)
+  expect overlay.best_pairing(limit, edit order) == overlay.best_of_all(limit)
+  expect order.sorted() == atoms
 }

@@ -76,6 +76,7 @@ pub fn search(
   (maps, has_all_fits) = cell_maps(predicted, reference, tolerance, settings.max_repeat)
   var outcome = Outcome { best: none, untried: Untried { fits: not has_all_fits } }
   alignments = simplest_first(maps, predicted.crystal.cell, reference.crystal.cell)
+  var order = List.filled_by(predicted.crystal.spots.size, atom => atom)
   for limit in pairing_limits(tolerance.distance + slack, reference.spacing) {
     var budget = settings.budget
     for alignment in alignments {
@@ -84,7 +85,7 @@ pub fn search(
       found = if pairing.is_crowded(reference.spacing, next) {
         overlay.best_crowded_pairing(next, edit budget)
       } else {
-        overlay.best_pairing(next)
+        overlay.best_pairing(next, edit order)
       }
 
       if found is not none { outcome.best = found }
