@@ -406,6 +406,36 @@ test "a large repeat that's pulled apart to the limit is found at any size" (
   expect found.any(one => one.reference == "1" and Int(one.closeness) <= Int(closeness))
 }
 
+// The vacuum is as much thicker or thinner than the reference's as the limits let it be.
+test "a layer in a vacuum is found at any size, with its faces moved and its cell strained" (
+  axes: SmallBasis,
+  stretch: Stretch,
+  is_thickened: Bool,
+  closeness: Closeness,
+  seed: u32,
+) {
+  var rng = random.new(seed)
+  settings = Settings { ..random_settings(edit rng), rescales: true }
+  limit = closeness.tolerance(settings)
+  height = 5.0 + 10.0 * rng.float()
+  depth = rng.float() * 3.0
+  layer = [depth, depth + (if is_thickened { 2.0 } else { -2.0 }) * limit.distance].map(
+    thickness => {
+      made(box(3.0, 4.0, height), [
+        atom_at(8, vec3(0.0, 0.0, 0.0)),
+        atom_at(14, vec3(0.4, 0.3, thickness / height)),
+      ])
+    }
+  )
+
+  // The height takes up what the first axis gains or loses, so that the volume stays the same.
+  opposite = Stretch.all[2 - Int(stretch)]
+  cell = stretched(layer[1].cell, [stretch, :kept, opposite], limit.strain)
+  predicted =
+    disguised(with_cell(layer[1], cell * (1.0 + rng.float() * 9.0)), axes.basis(), edit rng)
+  expect is_at_least(closeness, predicted, layer[0], settings)
+}
+
 test "a prediction may be scaled past the limits on a cell" {
   cells = [
     box(0.5, 0.5, 0.5),
