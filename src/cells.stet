@@ -2,7 +2,7 @@
 import math { tau }
 import vectors { Vec3, vec3 }
 import extra/space { Mat3 }
-import ./integers { Basis, Steps, nearest_int }
+import ./integers { Basis, Steps, nearest_int, steps }
 
 pub type Vector = Vec3<F64>
 
@@ -73,4 +73,22 @@ fn extreme_eigenvalues(matrix: Mat3<F64>) -> (F64, F64) {
   // Only rounding takes the cosine past 1.
   angle = ((rest / spread).determinant() / 2.0).clamp(-1.0, 1.0).acos() / 3.0
   (mean + 2.0 * spread * (angle + tau / 3.0).cos(), mean + 2.0 * spread * angle.cos())
+}
+
+// The corners of cells that are within `radius` Å of `center`.
+pub fn points_near(cell: Cell, center: Vector, radius: F64) -> List<Steps> {
+  middle = inverse(cell).apply(center)
+  margin = fractions_per_length(cell) * radius
+  (low, high) = ((middle - margin).map(n => n.ceil()), (middle + margin).map(n => n.floor()))
+  var points = List<Steps>()
+  for x in nearest_int(low.x)..=nearest_int(high.x) {
+    for y in nearest_int(low.y)..=nearest_int(high.y) {
+      for z in nearest_int(low.z)..=nearest_int(high.z) {
+        point = steps(x, y, z)
+        if (cell.apply(point.floats()) - center).length() <= radius { points.push(point) }
+      }
+    }
+  }
+
+  points
 }

@@ -52,7 +52,7 @@ fn is_as_long(first: Vector, second: Vector, stretch: F64) -> Bool {
 }
 
 fn points_as_long_as(cell: Cell, axis: Vector, stretch: F64) -> List<Steps> {
-  points_near(cell, Vector.zero(), axis.length() * stretch)
+  cells.points_near(cell, Vector.zero(), axis.length() * stretch)
     .filter(point => is_as_long(cell.apply(point.floats()), axis, stretch))
 }
 
@@ -69,23 +69,5 @@ fn thirds(small: Cell, large: Cell, count: Int, stretch: F64, a: Steps, b: Steps
   normal = first.cross(second)
   up = normal * (F64(count) * cells.volume(small) / normal.length_squared())
   lean = up.length() * (stretch * stretch - 1.0 / (stretch * stretch)) / 2.0
-  points_near(small, foot + up, lean) + points_near(small, foot - up, lean)
-}
-
-// The corners of cells that are within `radius` Å of `center`.
-fn points_near(cell: Cell, center: Vector, radius: F64) -> List<Steps> {
-  middle = cells.inverse(cell).apply(center)
-  margin = cells.fractions_per_length(cell) * radius
-  (low, high) = ((middle - margin).map(n => n.ceil()), (middle + margin).map(n => n.floor()))
-  var points = List<Steps>()
-  for x in nearest_int(low.x)..=nearest_int(high.x) {
-    for y in nearest_int(low.y)..=nearest_int(high.y) {
-      for z in nearest_int(low.z)..=nearest_int(high.z) {
-        point = steps(x, y, z)
-        if (cell.apply(point.floats()) - center).length() <= radius { points.push(point) }
-      }
-    }
-  }
-
-  points
+  cells.points_near(small, foot + up, lean) + cells.points_near(small, foot - up, lean)
 }
