@@ -10,6 +10,7 @@ import ./soundness
 import ./standard
 import ./structures { Atom, Structure, whole_cell }
 import ./transformations { Pair, Placed, Tolerance, Transformation }
+import ./vacuum
 
 pub table Closeness | label: Str {
   matched           | "match"
@@ -29,11 +30,35 @@ pub fn scale_for(predicted: Structure, reference: Structure, settings: Settings)
   (reference.volume_per_atom() / predicted.volume_per_atom()).cbrt()
 }
 
+// What's the same about a structure at any size. Its vacuum is only measured for rescaling.
+pub type Outline { origin: Atom, vacuum: F64? }
+
+pub spec fn Outline.is_of(self, structure: Structure, settings: Settings) -> Bool {
+  opaque
+  Outline.new(structure, settings) returns _ and identical(self, Outline.new(structure, settings))
+}
+
+pub fn Outline.new(structure: Structure, settings: Settings) -> Outline {
+  origin = standard.origin_of(structure.atoms)
+  if not settings.rescales { return Outline { origin, vacuum: none } }
+  Outline {
+    origin,
+    vacuum: vacuum.thickest(structure.cell, standard.view(structure.atoms, origin)),
+  }
+}
+
+// Rescaling squeezes a sheet that has more vacuum than the reference, and then its atoms are so
+// crowded that it's slow to prepare. This rules most of those out first.
+pub fn Outline.could_pair(self, reference: Subject, settings: Settings) -> Bool {
+  (some(ours), some(theirs)) = (@vacuum, reference.outline.vacuum) else return true
+  vacuum.are_close(ours, theirs, reference.structure.volume_per_atom(), settings.near)
+}
+
 // A structure that's ready to be compared with many others. The search sees it at `scale`.
 pub type Subject {
   pub readonly structure: Structure,
   pub readonly scale: Scale?,
-  origin: Atom,
+  pub readonly outline: Outline,
   prepared: Prepared,
 }
 
@@ -42,7 +67,7 @@ pub spec fn Subject.is_ready(self, settings: Settings, scale: Scale?) -> Bool {
   opaque
   (cell, sites) = (cells.scaled(@structure.cell, scale), standard.sites(@structure.atoms))
   identical(@scale, scale)
-    and @origin == standard.origin_of(@structure.atoms)
+    and @outline.is_of(@structure, settings)
     and search.prepare(cell, sites, settings) returns _
     and identical(@prepared, search.prepare(cell, sites, settings))
 }
@@ -50,8 +75,20 @@ pub spec fn Subject.is_ready(self, settings: Settings, scale: Scale?) -> Bool {
 pub fn Subject.new(structure: Structure, settings: Settings, scale: Scale? = none) -> Subject {
   claim identical(result.structure, structure) and result.is_ready(settings, scale)
 
-  origin = standard.origin_of(structure.atoms)
-  Subject { structure, scale, origin, prepared: prepare(structure, origin, scale, settings) }
+  Subject.outlined(structure, Outline.new(structure, settings), settings, scale)
+}
+
+pub fn Subject.outlined(
+  structure: Structure,
+  outline: Outline,
+  settings: Settings,
+  scale: Scale?,
+) -> Subject {
+  proved require outline.is_of(structure, settings)
+  claim identical(result.structure, structure) and result.is_ready(settings, scale)
+
+  prepared = prepare(structure, outline.origin, scale, settings)
+  Subject { structure, scale, outline, prepared }
 }
 
 // Which smaller cells a crystal repeats is judged in Å, so each size has to be prepared afresh.
@@ -60,7 +97,7 @@ pub fn Subject.set_scale(edit self, scale: Scale?, settings: Settings) {
   claim identical(@structure, old @structure) and @is_ready(settings, scale)
 
   if scale == @scale { return }
-  @prepared = prepare(@structure, @origin, scale, settings)
+  @prepared = prepare(@structure, @outline.origin, scale, settings)
   @scale = scale
 }
 
@@ -117,7 +154,8 @@ pub fn compare(predicted: Subject, reference: Subject, settings: Settings) -> Co
       == verdict_between(predicted.structure, reference.structure, settings)
   }
 
-  if not composition.have_same_ratio(predicted.structure.atoms, reference.structure.atoms) {
+  if not composition.have_same_ratio(predicted.structure.atoms, reference.structure.atoms)
+      or not predicted.outline.could_pair(reference, settings) {
     return Comparison { likeness: none, untried: Untried {} }
   }
 
@@ -161,6 +199,16 @@ pub spec fn verdict_between(
   claim if result is not none { shares_are_equal(predicted.atoms, reference.atoms) }
 
   if not shares_are_equal(predicted.atoms, reference.atoms) { return none }
+  if settings.rescales
+      and not vacuum.are_close(
+        vacuum.thickest(predicted.cell, standard.sites(predicted.atoms)),
+        vacuum.thickest(reference.cell, standard.sites(reference.atoms)),
+        reference.volume_per_atom(),
+        settings.near,
+      ) {
+    return none
+  }
+
   cell = cells.scaled(predicted.cell, scale_for(predicted, reference, settings))
   ours = search.prepare(cell, standard.sites(predicted.atoms), settings)
   theirs = search.prepare(reference.cell, standard.sites(reference.atoms), settings)
@@ -225,7 +273,7 @@ fn tidied(predicted: Basis, reference: Basis) -> (Basis, Basis) {
 
 // The standard form's origin, inside the written cell.
 fn Subject.corner(self) -> standard.Site {
-  standard.site(@origin, Atom { ..@origin, x: 0, y: 0, z: 0 })
+  standard.site(@outline.origin, Atom { ..@outline.origin, x: 0, y: 0, z: 0 })
 }
 
 // For each site of the standard form, the written atom that it stands for.
@@ -237,7 +285,7 @@ fn Subject.written_sites(self) -> List<Placed> {
     Placed { atom: at, cell: offset.map(n => -n.floor_div(whole_cell)) }
   })
 
-  placed.sort_by(one => standard.site(atoms[one.atom], @origin))
+  placed.sort_by(one => standard.site(atoms[one.atom], @outline.origin))
   placed
 }
 

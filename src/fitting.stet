@@ -1,6 +1,6 @@
 // Finds the ways to build one cell's shape from another cell's axes.
 import ./cells { Cell, Vector }
-import ./integers { Basis, Steps, nearest_int, steps }
+import ./integers { Basis, Steps }
 
 // How many sets of axes are tried for two cells. Only a cell that's hundreds of times longer than
 // it's wide, or a very loose strain, needs more.

@@ -1,4 +1,5 @@
 import random
+import ./integers { steps }
 import ./samples { SmallBasis, box, random_structure, random_vector, triclinic, turned }
 
 test "a cube fits itself in 48 ways, and a cell with no symmetry in two" {

@@ -2,7 +2,7 @@
 part screening_rules
 
 import parallel
-import ./comparison { Closeness, Likeness, Subject, scale_for }
+import ./comparison { Closeness, Likeness, Outline, Subject, scale_for }
 import ./composition { Ratio, lowest_terms, ratio }
 import ./disorder { Disordered }
 import ./integers { Steps }
@@ -242,15 +242,20 @@ fn compare_with_each(
   claim is_ranked(result.findings)
 
   // Preparing a cell that has collapsed is slow.
-  claim before Subject.new(_, _, _) {
+  claim before Subject.outlined(_, _, _, _) {
     any candidate in candidates { volumes_are_close(predicted, candidate.structure, settings) }
   }
 
-  var screening = Screening { findings: [], same_composition, compared: 0, untried: Untried {} }
-  first = candidates.first_where(known => is_close_in_volume(predicted, known.structure, settings))
+  compared = candidates.count(known => is_close_in_volume(predicted, known.structure, settings))
+  var screening = Screening { findings: [], same_composition, compared, untried: Untried {} }
+  if compared == 0 { return screening }
+
+  outline = Outline.new(predicted, settings)
+  first = candidates.first_where(known => is_worth_searching(predicted, outline, known, settings))
     else return screening
 
-  var subject = Subject.new(predicted, settings, scale_for(predicted, first.structure, settings))
+  scale = scale_for(predicted, first.structure, settings)
+  var subject = Subject.outlined(predicted, outline, settings, scale)
   for at, reference in candidates {
     // The subject is still the prediction, at the size of the last reference that was compared.
     invariant identical(subject.structure, predicted) and subject.is_ready(settings, subject.scale)
@@ -264,9 +269,8 @@ fn compare_with_each(
         }
     }
 
-    if not is_close_in_volume(predicted, reference.structure, settings) { continue }
+    if not is_worth_searching(predicted, outline, reference, settings) { continue }
 
-    screening.compared += 1
     subject.set_scale(scale_for(predicted, reference.structure, settings), settings)
     outcome = comparison.compare(subject, reference, settings)
     screening.untried = screening.untried.plus(outcome.untried)
@@ -275,6 +279,21 @@ fn compare_with_each(
 
   put_in_order(edit screening.findings)
   screening
+}
+
+fn is_worth_searching(
+  predicted: Structure,
+  outline: Outline,
+  reference: Subject,
+  settings: Settings,
+) -> Bool {
+  proved require outline.is_of(predicted, settings)
+  proved require reference.is_ready(settings, none)
+  claim if result { volumes_are_close(predicted, reference.structure, settings) }
+  claim result or verdict_for(predicted, reference.structure, settings) is none
+
+  is_close_in_volume(predicted, reference.structure, settings)
+    and outline.could_pair(reference, settings)
 }
 
 // A strain changes the volume most when it stretches all three ways at once. Rescaling makes any
