@@ -1,10 +1,7 @@
 # Notes
 
 ## Open questions
-- With `--rescale`, should a reference that's impossibly dense be left out or reported, such as one
-  that was written in nanometers? It's compared like any other, since the ticket puts no limit on
-  the factor. Distances are measured in its shrunken cell, so unrelated crystals of its shape can
-  nearly match it, and with 300 atoms it costs over a minute for each prediction of its composition.
+None.
 
 ## What must always hold
 1. Crystals that match, or nearly match, have exactly the same whole-number ratio of elements.
@@ -24,13 +21,17 @@
 10. A CIF with attached hydrogens, or with only magnetic or modulated symmetry, never gives a match,
     and is never passed over in silence.
 11. A remark after a POSCAR's scale never changes its cell.
+12. A shortcut in the search finds all that the search would without it, as closely, and is cut
+    short no more often.
 
 ## Other rules
 - Every reference that matches or nearly matches is listed: matches first, then by distance, then by
   strain. Of equally close pairings, one with no strain is preferred, and then the one with the
   smallest cell.
 - With `--rescale`, every reference with the prediction's composition is compared, however large or
-  small the factor. The limits on a cell are for the cell as it's written, and not as it's scaled.
+  small the factor, and however dense the reference. One that's ruled out by its empty layers counts
+  as compared, and is never cut short. The limits on a cell are for the cell as it's written, and
+  not as it's scaled.
 - With `--rescale`, strains that print alike are a tie. So are changes of size that agree to nine
   places, so that a rounding error doesn't overrule the collection's order.
 - A distance or a strain that's exactly at a tolerance is within it.

@@ -74,6 +74,9 @@ starts with three numbers comes straight after a blank line, `Direct` or `Cartes
 more than one such block is a trajectory, and is refused. A single further frame can't be told from
 velocities, so of two frames written that way only the first is read.
 
+An atom that's listed twice is merged only in a CIF. In JSON or a POSCAR it counts as two, as each
+corner of a cell does if all eight are listed.
+
 ### CIF
 
 A file whose name ends in `.cif`, in any case, is CIF 1.1. Each data block is a crystal, named
@@ -100,6 +103,7 @@ A file whose name ends in `.cif`, in any case, is CIF 1.1. Each data block is a 
 
 - A site's element is the letters that begin its `_atom_site_type_symbol` or, without that column,
   its label. `Fe3+` and `Fe1` are Fe, and `D` is H. Others, such as `OW1` or `FE1`, are refused.
+  Only those first letters count, so `Fe/Ni` is Fe and `H2O1` is H. A dummy site counts as an atom.
 - Every site is copied by every operation under the first of these tags that the block has:
   `_space_group_symop_operation_xyz`, `_symmetry_equiv_pos_as_xyz`,
   `_space_group_symop.operation_xyz` and `_symmetry_equiv.pos_as_xyz`. They have to form a group, to
@@ -115,9 +119,10 @@ A file whose name ends in `.cif`, in any case, is CIF 1.1. Each data block is a 
 
 **What isn't read:** operations are never worked out from a space group's name or number, so a block
 that gives one other than P1 and has no operation besides `x,y,z` is refused. Nor are magnetic or
-modulated operations read. A block with no operation besides `x,y,z` is refused if a tag's name holds
-`space_group` and also `magn`, `ssg` or `super`, in any case. With other ordinary operations, it's
-read by those.
+modulated operations read. A block with no operation besides `x,y,z` is refused if a tag's name
+holds `space_group` and also `magn`, `ssg` or `super`, in any case. With other ordinary operations,
+it's read by those. Symmetry that's in another block, or under any other tag, isn't read, and the
+operations that are listed aren't checked against the group's name. Nothing warns of either.
 
 Blocks are also refused if they have only Cartesian positions, mmCIF's tags for the cell or the
 sites, such as `_cell.length_a`, or save frames. CIF 2.0's lists and tables aren't understood.
@@ -165,9 +170,12 @@ are fractional, so it's no part of the shift or the pairs.
 
 Only references with the same formula, and a volume per atom that the strain could reach, are
 compared. With `--rescale`, all with the same formula are, and the search sees the prediction at
-each one's size. Each crystal is divided into the smallest cells that it repeats, exactly and to within
-the tolerances. Two such cells are lined up in every way that the strain allows, if one has the
-atoms of at most `--max-repeat` of the other. So a plain repeat is found however large it is.
+each one's size. It then stops at once if their thickest empty layers, such as a sheet's vacuum,
+differ by more than a near match could make up.
+
+Each crystal is divided into the smallest cells that it repeats, exactly and to within the
+tolerances. Two such cells are lined up in every way that the strain allows, if one has the atoms of
+at most `--max-repeat` of the other. So a plain repeat is found however large it is.
 
 Once two cells are lined up, the closest pairing within the limit is found, to within 0.0005 Å,
 however close like atoms are. There are two things that the search gives up on:
@@ -189,15 +197,19 @@ of the other, where raising the option helps, or if neither is a whole repeat of
 copy is found at any tolerance.
 
 On four cores, 10,000 predictions against 150,000 references take 5 to 20 seconds. Two highly
-symmetric cells of 1,000 atoms each can take 10 seconds. Looser options are far slower: two unlike
-cells of 200 carbon atoms take 10 seconds at `--tolerance 0.3`, and 20 at `--tolerance 1`, before
-the search is cut short. Reading a folder of 50,000 CIFs takes 4 to 7 seconds.
+symmetric cells of 1,000 atoms each can take a few seconds. Two rippled sheets of 800 atoms take
+1 second in cells 50 Å high, and 2 or 3 at 100 Å. A flat prediction of that size takes some four
+times as long against a rippled reference. Looser options are far slower: two unlike cells of 200
+carbon atoms take 10 seconds at `--tolerance 0.3`, and 20 at `--tolerance 1`, before the search is
+cut short. Reading a folder of 50,000 CIFs takes 4 to 7 seconds.
 
 `--rescale` is slower, because it compares more references and divides the prediction again at each
 one's size. With 800 references of each composition, 2,000 predictions take 17 seconds in place of
 4, and a symmetric cell of 1,000 atoms can take 0.3 seconds for each reference. A prediction that's
-far too small or large costs nothing extra. But a reference that's far too dense, as when it's
-written in nanometers, can take minutes, and unrelated crystals can nearly match it.
+far too small or large costs nothing extra, and nor does a sheet against a solid. A sheet of 300
+atoms with a vacancy can still take 0.7 seconds for a reference that squeezes it and leaves a vacuum
+like its own, such as a bilayer. A reference that's far too dense, as when it's written in
+nanometers, is still compared. That can take minutes, and unrelated crystals can nearly match it.
 
 ## What's proved, checked and tested
 
@@ -252,7 +264,8 @@ which in a very long cell can put atoms past the tolerance. To recheck a finding
   copy. One that found nothing would meet every proof above.
 - That the pairing is the closest, or else the entry says that the search was cut short. Tests
   compare it with every possible pairing of up to seven atoms.
-- That narrowing by volume loses no match.
+- That narrowing by volume loses no match, and nor does comparing empty layers with `--rescale`.
+- That giving up early on a shift changes no pairing. A test compares it with pairing every atom.
 - That `--rescale` finds what scaling the prediction by hand would, that the order is that of the
   figures as they're printed, and that findings which tie keep the collection's order.
 - That those floating-point formulas are the true distance, strain and volume. Scripts recheck the
@@ -261,13 +274,15 @@ which in a very long cell can put atoms past the tolerance. To recheck a finding
 - That the first argument is the collection and the rest are the predictions, that every file among
   them or in their folders is read whole, and that what it gives is passed on unchanged.
 - That the search goes no further than `--max-repeat`.
-- That a trajectory is refused.
-- Splitting a CIF into blocks and values, which blocks are skipped or refused, and the check for a
-  group. That a block which is refused in one order is refused in another.
+- That a trajectory is refused, and that a remark never changes a POSCAR's cell.
+- Splitting a CIF into blocks and values, which blocks are skipped or refused, which tag's
+  operations are read, and the check for a group. That a block which is refused in one order is
+  refused in another.
 - That merging a CIF's copies ignores the origin.
 - That a CIF gets the same verdicts as its atoms written out in full, how its atoms are numbered,
   and telling which crystals are disordered and what elements they have. A script compares those
-  with a plain version that measures every pair of copies, in seven space groups.
+  with a plain version that measures every pair of copies, in seven space groups. Attached hydrogens
+  have a test of their own.
 - Reading a file's numbers, and converting Cartesian positions to the right fractions.
 - That an entry shows its verdict, all its findings in order and its disordered references, that
   each problem is printed, and every word and number, such as how many references were compared.
