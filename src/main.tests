@@ -4,12 +4,48 @@ import server/scenarios { CommandResult, main_host, run_command, write_file }
 const known: [u8] = embed "../examples/known.jsonl"
 const predicted: [u8] = embed "../examples/predicted.jsonl"
 
-fn with_tool(scene: fn()) {
-  scenarios.run(main, autostart: false, () => {
+// The machine starts with no files.
+fn with_tool(scene: fn()) { scenarios.run(main, autostart: false, scene) }
+
+// The machine starts with README.md's known.jsonl and predicted.jsonl.
+fn with_examples(scene: fn()) {
+  with_tool(() => {
     write_file("known.jsonl", known)
     write_file("predicted.jsonl", predicted)
     scene()
   })
+}
+
+// A crystal with no symmetry, which fits a box of "4 5 6".
+const alloy_atoms = `["Li",0,0,0],["Al",0.4,0.3,0.2],["Si",0.2,0.6,0.55]`
+
+// A line of JSON for a crystal in a box, whose edges are given as in "4 5 6".
+fn boxed(name: Str, edges: Str, atoms: Str = alloy_atoms) -> Text {
+  [a, b, c] = edges.words().list() else panic("a box has three edges")
+  "\{\"id\":\"{name}\",\"cell\":[[{a},0,0],[0,{b},0],[0,0,{c}]],\"atoms\":[{atoms}]}\n"
+}
+
+fn caesium_chloride(name: Str, edges: Str = "4.12 4.12 4.12") -> Text {
+  boxed(name, edges, `["Cs",0,0,0],["Cl",0.5,0.5,0.5]`)
+}
+
+// The entry for a prediction that's written just as its reference is.
+fn exact_match(heading: Str, reference: Str, pairs: Int) -> Text {
+  """
+    {heading}: match
+      match with {reference}: atoms within 0.000 Å, strain 0.00%
+        axes (a, b, c) -> (a, b, c), shift (0.0000, 0.0000, 0.0000), {pairs} pairs
+
+    """
+}
+
+// Screens these lines of JSON, which all have to be readable.
+fn report_on(references: [Text], runs: [Text], options: Str = "") -> Text {
+  write_file("known.jsonl", references.join(""))
+  write_file("runs.jsonl", runs.join(""))
+  result = run_command("known.jsonl runs.jsonl {options}")
+  expect result.exit_code == 0
+  result.stdout
 }
 
 // The line of the report that starts with this name.
@@ -19,7 +55,7 @@ fn verdict_line(arguments: Str, name: Str) -> Text {
 }
 
 test "the examples give a match, a near match and two with none" with scenarios {
-  with_tool(() => {
+  with_examples(() => {
     expect run_command("known.jsonl predicted.jsonl") == CommandResult {
       stdout: """
         run-1 (ClNa): match
@@ -38,7 +74,7 @@ test "the examples give a match, a near match and two with none" with scenarios 
 }
 
 test "options move the lines between verdicts" with scenarios {
-  with_tool(() => {
+  with_examples(() => {
     expect verdict_line("--tolerance 0.15 --strain 5", "run-2") == "run-2 (BaO3Ti): match"
     expect verdict_line("--tolerance 0.15", "run-2") == "run-2 (BaO3Ti): near match"
     expect verdict_line("--strain 5", "run-2") == "run-2 (BaO3Ti): near match"
@@ -53,7 +89,7 @@ test "options move the lines between verdicts" with scenarios {
 }
 
 test "a prediction that can't be read is reported, and the rest are screened" with scenarios {
-  with_tool(() => {
+  with_examples(() => {
     write_file("mixed.jsonl", concat(["\n", predicted.replace(`"Cs"`, `"Xx"`)]))
     result = run_command("known.jsonl mixed.jsonl missing.jsonl")
     expect result.exit_code == 1
@@ -69,7 +105,7 @@ test "a prediction that can't be read is reported, and the rest are screened" wi
 }
 
 test "nothing is called new against a damaged or empty collection" with scenarios {
-  with_tool(() => {
+  with_examples(() => {
     write_file("bad.jsonl", each(known[..known.size - 9], "".bytes))
     result = run_command("bad.jsonl predicted.jsonl")
     expect result.exit_code == 2 and result.stdout == ""
@@ -78,17 +114,15 @@ test "nothing is called new against a damaged or empty collection" with scenario
 }
 
 test "a name can't forge a line of the report" with scenarios {
-  with_tool(() => {
+  with_examples(() => {
     write_file("odd.jsonl", predicted.replace("run-4", `x\nrun-5`))
     expect run_command("known.jsonl odd.jsonl").stdout.contains("x\u{FFFD}run-5 (ClCs)")
   })
 }
 
-const needle =
-  `{"id":"needle","cell":[[2,0,0],[0,2,0],[0,0,2000]],"atoms":[["C",0,0,0],["O",0,0,0.1]]}`
-
 test "a search that was cut short says so, in its entry and in the summary" with scenarios {
   with_tool(() => {
+    needle = boxed("needle", "2 2 2000", `["C",0,0,0],["O",0,0,0.1]`)
     write_file("one.jsonl", needle)
     write_file("other.jsonl", needle.replace("0.1", "0.2"))
     expect run_command("one.jsonl other.jsonl") == CommandResult {
@@ -103,7 +137,7 @@ test "a search that was cut short says so, in its entry and in the summary" with
 }
 
 test "--json gives a line for each prediction" with scenarios {
-  with_tool(() => {
+  with_examples(() => {
     report = run_command("known.jsonl predicted.jsonl --json").stdout
     lines = report.lines()
     expect lines.size == 4 and lines[0].contains(`"verdict":"match"`)
@@ -116,7 +150,7 @@ test "--json gives a line for each prediction" with scenarios {
 const copper = "fcc\n3.63\n0 .5 .5\n.5 0 .5\n.5 .5 0\nCu\n1\nDirect\n0.3 0.1 0.2\n"
 
 test "a folder may mix formats, and what isn't a structure is reported" with scenarios {
-  with_tool(() => {
+  with_examples(() => {
     write_file("runs/CONTCAR", copper)
     write_file("runs/more", predicted)
     write_file("runs/.hidden", "skipped")
@@ -133,14 +167,14 @@ test "a folder may mix formats, and what isn't a structure is reported" with sce
 }
 
 test "the collection may be a folder" with scenarios {
-  with_tool(() => {
+  with_examples(() => {
     write_file("known/copper.vasp", copper)
     expect run_command("known known.jsonl").stdout.contains("  match with known/copper.vasp: ")
   })
 }
 
 test "a folder or a file that's denied is reported" with scenarios {
-  with_tool(() => {
+  with_examples(() => {
     write_file("runs/CONTCAR", copper)
     denied = each("runs", "runs/CONTCAR")
     main_host().edit_disk(disk => { disk.denied = [denied] })
@@ -172,22 +206,11 @@ test "a failed read or write never makes a known crystal new, or goes unsaid" wi
   })
 }
 
-const caesium_chloride = `{"id":"CsCl","cell":[[4.12,0,0],[0,4.12,0],[0,0,4.12]],"atoms":[["Cs",0,0,0],["Cl",0.5,0.5,0.5]]}`
-
-fn exact_match(name: Str) -> Text {
-  """
-    {name} (ClCs): match
-      match with CsCl: atoms within 0.000 Å, strain 0.00%
-        axes (a, b, c) -> (a, b, c), shift (0.0000, 0.0000, 0.0000), 2 pairs
-
-    """
-}
-
 test "an empty file in the collection's folder stops the screening" with scenarios {
   with_tool(() => {
-    write_file("known/halides.jsonl", caesium_chloride)
+    write_file("known/halides.jsonl", caesium_chloride("CsCl"))
     write_file("known/oxides.jsonl", "")
-    write_file("run.jsonl", caesium_chloride)
+    write_file("run.jsonl", caesium_chloride("CsCl"))
     expect run_command("known run.jsonl") == CommandResult {
       exit_code: 2,
       stderr: """
@@ -202,13 +225,13 @@ test "an empty file in the collection's folder stops the screening" with scenari
 test "an empty file or folder of predictions is unreadable, and the rest are screened"
     with scenarios {
   with_tool(() => {
-    write_file("known.jsonl", caesium_chloride)
+    write_file("known.jsonl", caesium_chloride("CsCl"))
     write_file("blank.jsonl", "\n  \n")
     write_file("runs/.keep", "")
-    write_file("run.jsonl", caesium_chloride.replace("CsCl", "run"))
+    write_file("run.jsonl", caesium_chloride("run"))
     expect run_command("known.jsonl blank.jsonl runs run.jsonl") == CommandResult {
       exit_code: 1,
-      stdout: exact_match("run"),
+      stdout: exact_match("run (ClCs)", "CsCl", 2),
       stderr: """
         crystal-new: blank.jsonl: the file is empty, or has only blank lines
         crystal-new: runs: the folder is empty, or has only hidden files
@@ -226,14 +249,14 @@ test "a trajectory is refused, and a CONTCAR with all its velocities is read" wi
       "Lattice velocities and vectors\n1\n0 0 0\n0 0 0\n0 0 0\n4.12 0 0\n0 4.12 0\n0 0 4.12\n"
     velocities = "\n0.1E-02 0 0\n0 0.2E-02 0\n"
     predictor = "\n1\n2.0\n0.1E+01 0.0 0.0 0.0\n0 0 0\n0.5 0.5 0.5\n" + "0 0 0\n".repeat(4)
-    write_file("known.jsonl", caesium_chloride)
+    write_file("known.jsonl", caesium_chloride("CsCl"))
     write_file("headed.vasp", first + "Direct\n0 0 0\n0.5 0.5 0.3\nDirect\n0 0 0\n0.5 0.5 0.1\n")
     write_file("spaced.vasp", first + "\n0 0 0\n0.5 0.5 0.3\n\n0 0 0\n0.5 0.5 0.1\n")
     write_file("CONTCAR", first + lattice + velocities + predictor)
     reason = "there is more than one block of velocities or positions after the atoms"
     expect run_command("known.jsonl headed.vasp spaced.vasp CONTCAR") == CommandResult {
       exit_code: 1,
-      stdout: exact_match("CONTCAR"),
+      stdout: exact_match("CONTCAR (ClCs)", "CsCl", 2),
       stderr: """
         crystal-new: headed.vasp: read as a POSCAR: line 15: {reason}
         crystal-new: spaced.vasp: read as a POSCAR: line 15: {reason}
@@ -246,10 +269,11 @@ test "a trajectory is refused, and a CONTCAR with all its velocities is read" wi
 
 test "references that share a name are each listed" with scenarios {
   with_tool(() => {
-    write_file("known.jsonl", "{caesium_chloride.replace("4.12", "4.2")}\n{caesium_chloride}")
-    write_file("run.jsonl", caesium_chloride.replace("CsCl", "run"))
+    lines = caesium_chloride("CsCl", "4.2 4.2 4.2") + caesium_chloride("CsCl")
+    write_file("known.jsonl", lines.trim_end())  // The last line needn't end.
+    write_file("run.jsonl", caesium_chloride("run"))
     expect run_command("known.jsonl run.jsonl").stdout
-      == exact_match("run")
+      == exact_match("run (ClCs)", "CsCl", 2)
         + "  match with CsCl: atoms within 0.000 Å, strain 1.94%\n"
         + "    axes (a, b, c) -> (a, b, c), shift (0.0000, 0.0000, 0.0000), 2 pairs\n"
   })
@@ -258,39 +282,32 @@ test "references that share a name are each listed" with scenarios {
 // The prediction is too distorted to be divided, so the reference has to be doubled.
 test "--max-repeat bounds the search" with scenarios {
   with_tool(() => {
-    write_file(
-      "known.jsonl",
-      `{"id":"known","cell":[[7.5,0,0],[0,3.1,0],[0,0,3.7]],"atoms":[["Cu",-0.0719,0,0],`
-        + `["Cu",0.2663,0,0],["Cu",0.6889,0,0]]}`,
-    )
-    write_file(
-      "predicted.jsonl",
-      `{"id":"run","cell":[[15.0,0,0],[0,3.1,0],[0,0,3.7]],"atoms":[["Cu",-0.0497,0,0],`
-        + `["Cu",0.1243,0,0],["Cu",0.3307,0,0],["Cu",0.4787,0,0],["Cu",0.6229,0,0],["Cu",0.8271,0,0]]}`,
-    )
-    expect verdict_line("--max-repeat 1", "run")
-      == "run (Cu): no match found (compared with 1 reference)"
-    expect verdict_line(each("--max-repeat 2", ""), "run") == "run (Cu): near match"
+    reference =
+      boxed("known", "7.5 3.1 3.7", `["Cu",-0.0719,0,0],["Cu",0.2663,0,0],["Cu",0.6889,0,0]`)
+    atoms = `["Cu",-0.0497,0,0],["Cu",0.1243,0,0],["Cu",0.3307,0,0],["Cu",0.4787,0,0],`
+      + `["Cu",0.6229,0,0],["Cu",0.8271,0,0]`
+    run = boxed("run", "15.0 3.1 3.7", atoms)
+    expect report_on([reference], [run], "--max-repeat 1")
+      == "run (Cu): no match found (compared with 1 reference)\n"
+    expect report_on([reference], [run], each("--max-repeat 2", ""))
+      .starts_with("run (Cu): near match\n")
   })
 }
 
 // Its hydrogen atoms are 1 Å apart along a chain.
 fn hydride(name: Str, lanthanum: F64) -> Text {
-  `{"id":"`
-    + name
-    + `","cell":[[4,0,0],[0,4.6,0],[0,0,5.3]],"atoms":[["La",`
-    + "{lanthanum}"
-    + `,0,0],["H",0,0.3,0.4],["H",0.25,0.3,0.4],["H",0.5,0.3,0.4],["H",0.75,0.3,0.4],`
-    + `["H",0.3,0.7,0.2]]}`
+  hydrogen =
+    `["H",0,0.3,0.4],["H",0.25,0.3,0.4],["H",0.5,0.3,0.4],["H",0.75,0.3,0.4],` + `["H",0.3,0.7,0.2]`
+  boxed(name, "4 4.6 5.3", "[\"La\",{lanthanum},0,0],{hydrogen}")
 }
 
 test "a hydride whose metal has moved is found, however it's written" with scenarios {
   with_tool(() => {
-    rewritten = `{"id":"rewritten","cell":[[4,0,0],[0,4.6,0],[0,0,5.3]],"atoms":[["H",0.4,0.9,0.5],`
-      + `["H",0.85,0.5,0.7],["H",0.6,0.5,0.7],["H",0.35,0.5,0.7],["H",0.1,0.5,0.7],`
-      + `["La",0.24,0.2,0.3]]}`
+    atoms = `["H",0.4,0.9,0.5],["H",0.85,0.5,0.7],["H",0.6,0.5,0.7],["H",0.35,0.5,0.7],`
+      + `["H",0.1,0.5,0.7],["La",0.24,0.2,0.3]`
+    rewritten = boxed("rewritten", "4 4.6 5.3", atoms)
     write_file("known.jsonl", hydride("known", 0.0))
-    write_file("runs.jsonl", "{hydride("moved", 0.14)}\n{rewritten}\n{hydride("too far", 0.16)}")
+    write_file("runs.jsonl", hydride("moved", 0.14) + rewritten + hydride("too far", 0.16))
     expect run_command("known.jsonl runs.jsonl") == CommandResult {
       stdout: """
         moved (H5La): near match
@@ -309,9 +326,7 @@ test "a hydride whose metal has moved is found, however it's written" with scena
 
 test "a hydride whose metal has moved matches at a looser tolerance" with scenarios {
   with_tool(() => {
-    write_file("known.jsonl", hydride("known", 0.0))
-    write_file("runs.jsonl", hydride("moved", 0.14))
-    expect run_command("known.jsonl runs.jsonl --tolerance 0.3").stdout == """
+    expect report_on([hydride("known", 0.0)], [hydride("moved", 0.14)], "--tolerance 0.3") == """
       moved (H5La): match
         match with known: atoms within 0.280 Å, strain 0.00%
           axes (a, b, c) -> (a, b, c), shift (-0.0700, 0.0000, 0.0000), 6 pairs
@@ -384,12 +399,9 @@ const marcasite = """
 test "a CIF from a journal is a reference, named by its path and its block" with scenarios {
   with_tool(() => {
     write_file("known/marcasite.cif", marcasite)
-    write_file(
-      "run.jsonl",
-      `{"id":"run","cell":[[4.443,0,0],[0,5.425,0],[0,0,3.387]],"atoms":[["S",0.3,0.578,0.3],`
-        + `["S",0.9,0.822,0.3],["S",0.4,0.078,0.8],["S",0.8,0.322,0.8],["Fe",0.1,0.2,0.3],`
-        + `["Fe",0.6,0.7,0.8]]}`,
-    )
+    atoms = `["S",0.3,0.578,0.3],["S",0.9,0.822,0.3],["S",0.4,0.078,0.8],["S",0.8,0.322,0.8],`
+      + `["Fe",0.1,0.2,0.3],["Fe",0.6,0.7,0.8]`
+    write_file("run.jsonl", boxed("run", "4.443 5.425 3.387", atoms))
     expect run_command("known run.jsonl") == CommandResult {
       stdout: """
         run (FeS2): match
@@ -465,8 +477,7 @@ test "--pairs numbers a CIF's atoms by their first copy" with scenarios {
 
 const brick = "3.9 4.1 4.4 90 90 90"
 
-const brick_line =
-  `{"id":"CsCl","cell":[[3.9,0,0],[0,4.1,0],[0,0,4.4]],"atoms":[["Cs",0,0,0],["Cl",0.5,0.5,0.5]]}`
+fn brick_line(name: Str) -> Text { caesium_chloride(name, "3.9 4.1 4.4") }
 
 const brick_sites = "Cs1 0 0 0\nCl1 0.5 0.5 0.5\n"
 
@@ -474,7 +485,7 @@ test "a prediction with a split site is disordered, and one that's only rounded 
     with scenarios {
   with_tool(() => {
     mirrored = cif_operations("x,y,z x,y,-z") + site_tags
-    write_file("known.jsonl", brick_line)
+    write_file("known.jsonl", brick_line("CsCl"))
     write_file(
       "runs.cif",
       cif_block("split", brick)
@@ -486,7 +497,7 @@ test "a prediction with a split site is disordered, and one that's only rounded 
     )
     expect run_command("known.jsonl runs.cif") == CommandResult {
       exit_code: 1,
-      stdout: exact_match("runs.cif:rounded"),
+      stdout: exact_match("runs.cif:rounded (ClCs)", "CsCl", 2),
       stderr: """
         crystal-new: runs.cif:split: it is disordered: two atoms are within 0.5 Å
         crystal-new: 1 matched, 0 nearly matched, 0 with no match found, 1 unreadable
@@ -509,7 +520,7 @@ test "each block that can't be read counts as one, and the others still read" wi
         + "Li1 0 0 0\nD1 0.5 0 0\n",
     ]
 
-    write_file("known.jsonl", brick_line)
+    write_file("known.jsonl", brick_line("CsCl"))
     write_file("runs.cif", blocks.join(""))
     write_file("paper.cif", "data_global\n_journal_year 1999\n")
     expect run_command("known.jsonl runs.cif paper.cif") == CommandResult {
@@ -532,7 +543,7 @@ test "a crystal that an endless text swallows, or that has no block, isn't passe
     with scenarios {
   with_tool(() => {
     crystal = cif_block("run", brick) + site_tags + brick_sites
-    write_file("known.jsonl", brick_line)
+    write_file("known.jsonl", brick_line("CsCl"))
     write_file("runs.cif", concat([
       crystal.trim_prefix("data_run"),
       crystal,
@@ -543,7 +554,7 @@ test "a crystal that an endless text swallows, or that has no block, isn't passe
     ]))
     expect run_command("known.jsonl runs.cif") == CommandResult {
       exit_code: 1,
-      stdout: exact_match("runs.cif:run"),
+      stdout: exact_match("runs.cif:run (ClCs)", "CsCl", 2),
       stderr: """
         crystal-new: runs.cif: a crystal comes before the first data_ line
         crystal-new: runs.cif:paper: a text that starts with ";" never ends, and takes the rest of the file
@@ -557,10 +568,7 @@ test "a crystal that an endless text swallows, or that has no block, isn't passe
 test "a crystal between two titles that lack their closing semicolons isn't passed over"
     with scenarios {
   with_tool(() => {
-    write_file(
-      "known.jsonl",
-      `{"id":"known","cell":[[3,0,0],[0,4,0],[0,0,5]],"atoms":[["Cu",0,0,0]]}`,
-    )
+    write_file("known.jsonl", boxed("known", "3 4 5", `["Cu",0,0,0]`))
     parts = [
       "data_journal\n_journal_name_full Acta Cryst\n",
       "data_paper1\n_publ_section_title\n;\nOn copper\n",
@@ -588,7 +596,7 @@ test "a crystal between two titles that lack their closing semicolons isn't pass
 test "a reference that names a space group but has no operations stops the screening"
     with scenarios {
   with_tool(() => {
-    write_file("known/cscl.jsonl", brick_line)
+    write_file("known/cscl.jsonl", brick_line("CsCl"))
     write_file(
       "known/salt.cif",
       cif_block("NaCl", "5.64 5.64 5.64 90 90 90")
@@ -596,7 +604,7 @@ test "a reference that names a space group but has no operations stops the scree
         + site_tags
         + "Na1 0 0 0\nCl1 0.5 0.5 0.5\n",
     )
-    write_file("run.jsonl", brick_line.replace("CsCl", "run"))
+    write_file("run.jsonl", brick_line("run"))
     expect run_command("known run.jsonl") == CommandResult {
       exit_code: 2,
       stderr: """
@@ -608,9 +616,10 @@ test "a reference that names a space group but has no operations stops the scree
   })
 }
 
-const ordered_line =
-  `{"id":"ordered","cell":[[8.06,0,0],[0,4.03,0],[0,0,4.03]],"atoms":[["Cs",0,0,0],`
-    + `["Rb",0.5,0,0],["Cl",0.25,0.5,0.5],["Cl",0.75,0.5,0.5]]}`
+fn ordered_line() -> Text {
+  atoms = `["Cs",0,0,0],["Rb",0.5,0,0],["Cl",0.25,0.5,0.5],["Cl",0.75,0.5,0.5]`
+  boxed("ordered", "8.06 4.03 4.03", atoms)
+}
 
 const cube = "4.03 4.03 4.03 90 90 90"
 
@@ -625,10 +634,9 @@ test "disordered references are set aside, and named by predictions with their e
       cif_block("crammed", brick) + site_tags + brick_sites + "Cl2 0.5 0.5 0.55\n",
     ]
 
-    rubidium = `{"id":"rubidium","cell":[[3.94,0,0],[0,3.94,0],[0,0,3.94]],"atoms":[["Rb",0,0,0],`
-      + `["Cl",0.5,0.5,0.5]]}`
+    rubidium = boxed("rubidium", "3.94 3.94 3.94", `["Rb",0,0,0],["Cl",0.5,0.5,0.5]`)
     write_file("known.cif", blocks.join(""))
-    write_file("runs.jsonl", "{brick_line.replace("CsCl", "run")}\n{ordered_line}\n{rubidium}\n")
+    write_file("runs.jsonl", brick_line("run") + ordered_line() + rubidium)
     expect run_command("known.cif runs.jsonl") == CommandResult {
       stdout: """
         run (ClCs): match
@@ -656,7 +664,7 @@ test "screening goes on with only disordered references, and --json lists them" 
       "known.cif",
       cif_block("mixed", cube) + site_tags + "Cs1 0 0 0\nRb1 0 0 0\nCl1 0.5 0.5 0.5\n",
     )
-    write_file("runs.jsonl", "{ordered_line}\n{brick_line.replace("CsCl", "run")}\n")
+    write_file("runs.jsonl", ordered_line() + brick_line("run"))
     result = run_command("known.cif runs.jsonl --json")
     expect result.exit_code == 0 and result.stderr.contains("set aside: 1\n")
     expect result.stdout.lines() == [
@@ -666,26 +674,10 @@ test "screening goes on with only disordered references, and --json lists them" 
   })
 }
 
-const lithium_atoms = `["Li",0,0,0],["Al",0.5,0.3,0.2],["Si",0.2,0.6,0.55]`
-
-// A line of JSON for a crystal in a box, whose edges are given as in "4 5 6".
-fn boxed(name: Str, edges: Str, atoms: Str = lithium_atoms) -> Text {
-  [a, b, c] = edges.words().list() else panic("a box has three edges")
-  "\{\"id\":\"{name}\",\"cell\":[[{a},0,0],[0,{b},0],[0,0,{c}]],\"atoms\":[{atoms}]}\n"
-}
-
-fn report_on(references: [Text], runs: [Text], options: Str) -> Text {
-  write_file("known.jsonl", references.join(""))
-  write_file("runs.jsonl", runs.join(""))
-  result = run_command("known.jsonl runs.jsonl {options}")
-  expect result.exit_code == 0
-  result.stdout
-}
-
 test "--rescale matches a crystal at the wrong size, and always gives the factor" with scenarios {
   with_tool(() => {
     (reference, large) = (boxed("known", "4 5 6"), boxed("large", "4.2 5.25 6.3"))
-    expect report_on([reference], [large], "") == """
+    expect report_on([reference], [large]) == """
       large (AlLiSi): near match
         near match with known: atoms within 0.000 Å, strain 5.00%
           axes (a, b, c) -> (a, b, c), shift (0.0000, 0.0000, 0.0000), 3 pairs
@@ -715,7 +707,7 @@ test "the strain is what's left after scaling, even if that's more" with scenari
       boxed("c up 6%", "4 5 6.36"),
       boxed("squeezed", "4.112 4.88 5.856"),
       boxed("c up 20%", "4 5 7.2"),
-      boxed("other", "4.2 5.25 6.3", `["Li",0,0,0],["Al",0.5,0.3,0.2]`),
+      boxed("other", "4.2 5.25 6.3", `["Li",0,0,0],["Al",0.4,0.3,0.2]`),
     ]
 
     expect report_on([boxed("known", "4 5 6")], runs, "--rescale") == """
@@ -735,7 +727,7 @@ test "the strain is what's left after scaling, even if that's more" with scenari
   })
 }
 
-const bent_atoms = `["Li",0,0,0],["Al",0.5,0.338,0.2],["Si",0.2,0.6,0.55]`
+const bent_atoms = `["Li",0,0,0],["Al",0.4,0.338,0.2],["Si",0.2,0.6,0.55]`
 
 test "a rescaled prediction's distances are measured in the reference's cell" with scenarios {
   with_tool(() => {
@@ -751,8 +743,8 @@ test "a rescaled prediction's distances are measured in the reference's cell" wi
 
 test "the factor goes by the volume per atom, and not by the cell's" with scenarios {
   with_tool(() => {
-    atoms = `["Li",0,0,0],["Al",0.25,0.3,0.2],["Si",0.1,0.6,0.55],`
-      + `["Li",0.5,0,0],["Al",0.75,0.3,0.2],["Si",0.6,0.6,0.55]`
+    atoms = `["Li",0,0,0],["Al",0.2,0.3,0.2],["Si",0.1,0.6,0.55],`
+      + `["Li",0.5,0,0],["Al",0.7,0.3,0.2],["Si",0.6,0.6,0.55]`
     run = boxed("doubled", "8.48 5.3 6.36", atoms)
     expect report_on([boxed("known", "4 5 6")], [run], "--rescale") == """
       doubled (AlLiSi): match
@@ -808,20 +800,9 @@ test "a crystal that's held at several pressures is listed by the least change o
 
 const alloy_cell = "4 5 6 90 90 90"
 const alloy_sites = "Li1 0 0 0\nAl1 0.4 0.3 0.2\nSi1 0.2 0.6 0.55\n"
-const alloy_atoms = `["Li",0,0,0],["Al",0.4,0.3,0.2],["Si",0.2,0.6,0.55]`
 
 // The alloy's atoms, and their copies by "-x,-y,z".
 const turned_atoms = alloy_atoms + `,["Al",-0.4,-0.3,0.2],["Si",-0.2,-0.6,0.55]`
-
-// The entry for a prediction that's written just as its reference is.
-fn plain_match(heading: Str, reference: Str, pairs: Int) -> Text {
-  """
-    {heading}: match
-      match with {reference}: atoms within 0.000 Å, strain 0.00%
-        axes (a, b, c) -> (a, b, c), shift (0.0000, 0.0000, 0.0000), {pairs} pairs
-
-    """
-}
 
 test "operations under a dotted tag are read" with scenarios {
   with_tool(() => {
@@ -838,14 +819,14 @@ test "operations under a dotted tag are read" with scenarios {
     runs = [
       boxed("whole", "4 5 6", turned_atoms),
       boxed("named", "4 5 6", turned_atoms.replace("Li", "Na")),
-      boxed("part", "4 5 6", alloy_atoms),
+      boxed("part", "4 5 6"),
     ]
 
     write_file("known.cif", blocks.join(""))
     write_file("runs.jsonl", runs.join(""))
     expect run_command("known.cif runs.jsonl") == CommandResult {
-      stdout: plain_match("whole (Al2LiSi2)", "known.cif:newer", 5)
-        + plain_match("named (Al2NaSi2)", "known.cif:older", 5)
+      stdout: exact_match("whole (Al2LiSi2)", "known.cif:newer", 5)
+        + exact_match("named (Al2NaSi2)", "known.cif:older", 5)
         + "part (AlLiSi): no match found (no reference has this composition)\n",
       stderr: "crystal-new: 2 matched, 0 nearly matched, 1 with no match found\n",
     }
@@ -912,13 +893,13 @@ test "a magnetic or modulated prediction is read only by ordinary operations" wi
       "loop_ _atom_site_moment_label _atom_site_moment_crystalaxis_z Li1 0.5\n",
     ]
 
-    alloys = boxed("whole", "4 5 6", turned_atoms) + boxed("part", "4 5 6", alloy_atoms)
+    alloys = boxed("whole", "4 5 6", turned_atoms) + boxed("part", "4 5 6")
     write_file("known.jsonl", iron_lines() + alloys)
     write_file("runs.cif", blocks.join(""))
     expect run_command("known.jsonl runs.cif") == CommandResult {
       exit_code: 1,
-      stdout: plain_match("runs.cif:average (Al2LiSi2)", "whole", 5)
-        + plain_match("runs.cif:moments (AlLiSi)", "part", 3),
+      stdout: exact_match("runs.cif:average (Al2LiSi2)", "whole", 5)
+        + exact_match("runs.cif:moments (AlLiSi)", "part", 3),
       stderr: """
         crystal-new: runs.cif:modulated: _space_group_ssg_name {only_special}
         crystal-new: runs.cif:superspace: _superspace_group_symop.operation_algebraic {only_special}
@@ -951,13 +932,13 @@ test "a reference with attached hydrogens is set aside, with H among its element
       .replace("0.78]", `0.78],["H",0.3333,0.6667,0.42],["H",0.6667,0.3333,0.58]`)
     dry = cif_block("dry", alloy_cell) + hydrogen_tags + dry_sites
     write_file("known.cif", brucite_block() + dry)
-    write_file("runs.jsonl", "{dioxide_line}\n{hydroxide}\n{boxed("alloy", "4 5 6", alloy_atoms)}")
+    write_file("runs.jsonl", "{dioxide_line}\n{hydroxide}\n{boxed("alloy", "4 5 6")}")
     expect run_command("known.cif runs.jsonl") == CommandResult {
       stdout: """
         dioxide (MgO2): no match found (no reference has this composition)
         hydroxide (H2MgO2): no match found (no reference has this composition)
           not compared with known.cif:brucite: it is disordered
-        {plain_match("alloy (AlLiSi)", "known.cif:dry", 3)}
+        {exact_match("alloy (AlLiSi)", "known.cif:dry", 3)}
         """,
       stderr: """
         crystal-new: disordered references set aside: 1
@@ -973,11 +954,11 @@ test "a prediction with attached hydrogens, or a word for their number, is unrea
   with_tool(() => {
     worded = cif_block("worded", alloy_cell) + hydrogen_tags + dry_sites.replace("?", "two")
     dry = cif_block("dry", alloy_cell) + hydrogen_tags + dry_sites
-    write_file("known.jsonl", "{dioxide_line}\n{boxed("alloy", "4 5 6", alloy_atoms)}")
+    write_file("known.jsonl", "{dioxide_line}\n{boxed("alloy", "4 5 6")}")
     write_file("runs.cif", brucite_block() + worded + dry)
     expect run_command("known.jsonl runs.cif") == CommandResult {
       exit_code: 1,
-      stdout: plain_match("runs.cif:dry (AlLiSi)", "alloy", 3),
+      stdout: exact_match("runs.cif:dry (AlLiSi)", "alloy", 3),
       stderr: """
         crystal-new: runs.cif:brucite: it is disordered: a site has attached hydrogens with no positions
         crystal-new: runs.cif:worded: _atom_site_attached_hydrogens: "two" isn't a number
@@ -994,14 +975,14 @@ fn alloy_poscar(scale: Str, axes: Str = "2 0 0\n0 2.5 0\n0 0 3") -> Text {
 
 test "a POSCAR's scale is the one or three numbers that begin its line" with scenarios {
   with_tool(() => {
-    write_file("known.jsonl", boxed("alloy", "4 5 6", alloy_atoms))
+    write_file("known.jsonl", boxed("alloy", "4 5 6"))
     write_file("warm.vasp", alloy_poscar("2 at 300 K and 5 GPa"))
     write_file("second.vasp", alloy_poscar("2 run 2"))
     write_file("three.vasp", alloy_poscar("4 5 6 for the 2 x 2 run", "1 0 0\n0 1 0\n0 0 1"))
     write_file("two.vasp", alloy_poscar("2 300 K 5 GPa"))
     write_file("worded.vasp", alloy_poscar("scale 2"))
     matches =
-      ["warm", "second", "three"].map(name => plain_match("{name}.vasp (AlLiSi)", "alloy", 3))
+      ["warm", "second", "three"].map(name => exact_match("{name}.vasp (AlLiSi)", "alloy", 3))
     expect run_command("known.jsonl warm.vasp second.vasp three.vasp two.vasp worded.vasp")
       == CommandResult {
         exit_code: 1,
