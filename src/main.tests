@@ -1,51 +1,21 @@
-// These tests run the real main on a simulated machine.
-import server/scenarios { CommandResult, main_host, run_command, write_file }
+// These tests run the real main on a simulated machine, for its options and its report. Those of
+// each other subject have a file in end_to_end/.
+import server/scenarios { CommandResult, run_command, write_file }
+import ./end_to_end/helpers { alloy_atoms, boxed, caesium_chloride, exact_match, report_on }
 
-const known: [u8] = embed "../examples/known.jsonl"
-const predicted: [u8] = embed "../examples/predicted.jsonl"
+pub const example_known: [u8] = embed "../examples/known.jsonl"
+pub const example_predicted: [u8] = embed "../examples/predicted.jsonl"
 
 // The machine starts with no files.
-fn with_tool(scene: fn()) { scenarios.run(main, autostart: false, scene) }
+pub fn with_tool(scene: fn()) { scenarios.run(main, autostart: false, scene) }
 
 // The machine starts with README.md's known.jsonl and predicted.jsonl.
-fn with_examples(scene: fn()) {
+pub fn with_examples(scene: fn()) {
   with_tool(() => {
-    write_file("known.jsonl", known)
-    write_file("predicted.jsonl", predicted)
+    write_file("known.jsonl", example_known)
+    write_file("predicted.jsonl", example_predicted)
     scene()
   })
-}
-
-// A crystal with no symmetry, which fits a box of "4 5 6".
-const alloy_atoms = `["Li",0,0,0],["Al",0.4,0.3,0.2],["Si",0.2,0.6,0.55]`
-
-// A line of JSON for a crystal in a box, whose edges are given as in "4 5 6".
-fn boxed(name: Str, edges: Str, atoms: Str = alloy_atoms) -> Text {
-  [a, b, c] = edges.words().list() else panic("a box has three edges")
-  "\{\"id\":\"{name}\",\"cell\":[[{a},0,0],[0,{b},0],[0,0,{c}]],\"atoms\":[{atoms}]}\n"
-}
-
-fn caesium_chloride(name: Str, edges: Str = "4.12 4.12 4.12") -> Text {
-  boxed(name, edges, `["Cs",0,0,0],["Cl",0.5,0.5,0.5]`)
-}
-
-// The entry for a prediction that's written just as its reference is.
-fn exact_match(heading: Str, reference: Str, pairs: Int) -> Text {
-  """
-    {heading}: match
-      match with {reference}: atoms within 0.000 Å, strain 0.00%
-        axes (a, b, c) -> (a, b, c), shift (0.0000, 0.0000, 0.0000), {pairs} pairs
-
-    """
-}
-
-// Screens these lines of JSON, which all have to be readable.
-fn report_on(references: [Text], runs: [Text], options: Str = "") -> Text {
-  write_file("known.jsonl", references.join(""))
-  write_file("runs.jsonl", runs.join(""))
-  result = run_command("known.jsonl runs.jsonl {options}")
-  expect result.exit_code == 0
-  result.stdout
 }
 
 // The line of the report that starts with this name.
@@ -88,51 +58,10 @@ test "options move the lines between verdicts" with scenarios {
   })
 }
 
-test "a prediction that can't be read is reported, and the rest are screened" with scenarios {
-  with_examples(() => {
-    write_file("mixed.jsonl", concat(["\n", predicted.replace(`"Cs"`, `"Xx"`)]))
-    result = run_command("known.jsonl mixed.jsonl missing.jsonl")
-    expect result.exit_code == 1
-      and result.stdout.contains("run-3")
-      and not result.stdout.contains("run-4")
-    expect result.stderr == """
-      crystal-new: mixed.jsonl:5: "Xx" isn't an element
-      crystal-new: missing.jsonl: no such file or folder
-      crystal-new: 1 matched, 1 nearly matched, 1 with no match found, 2 unreadable
-
-      """
-  })
-}
-
-test "nothing is called new against a damaged or empty collection" with scenarios {
-  with_examples(() => {
-    write_file("bad.jsonl", each(known[..known.size - 9], "".bytes))
-    result = run_command("bad.jsonl predicted.jsonl")
-    expect result.exit_code == 2 and result.stdout == ""
-    expect result.stderr.contains("nothing was screened")
-  })
-}
-
 test "a name can't forge a line of the report" with scenarios {
   with_examples(() => {
-    write_file("odd.jsonl", predicted.replace("run-4", `x\nrun-5`))
+    write_file("odd.jsonl", example_predicted.replace("run-4", `x\nrun-5`))
     expect run_command("known.jsonl odd.jsonl").stdout.contains("x\u{FFFD}run-5 (ClCs)")
-  })
-}
-
-test "a search that was cut short says so, in its entry and in the summary" with scenarios {
-  with_tool(() => {
-    needle = boxed("needle", "2 2 2000", `["C",0,0,0],["O",0,0,0.1]`)
-    write_file("one.jsonl", needle)
-    write_file("other.jsonl", needle.replace("0.1", "0.2"))
-    expect run_command("one.jsonl other.jsonl") == CommandResult {
-      stdout: """
-        needle (CO): no match found (compared with 1 reference)
-          the search was cut short: some cells fit together in too many ways to try
-
-        """,
-      stderr: "crystal-new: 0 matched, 0 nearly matched, 1 with no match found, 1 cut short\n",
-    }
   })
 }
 
@@ -144,194 +73,6 @@ test "--json gives a line for each prediction" with scenarios {
     expect lines[1].contains(`"reference":"cubic perovskite","verdict":"near match"`)
     expect lines[2]
       == `{"id":"run-3","formula":"Cu","verdict":"no match found","same_composition":1,"compared":1,"search_complete":true,"findings":[],"disordered":[]}`
-  })
-}
-
-const copper = "fcc\n3.63\n0 .5 .5\n.5 0 .5\n.5 .5 0\nCu\n1\nDirect\n0.3 0.1 0.2\n"
-
-test "a folder may mix formats, and what isn't a structure is reported" with scenarios {
-  with_examples(() => {
-    write_file("runs/CONTCAR", copper)
-    write_file("runs/more", predicted)
-    write_file("runs/.hidden", "skipped")
-    write_file("runs/quartz.txt", "data_quartz\n_cell_length_a 4.9 4.9\n")
-    write_file("runs/deeper/POSCAR", copper)
-    result = run_command("known.jsonl runs/")
-    expect result.exit_code == 1 and result.stdout.starts_with("runs/CONTCAR (Cu): match\n")
-    expect result.stderr.contains("deeper")
-      and result.stderr.contains("runs/quartz.txt: read as a POSCAR: line 2")
-    expect result.stderr.ends_with(
-      "2 matched, 1 nearly matched, 2 with no match found, 2 unreadable\n"
-    )
-  })
-}
-
-test "the collection may be a folder" with scenarios {
-  with_examples(() => {
-    write_file("known/copper.vasp", copper)
-    expect run_command("known known.jsonl").stdout.contains("  match with known/copper.vasp: ")
-  })
-}
-
-test "a folder or a file that's denied is reported" with scenarios {
-  with_examples(() => {
-    write_file("runs/CONTCAR", copper)
-    denied = each("runs", "runs/CONTCAR")
-    main_host().edit_disk(disk => { disk.denied = [denied] })
-    as_prediction = run_command("known.jsonl runs")
-    expect as_prediction.exit_code == 1 and as_prediction.stderr.ends_with(", 1 unreadable\n")
-    as_collection = run_command("runs predicted.jsonl")
-    expect as_collection.exit_code == 2 and as_collection.stdout == ""
-    expect as_collection.stderr.contains("can't all be read")
-  })
-}
-
-// Standard error can fail too, so only the exit code is sure to say that something is missing.
-test "a failed read or write never makes a known crystal new, or goes unsaid" with scenarios {
-  with_tool(() => {
-    for name in ["known/a", "runs/a", "runs/b"] { write_file(name, copper) }
-    write_file("known/b", copper.replace("Cu", "Ag"))
-    (first, second) = (run_command("known runs/a").stdout, run_command("known runs/b").stdout)
-    result = simulate(except: [:crash, :power_loss], () => run_command("known runs"))
-    match result.exit_code {
-      0 => expect result.stdout == first + second
-      1 => expect result.stdout == first or result.stdout == second or result.stdout == ""
-      2 => expect result.stdout == ""
-      else => {
-        // A flush can fail after the whole report has got through.
-        expect result.exit_code == 3
-        expect (first + second).starts_with(result.stdout) or second.starts_with(result.stdout)
-      }
-    }
-  })
-}
-
-test "an empty file in the collection's folder stops the screening" with scenarios {
-  with_tool(() => {
-    write_file("known/halides.jsonl", caesium_chloride("CsCl"))
-    write_file("known/oxides.jsonl", "")
-    write_file("run.jsonl", caesium_chloride("CsCl"))
-    expect run_command("known run.jsonl") == CommandResult {
-      exit_code: 2,
-      stderr: """
-        crystal-new: known/oxides.jsonl: the file is empty, or has only blank lines
-        crystal-new: nothing was screened, because the reference collection can't all be read
-
-        """,
-    }
-  })
-}
-
-test "an empty file or folder of predictions is unreadable, and the rest are screened"
-    with scenarios {
-  with_tool(() => {
-    write_file("known.jsonl", caesium_chloride("CsCl"))
-    write_file("blank.jsonl", "\n  \n")
-    write_file("runs/.keep", "")
-    write_file("run.jsonl", caesium_chloride("run"))
-    expect run_command("known.jsonl blank.jsonl runs run.jsonl") == CommandResult {
-      exit_code: 1,
-      stdout: exact_match("run (ClCs)", "CsCl", 2),
-      stderr: """
-        crystal-new: blank.jsonl: the file is empty, or has only blank lines
-        crystal-new: runs: the folder is empty, or has only hidden files
-        crystal-new: 1 matched, 0 nearly matched, 0 with no match found, 2 unreadable
-
-        """,
-    }
-  })
-}
-
-test "a trajectory is refused, and a CONTCAR with all its velocities is read" with scenarios {
-  with_tool(() => {
-    first = "CsCl\n1\n4.12 0 0\n0 4.12 0\n0 0 4.12\nCs Cl\n1 1\nDirect\n0 0 0\n0.5 0.5 0.5\n"
-    lattice =
-      "Lattice velocities and vectors\n1\n0 0 0\n0 0 0\n0 0 0\n4.12 0 0\n0 4.12 0\n0 0 4.12\n"
-    velocities = "\n0.1E-02 0 0\n0 0.2E-02 0\n"
-    predictor = "\n1\n2.0\n0.1E+01 0.0 0.0 0.0\n0 0 0\n0.5 0.5 0.5\n" + "0 0 0\n".repeat(4)
-    write_file("known.jsonl", caesium_chloride("CsCl"))
-    write_file("headed.vasp", first + "Direct\n0 0 0\n0.5 0.5 0.3\nDirect\n0 0 0\n0.5 0.5 0.1\n")
-    write_file("spaced.vasp", first + "\n0 0 0\n0.5 0.5 0.3\n\n0 0 0\n0.5 0.5 0.1\n")
-    write_file("CONTCAR", first + lattice + velocities + predictor)
-    reason = "there is more than one block of velocities or positions after the atoms"
-    expect run_command("known.jsonl headed.vasp spaced.vasp CONTCAR") == CommandResult {
-      exit_code: 1,
-      stdout: exact_match("CONTCAR (ClCs)", "CsCl", 2),
-      stderr: """
-        crystal-new: headed.vasp: read as a POSCAR: line 15: {reason}
-        crystal-new: spaced.vasp: read as a POSCAR: line 15: {reason}
-        crystal-new: 1 matched, 0 nearly matched, 0 with no match found, 2 unreadable
-
-        """,
-    }
-  })
-}
-
-test "references that share a name are each listed" with scenarios {
-  with_tool(() => {
-    lines = caesium_chloride("CsCl", "4.2 4.2 4.2") + caesium_chloride("CsCl")
-    write_file("known.jsonl", lines.trim_end())  // The last line needn't end.
-    write_file("run.jsonl", caesium_chloride("run"))
-    expect run_command("known.jsonl run.jsonl").stdout
-      == exact_match("run (ClCs)", "CsCl", 2)
-        + "  match with CsCl: atoms within 0.000 Å, strain 1.94%\n"
-        + "    axes (a, b, c) -> (a, b, c), shift (0.0000, 0.0000, 0.0000), 2 pairs\n"
-  })
-}
-
-// The prediction is too distorted to be divided, so the reference has to be doubled.
-test "--max-repeat bounds the search" with scenarios {
-  with_tool(() => {
-    reference =
-      boxed("known", "7.5 3.1 3.7", `["Cu",-0.0719,0,0],["Cu",0.2663,0,0],["Cu",0.6889,0,0]`)
-    atoms = `["Cu",-0.0497,0,0],["Cu",0.1243,0,0],["Cu",0.3307,0,0],["Cu",0.4787,0,0],`
-      + `["Cu",0.6229,0,0],["Cu",0.8271,0,0]`
-    run = boxed("run", "15.0 3.1 3.7", atoms)
-    expect report_on([reference], [run], "--max-repeat 1")
-      == "run (Cu): no match found (compared with 1 reference)\n"
-    expect report_on([reference], [run], each("--max-repeat 2", ""))
-      .starts_with("run (Cu): near match\n")
-  })
-}
-
-// Its hydrogen atoms are 1 Å apart along a chain.
-fn hydride(name: Str, lanthanum: F64) -> Text {
-  hydrogen =
-    `["H",0,0.3,0.4],["H",0.25,0.3,0.4],["H",0.5,0.3,0.4],["H",0.75,0.3,0.4],` + `["H",0.3,0.7,0.2]`
-  boxed(name, "4 4.6 5.3", "[\"La\",{lanthanum},0,0],{hydrogen}")
-}
-
-test "a hydride whose metal has moved is found, however it's written" with scenarios {
-  with_tool(() => {
-    atoms = `["H",0.4,0.9,0.5],["H",0.85,0.5,0.7],["H",0.6,0.5,0.7],["H",0.35,0.5,0.7],`
-      + `["H",0.1,0.5,0.7],["La",0.24,0.2,0.3]`
-    rewritten = boxed("rewritten", "4 4.6 5.3", atoms)
-    write_file("known.jsonl", hydride("known", 0.0))
-    write_file("runs.jsonl", hydride("moved", 0.14) + rewritten + hydride("too far", 0.16))
-    expect run_command("known.jsonl runs.jsonl") == CommandResult {
-      stdout: """
-        moved (H5La): near match
-          near match with known: atoms within 0.280 Å, strain 0.00%
-            axes (a, b, c) -> (a, b, c), shift (-0.0700, 0.0000, 0.0000), 6 pairs
-        rewritten (H5La): near match
-          near match with known: atoms within 0.280 Å, strain 0.00%
-            axes (a, b, c) -> (a, b, c), shift (-0.1700, -0.2000, -0.3000), 6 pairs
-        too far (H5La): no match found (compared with 1 reference)
-
-        """,
-      stderr: "crystal-new: 0 matched, 2 nearly matched, 1 with no match found\n",
-    }
-  })
-}
-
-test "a hydride whose metal has moved matches at a looser tolerance" with scenarios {
-  with_tool(() => {
-    expect report_on([hydride("known", 0.0)], [hydride("moved", 0.14)], "--tolerance 0.3") == """
-      moved (H5La): match
-        match with known: atoms within 0.280 Å, strain 0.00%
-          axes (a, b, c) -> (a, b, c), shift (-0.0700, 0.0000, 0.0000), 6 pairs
-
-      """
   })
 }
 
@@ -966,33 +707,5 @@ test "a prediction with attached hydrogens, or a word for their number, is unrea
 
         """,
     }
-  })
-}
-
-fn alloy_poscar(scale: Str, axes: Str = "2 0 0\n0 2.5 0\n0 0 3") -> Text {
-  "alloy\n{scale}\n{axes}\nLi Al Si\n1 1 1\nDirect\n0 0 0\n0.4 0.3 0.2\n0.2 0.6 0.55\n"
-}
-
-test "a POSCAR's scale is the one or three numbers that begin its line" with scenarios {
-  with_tool(() => {
-    write_file("known.jsonl", boxed("alloy", "4 5 6"))
-    write_file("warm.vasp", alloy_poscar("2 at 300 K and 5 GPa"))
-    write_file("second.vasp", alloy_poscar("2 run 2"))
-    write_file("three.vasp", alloy_poscar("4 5 6 for the 2 x 2 run", "1 0 0\n0 1 0\n0 0 1"))
-    write_file("two.vasp", alloy_poscar("2 300 K 5 GPa"))
-    write_file("worded.vasp", alloy_poscar("scale 2"))
-    matches =
-      ["warm", "second", "three"].map(name => exact_match("{name}.vasp (AlLiSi)", "alloy", 3))
-    expect run_command("known.jsonl warm.vasp second.vasp three.vasp two.vasp worded.vasp")
-      == CommandResult {
-        exit_code: 1,
-        stdout: matches.join(""),
-        stderr: """
-          crystal-new: two.vasp: read as a POSCAR: line 2: expected a scale
-          crystal-new: worded.vasp: read as a POSCAR: line 2: expected a scale
-          crystal-new: 3 matched, 0 nearly matched, 0 with no match found, 2 unreadable
-
-          """,
-      }
   })
 }
