@@ -32,3 +32,28 @@ pub fn report_on(references: [Text], runs: [Text], options: Str = "") -> Text {
   expect result.exit_code == 0
   result.stdout
 }
+
+// The start of a data block, with its three lengths and then its three angles.
+pub fn cif_block(name: Str, cell: Str) -> Text {
+  tags = ["length_a", "length_b", "length_c", "angle_alpha", "angle_beta", "angle_gamma"]
+  values = cell.words().list()
+  "data_{name}\n" + List.filled_by(6, at => "_cell_{tags[at]} {values[at]}\n").join("")
+}
+
+pub fn cif_operations(operations: Str) -> Text {
+  "loop_\n_symmetry_equiv_pos_as_xyz\n{operations.replace(" ", "\n")}\n"
+}
+
+pub const site_tags =
+  "loop_\n_atom_site_label\n_atom_site_fract_x\n_atom_site_fract_y\n_atom_site_fract_z\n"
+
+// The alloy again, for a CIF.
+pub const alloy_cell = "4 5 6 90 90 90"
+pub const alloy_sites = "Li1 0 0 0\nAl1 0.4 0.3 0.2\nSi1 0.2 0.6 0.55\n"
+
+// Caesium chloride in a box with three different edges, for a CIF and as JSON.
+pub const brick = "3.9 4.1 4.4 90 90 90"
+
+pub fn brick_line(name: Str) -> Text { caesium_chloride(name, "3.9 4.1 4.4") }
+
+pub const brick_sites = "Cs1 0 0 0\nCl1 0.5 0.5 0.5\n"
