@@ -2,8 +2,8 @@
 import server/scenarios { CommandResult, run_command, write_file }
 import /src/main { with_tool }
 import ./helpers {
-  alloy_cell, boxed, brick, brick_line, brick_sites, cif_block, cif_operations, exact_match,
-  site_tags,
+  alloy_atoms, alloy_cell, boxed, brick, brick_line, brick_sites, cif_block, cif_operations,
+  exact_match, site_tags,
 }
 
 test "a prediction with a split site is disordered, and one that's only rounded isn't"
@@ -142,6 +142,79 @@ test "a prediction with attached hydrogens, or a word for their number, is unrea
         crystal-new: runs.cif:brucite: it is disordered: a site has attached hydrogens with no positions
         crystal-new: runs.cif:worded: _atom_site_attached_hydrogens: "two" isn't a number
         crystal-new: 1 matched, 0 nearly matched, 0 with no match found, 2 unreadable
+
+        """,
+    }
+  })
+}
+
+const split_wet_silicon = "Si1 0.2 0.6 0.55 1 2\nSi2 0.2 0.6 0.6 1 0\n"
+
+// Each site has an occupancy, and then a count of attached hydrogens.
+fn alloy_block(name: Str, lithium_occupancy: Str, silicon: Str = "Si1 0.2 0.6 0.55 1 0\n") -> Text {
+  cif_block(name, alloy_cell)
+    + site_tags
+    + "_atom_site_occupancy\n_atom_site_attached_hydrogens\n"
+    + "Li1 0 0 0 {lithium_occupancy} 0\nAl1 0.4 0.3 0.2 1 0\n{silicon}"
+}
+
+test "of several signs of disorder, the reason is occupancy and then atoms that are too close"
+    with scenarios {
+  with_tool(() => {
+    (name, occupancy, reason) = each(
+      ("all_three", "0.5", "a site is partly occupied"),
+      ("split", "1", "two atoms are within 0.5 Å"),
+    )
+
+    write_file("known.jsonl", boxed("alloy", "4 5 6"))
+    write_file(
+      "runs.cif",
+      alloy_block(name, occupancy, split_wet_silicon) + alloy_block("plain", "1"),
+    )
+    expect run_command("known.jsonl runs.cif") == CommandResult {
+      exit_code: 1,
+      stdout: exact_match("runs.cif:plain (AlLiSi)", "alloy", 3),
+      stderr: """
+        crystal-new: runs.cif:{name}: it is disordered: {reason}
+        crystal-new: 1 matched, 0 nearly matched, 0 with no match found, 1 unreadable
+
+        """,
+    }
+  })
+}
+
+test "attached hydrogens count among the elements, whatever else makes a reference disordered"
+    with scenarios {
+  with_tool(() => {
+    blocks = [
+      alloy_block("vacant", "0.8"),
+      alloy_block("wet", "0.5", split_wet_silicon),
+      alloy_block("plain", "1"),
+    ]
+
+    runs = [
+      boxed("run", "4.4 5.5 6.6", `["Si",0.2,0.6,0.55],["Li",0,0,0],["Al",0.4,0.3,0.2]`),
+      boxed("hydride", "4.4 5.5 6.6", alloy_atoms + `,["H",0.7,0.8,0.8]`),
+    ]
+
+    write_file("known.cif", blocks.join(""))
+    write_file("runs.jsonl", runs.join(""))
+    expect run_command("known.cif runs.jsonl --rescale --pairs") == CommandResult {
+      stdout: """
+        run (AlLiSi): match
+          match with known.cif:plain: atoms within 0.000 Å, strain 0.00%, scaled by 0.9091
+            axes (a, b, c) -> (a, b, c), shift (0.0000, 0.0000, 0.0000), 3 pairs
+              Si 0 -> 2
+              Li 1 -> 0
+              Al 2 -> 1
+          not compared with known.cif:vacant: it is disordered
+        hydride (AlHLiSi): no match found (no reference has this composition)
+          not compared with known.cif:wet: it is disordered
+
+        """,
+      stderr: """
+        crystal-new: disordered references set aside: 2
+        crystal-new: 1 matched, 0 nearly matched, 1 with no match found
 
         """,
     }

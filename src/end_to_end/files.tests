@@ -1,7 +1,9 @@
 // Files and folders, and what happens when they can't all be read.
 import server/scenarios { CommandResult, main_host, run_command, write_file }
 import /src/main { example_known, example_predicted, with_examples, with_tool }
-import ./helpers { caesium_chloride, exact_match }
+import ./helpers {
+  alloy_cell, alloy_sites, boxed, caesium_chloride, cif_block, exact_match, site_tags,
+}
 
 const copper = "fcc\n3.63\n0 .5 .5\n.5 0 .5\n.5 .5 0\nCu\n1\nDirect\n0.3 0.1 0.2\n"
 
@@ -120,5 +122,23 @@ test "a failed read or write never makes a known crystal new, or goes unsaid" wi
         expect (first + second).starts_with(result.stdout) or second.starts_with(result.stdout)
       }
     }
+  })
+}
+
+test "a file's format goes by its name in any case, and otherwise by how it starts" with scenarios {
+  with_tool(() => {
+    write_file("known/ALLOY.CIF", cif_block("alloy", alloy_cell) + site_tags + alloy_sites)
+    write_file("known/.notes", "not a crystal\n")
+    write_file("runs/a.Cif", cif_block("first", alloy_cell) + site_tags + alloy_sites)
+    write_file("runs/b", boxed("second", "4 5 6"))
+    write_file("runs/c/POSCAR", copper)
+    result = run_command("known runs/")
+    expect result.exit_code == 1
+    expect result.stdout
+      == exact_match("runs/a.Cif:first (AlLiSi)", "known/ALLOY.CIF:alloy", 3)
+        + exact_match("second (AlLiSi)", "known/ALLOY.CIF:alloy", 3)
+    expect result.stderr.ends_with(
+      "2 matched, 0 nearly matched, 0 with no match found, 1 unreadable\n"
+    )
   })
 }

@@ -55,3 +55,32 @@ test "a trajectory is refused, and a CONTCAR with all its velocities is read" wi
     }
   })
 }
+
+test "a CONTCAR may have a volume, a potential's name and selective Cartesian positions"
+    with scenarios {
+  with_tool(() => {
+    write_file("known.jsonl", boxed("alloy", "4 5 6"))
+    write_file(
+      "CONTCAR",
+      """
+        alloy
+        -120 cubic angstroms at 300 K
+        2 0 0
+        0 2.5 0
+        0 0 3
+        Li_sv Al Si
+        1 1 1
+        Selective dynamics
+        Cartesian
+        0 0 0 F F F
+        0.8 0.75 0.6 T T T
+        0.4 1.5 1.65 T T T
+
+        """,
+    )
+    expect run_command("known.jsonl CONTCAR") == CommandResult {
+      stdout: exact_match("CONTCAR (AlLiSi)", "alloy", 3),
+      stderr: "crystal-new: 1 matched, 0 nearly matched, 0 with no match found\n",
+    }
+  })
+}

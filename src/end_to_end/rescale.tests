@@ -126,3 +126,38 @@ test "a crystal that's held at several pressures is listed by the least change o
       """
   })
 }
+
+// The alloy with more vacuum above it, in a box that's 20 Å high.
+const layer_atoms = `["Li",0,0,0],["Al",0.4,0.3,0.06],["Si",0.2,0.6,0.165]`
+
+test "a reference that's ruled out by its empty layers still counts as compared" with scenarios {
+  with_tool(() => {
+    references = [
+      boxed("solid", "4 5 6"),
+      boxed("layer", "4 5 20", layer_atoms),
+      boxed("solid at 10 GPa", "3.8 4.75 5.7"),
+      boxed("warm layer", "4.08 5.1 20.4", layer_atoms),
+    ]
+
+    runs = [
+      boxed("swollen layer", "4.2 5.25 21.0", layer_atoms),
+      boxed("more vacuum", "4 5 40", `["Li",0,0,0],["Al",0.4,0.3,0.03],["Si",0.2,0.6,0.0825]`),
+      boxed("swollen solid", "4.2 5.25 6.3"),
+    ]
+
+    expect report_on(references, runs, "--rescale") == """
+      swollen layer (AlLiSi): match
+        match with warm layer: atoms within 0.000 Å, strain 0.00%, scaled by 0.9714
+          axes (a, b, c) -> (a, b, c), shift (0.0000, 0.0000, 0.0000), 3 pairs
+        match with layer: atoms within 0.000 Å, strain 0.00%, scaled by 0.9524
+          axes (a, b, c) -> (a, b, c), shift (0.0000, 0.0000, 0.0000), 3 pairs
+      more vacuum (AlLiSi): no match found (compared with 4 references)
+      swollen solid (AlLiSi): match
+        match with solid: atoms within 0.000 Å, strain 0.00%, scaled by 0.9524
+          axes (a, b, c) -> (a, b, c), shift (0.0000, 0.0000, 0.0000), 3 pairs
+        match with solid at 10 GPa: atoms within 0.000 Å, strain 0.00%, scaled by 0.9048
+          axes (a, b, c) -> (a, b, c), shift (0.0000, 0.0000, 0.0000), 3 pairs
+
+      """
+  })
+}

@@ -138,3 +138,26 @@ test "a magnetic or modulated prediction is read only by ordinary operations" wi
     }
   })
 }
+
+test "a space group with no operations is the reason, ahead of magnetism and disorder"
+    with scenarios {
+  with_tool(() => {
+    blocks = [
+      cif_block("iron", "2.87 2.87 2.87 90 90 90"),
+      "_space_group_magn.name_BNS 'I -1'\n_space_group.name_H-M_alt 'I m -3 m'\n",
+      site_tags + "_atom_site_occupancy\nFe1 0 0 0 0.5\n",
+      cif_block("alloy", alloy_cell) + site_tags + alloy_sites,
+    ]
+
+    write_file("known.cif", blocks.join(""))
+    write_file("run.jsonl", boxed("run", "4 5 6"))
+    expect run_command("known.cif run.jsonl") == CommandResult {
+      exit_code: 2,
+      stderr: """
+        crystal-new: known.cif:iron: the space group is "I m -3 m", but its operations aren't listed
+        crystal-new: nothing was screened, because the reference collection can't all be read
+
+        """,
+    }
+  })
+}
