@@ -5,7 +5,9 @@ import random
 import sys
 
 sys.dont_write_bytecode = True
-from crystals import check_finding, disguised, run, screen, strained
+from crystals import disguised, strained
+from program import run, screen
+from recheck import check_finding
 from space_groups import GROUPS, cif, in_full, random_site
 
 rng = random.Random(5)

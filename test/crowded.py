@@ -5,7 +5,9 @@ import random
 import sys
 
 sys.dont_write_bytecode = True
-from crystals import check_finding, disguised, random_crystal, repeated, run, screen
+from crystals import disguised, random_crystal, repeated
+from program import run, screen
+from recheck import check_finding
 
 rng = random.Random(5)
 chain = [["H", n / 4, 0.3, 0.4] for n in range(4)]

@@ -1,44 +1,7 @@
-"""Makes crystals for the scripts, and checks a transformation by the recipe in README.md."""
-import json
+"""Makes crystals for the scripts, and writes them in other ways."""
 import math
-import os
-import subprocess
-from collections import Counter
-from fractions import Fraction
 
-
-def cross(u, v):
-    return [u[1] * v[2] - u[2] * v[1], u[2] * v[0] - u[0] * v[2], u[0] * v[1] - u[1] * v[0]]
-
-
-def determinant(m):
-    return sum(x * y for x, y in zip(m[0], cross(m[1], m[2])))
-
-
-def inverse(m):
-    size = determinant(m)
-    columns = [cross(m[1], m[2]), cross(m[2], m[0]), cross(m[0], m[1])]
-    return [[column[i] / size for column in columns] for i in range(3)]
-
-
-def exact_inverse(m):
-    return inverse([[Fraction(n) for n in row] for row in m])
-
-
-def as_written(numbers):
-    return [Fraction(repr(n)) for n in numbers]
-
-
-def apply(row, m):
-    return [row[0] * m[0][i] + row[1] * m[1][i] + row[2] * m[2][i] for i in range(3)]
-
-
-def times(a, b):
-    return [apply(row, b) for row in a]
-
-
-def plus(u, v):
-    return [x + y for x, y in zip(u, v)]
+from arithmetic import apply, determinant, exact_inverse, inverse, plus, times
 
 
 def random_crystal(rng, name, symbols):
@@ -104,65 +67,3 @@ def strained(rng, crystal, most):
 
 def resized(crystal, factor):
     return {**crystal, "cell": [[n * factor for n in axis] for axis in crystal["cell"]]}
-
-
-def run(*arguments, seconds=None):
-    command = [os.environ["PROGRAM"], *arguments]
-    done = subprocess.run(command, check=True, stdout=subprocess.PIPE, timeout=seconds)
-    return done.stdout.decode().splitlines()
-
-
-def screen(references, predictions, *options, seconds=None):
-    """Runs the built program, and returns its entries."""
-    for name, crystals in [("known.jsonl", references), ("predicted.jsonl", predictions)]:
-        with open(name, "w") as file:
-            file.writelines(json.dumps(crystal) + "\n" for crystal in crystals)
-    lines = run("known.jsonl", "predicted.jsonl", "--json", *options, seconds=seconds)
-    entries = [json.loads(line) for line in lines]
-    assert [entry["id"] for entry in entries] == [crystal["id"] for crystal in predictions]
-    return entries
-
-
-def is_never_longer(cell, other, factor):
-    """Whether every length in `cell` is under `factor` times that in `other`, by Sylvester's rule."""
-    ours, theirs = (times(m, list(zip(*m))) for m in [cell, other])
-    m = [[Fraction(factor) ** 2 * t - o for t, o in zip(*rows)] for rows in zip(theirs, ours)]
-    return m[0][0] > 0 and m[0][0] * m[1][1] > m[0][1] * m[1][0] and determinant(m) > 0
-
-
-def is_strain_under(first, second, strain):
-    return is_never_longer(first, second, 1 + strain) and is_never_longer(second, first, 1 + strain)
-
-
-def check_finding(predicted, reference, finding):
-    """Works in exact fractions, so it holds however ill-suited to floats the cells are."""
-    tolerance, strain = {"match": (0.1, 0.03), "near match": (0.3, 0.09)}[finding["verdict"]]
-    places, cells, symbols = {}, {}, {}
-    for side, crystal in [("predicted", predicted), ("reference", reference)]:
-        axes = finding[side + "_axes"]
-        to_new = exact_inverse(axes)
-        used = [(pair[side], pair[side + "_cell"]) for pair in finding["pairs"]]
-        slots = {(atom, *(n % 1 for n in apply(cell, to_new))) for atom, cell in used}
-        assert len(slots) == len(used) == len(crystal["atoms"]) * abs(determinant(axes))
-        assert set(Counter(atom for atom, _ in used).values()) == {abs(determinant(axes))}
-        symbols[side] = [crystal["atoms"][atom][0] for atom, _ in used]
-        positions = [plus(as_written(crystal["atoms"][atom][1:]), cell) for atom, cell in used]
-        places[side] = [apply(position, to_new) for position in positions]
-        cells[side] = times(axes, [as_written(row) for row in crystal["cell"]])
-
-    assert symbols["predicted"] == symbols["reference"]
-    shift = as_written(finding["shift"])
-    widest = max(
-        math.hypot(*apply(plus(plus(ours, shift), [-n for n in theirs]), cells["reference"]))
-        for ours, theirs in zip(places["predicted"], places["reference"])
-    )
-    assert widest <= tolerance + 1e-6 and abs(widest - finding["distance"]) < 1e-6
-
-    if "scale" in finding:
-        cells["predicted"] = [[Fraction(finding["scale"]) * n for n in axis] for axis in cells["predicted"]]
-        assert abs(abs(determinant(cells["predicted"]) / determinant(cells["reference"])) - 1) < 1e-9
-
-    reported = finding["strain_percent"] / 100
-    assert reported <= strain + 1e-6
-    assert is_strain_under(*cells.values(), reported + 1e-6)
-    assert not is_strain_under(*cells.values(), reported - 1e-6)

@@ -5,7 +5,10 @@ import random
 import sys
 
 sys.dont_write_bytecode = True
-from crystals import apply, check_finding, determinant, disguised, random_crystal, resized, screen, times
+from arithmetic import apply, determinant, times
+from crystals import disguised, random_crystal, resized
+from program import screen
+from recheck import check_finding
 
 rng = random.Random(3)
 

@@ -4,7 +4,9 @@ import random
 import sys
 
 sys.dont_write_bytecode = True
-from crystals import check_finding, disguised, random_crystal, repeated, resized, screen
+from crystals import disguised, random_crystal, repeated, resized
+from program import screen
+from recheck import check_finding
 
 rng = random.Random(2)
 metals = "Li Na K Mg Ca Sr Ba Ti Zr V Nb Cr Mn Fe Co Ni Cu Zn Al Ga".split()

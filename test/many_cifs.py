@@ -6,7 +6,7 @@ import random
 import sys
 
 sys.dont_write_bytecode = True
-from crystals import run
+from program import run
 from space_groups import GROUPS, cif, in_full, random_site
 
 rng = random.Random(6)

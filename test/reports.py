@@ -5,7 +5,8 @@ import re
 import sys
 
 sys.dont_write_bytecode = True
-from crystals import disguised, random_axes, random_crystal, repeated, run, screen, strained
+from crystals import disguised, random_axes, random_crystal, repeated, strained
+from program import run, screen
 
 
 def steps(text):

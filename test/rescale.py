@@ -5,9 +5,9 @@ import re
 import sys
 
 sys.dont_write_bytecode = True
-from crystals import (
-    check_finding, disguised, random_axes, random_crystal, repeated, resized, run, screen, strained,
-)
+from crystals import disguised, random_axes, random_crystal, repeated, resized, strained
+from program import run, screen
+from recheck import check_finding
 
 rng = random.Random(6)
 originals = [random_crystal(rng, "", ["Si", "O", "O"] * rng.randint(1, 2)) for _ in range(12)]

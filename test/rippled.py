@@ -4,7 +4,9 @@ import random
 import sys
 
 sys.dont_write_bytecode = True
-from crystals import check_finding, disguised, random_axes, repeated, run, screen, sheet
+from crystals import disguised, random_axes, repeated, sheet
+from program import run, screen
+from recheck import check_finding
 
 # Each run takes a second or two, on a machine with nothing else to do.
 SECONDS = 30

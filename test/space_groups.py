@@ -3,7 +3,7 @@ import math
 import re
 from fractions import Fraction
 
-from crystals import apply, plus, times
+from arithmetic import apply, plus, times
 
 IDENTITY = ((1, 0, 0), (0, 1, 0), (0, 0, 1)), (0, 0, 0)
 

@@ -4,7 +4,9 @@ import random
 import sys
 
 sys.dont_write_bytecode = True
-from crystals import check_finding, disguised, random_axes, random_crystal, repeated, resized, screen, sheet
+from crystals import disguised, random_axes, random_crystal, repeated, resized, sheet
+from program import screen
+from recheck import check_finding
 
 # Each run takes under a second, on a machine with nothing else to do.
 SECONDS = 20

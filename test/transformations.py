@@ -4,7 +4,9 @@ import random
 import sys
 
 sys.dont_write_bytecode = True
-from crystals import check_finding, disguised, random_axes, random_crystal, repeated, screen, strained
+from crystals import disguised, random_axes, random_crystal, repeated, strained
+from program import screen
+from recheck import check_finding
 
 rng = random.Random(1)
 originals = [
