@@ -1,12 +1,11 @@
 #!/usr/bin/env python3
 """Checks CIFs of real space groups against their atoms in full, which are worked out here."""
-import json
 import random
 import sys
 
 sys.dont_write_bytecode = True
 from crystals import disguised, strained
-from program import run, screen
+from program import saved, screen
 from recheck import check_finding
 from space_groups import GROUPS, cif, in_full, random_site
 
@@ -28,12 +27,6 @@ for n in range(70):
 assert len(ordered) > 30 and len(disordered) > 10
 
 
-def screen_cif(blocks, *files):
-    with open("known.cif", "w") as file:
-        file.writelines(blocks)
-    return [json.loads(line) for line in run(*files, "--json")]
-
-
 def verdicts(entries):
     return [
         (entry["same_composition"], sorted((one["reference"], one["verdict"]) for one in entry["findings"]))
@@ -46,9 +39,9 @@ predictions = [
 ]
 expected = screen(ordered.values(), predictions)
 assert {entry["verdict"] for entry in expected} == {"match", "near match", "no match found"}
-assert verdicts(screen_cif(shuffled, "known.cif", "predicted.jsonl")) == verdicts(expected)
+assert verdicts(screen(saved("known.cif", shuffled), predictions)) == verdicts(expected)
 
-entries = screen_cif(plain, "known.cif", "predicted.jsonl")
+entries = screen(saved("known.cif", plain), predictions)
 assert verdicts(entries) == verdicts(expected)
 for predicted, entry in zip(predictions, entries):
     elements = {atom[0] for atom in predicted["atoms"]}
@@ -60,5 +53,5 @@ for predicted, entry in zip(predictions, entries):
 
 # The same holds when the CIFs are the predictions.
 readable = [block for n, block in enumerate(shuffled) if f"known.cif:{n}" in ordered]
-as_predictions = screen_cif(readable, "predicted.jsonl", "known.cif")
+as_predictions = screen(predictions, saved("known.cif", readable))
 assert verdicts(as_predictions) == verdicts(screen(predictions, list(ordered.values())))

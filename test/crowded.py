@@ -1,12 +1,11 @@
 #!/usr/bin/env python3
 """Runs the built program on large hydrides, and on atoms that can be paired in too many ways."""
-import json
 import random
 import sys
 
 sys.dont_write_bytecode = True
 from crystals import disguised, random_crystal, repeated
-from program import run, screen
+from program import report, screen
 from recheck import check_finding
 
 rng = random.Random(5)
@@ -28,10 +27,8 @@ for reference in [hydride, disguised(rng, repeated(hydride, block), 0.005)]:
     check_finding(predicted, reference, entry["findings"][0])
 
 # At this tolerance, each hydrogen atom of two unrelated cells has dozens of possible partners.
-for name in ["known", "predicted"]:
-    dense = random_crystal(rng, name, ["La"] + ["H"] * 100)
-    with open(name + ".jsonl", "w") as file:
-        json.dump({**dense, "cell": [[6, 0, 0], [0, 6, 0], [0, 0, 6]]}, file)
-lines = run("known.jsonl", "predicted.jsonl", "--tolerance", "1", seconds=120)
+cube = [[6, 0, 0], [0, 6, 0], [0, 0, 6]]
+known, predicted = ({**random_crystal(rng, name, ["La"] + ["H"] * 100), "cell": cube} for name in ["known", "predicted"])
+lines = report([known], [predicted], "--tolerance", "1", seconds=120)
 assert lines[0] == "predicted (H100La): near match"
 assert lines[3:] == ["  the search was cut short: some atoms can be paired in too many ways to try"]

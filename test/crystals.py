@@ -3,6 +3,8 @@ import math
 
 from arithmetic import apply, determinant, exact_inverse, inverse, plus, times
 
+METALS = "Li Na K Mg Ca Sr Ba Ti Zr V Nb Cr Mn Fe Co Ni Cu Zn Al Ga".split()
+
 
 def random_crystal(rng, name, symbols):
     """About 15 cubic angstroms for each atom."""

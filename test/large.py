@@ -4,14 +4,13 @@ import random
 import sys
 
 sys.dont_write_bytecode = True
-from crystals import disguised, random_crystal, repeated, resized
+from crystals import METALS, disguised, random_crystal, repeated, resized
 from program import screen
 from recheck import check_finding
 
 rng = random.Random(2)
-metals = "Li Na K Mg Ca Sr Ba Ti Zr V Nb Cr Mn Fe Co Ni Cu Zn Al Ga".split()
 collection = [
-    random_crystal(rng, f"known-{n}", (rng.sample(metals, 2) + ["O"] * 3) * rng.choice([1, 2, 4]))
+    random_crystal(rng, f"known-{n}", (rng.sample(METALS, 2) + ["O"] * 3) * rng.choice([1, 2, 4]))
     for n in range(30_000)
 ]
 doubled = [[1, 1, 0], [-1, 1, 0], [0, 0, 1]]

@@ -6,7 +6,7 @@ import sys
 
 sys.dont_write_bytecode = True
 from crystals import disguised, random_axes, random_crystal, repeated, strained
-from program import run, screen
+from program import parse_finding, report, screen
 
 
 def steps(text):
@@ -22,11 +22,10 @@ def is_rounded(text, number, places):
 
 
 def check_lines(lines, predicted, finding):
-    label, name, distance, strain = re.fullmatch(
-        r"  (.+) with (.+): atoms within (.+) Å, strain (.+)%", next(lines)
-    ).groups()
-    assert (label, name) == (finding["verdict"], finding["reference"])
-    assert is_rounded(distance, finding["distance"], 3) and is_rounded(strain, finding["strain_percent"], 2)
+    printed = parse_finding(next(lines))
+    assert (printed.verdict, printed.reference, printed.scale) == (finding["verdict"], finding["reference"], None)
+    assert is_rounded(printed.distance, finding["distance"], 3)
+    assert is_rounded(printed.strain, finding["strain_percent"], 2)
 
     ours, theirs, shift, count = re.fullmatch(
         r"    axes \((.+)\) -> \((.+)\), shift \((.+)\), (\d+) pairs", next(lines)
@@ -56,10 +55,11 @@ def copies(name, count):
 
 
 predictions = list(copies("run", 5))
-entries = screen(copies("known", 3), predictions)
+references = list(copies("known", 3))
+entries = screen(references, predictions)
 assert {entry["verdict"] for entry in entries} == {"match", "near match", "no match found"}
 
-lines = iter(run("known.jsonl", "predicted.jsonl", "--pairs"))
+lines = iter(report(references, predictions, "--pairs"))
 for predicted, entry in zip(predictions, entries):
     verdicts = [finding["verdict"] for finding in entry["findings"]] + ["no match found"]
     assert entry["verdict"] == min(verdicts) == verdicts[0]

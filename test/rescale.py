@@ -1,12 +1,11 @@
 #!/usr/bin/env python3
 """Rechecks the findings of --rescale with separate arithmetic, and their order as they're printed."""
 import random
-import re
 import sys
 
 sys.dont_write_bytecode = True
 from crystals import disguised, random_axes, random_crystal, repeated, resized, strained
-from program import run, screen
+from program import parse_finding, report, screen
 from recheck import check_finding
 
 rng = random.Random(6)
@@ -29,8 +28,9 @@ for source, original in enumerate(originals):
         size = rng.choice([1, 10 ** rng.uniform(-0.5, 2)])
         cases.append(({**resized(copy, size), "id": f"run-{len(cases)}"}, source, verdicts))
 
-entries = screen(references, [copy for copy, _, _ in cases], "--rescale")
-lines = iter(line for line in run("known.jsonl", "predicted.jsonl", "--rescale") if " with " in line)
+predictions = [copy for copy, _, _ in cases]
+entries = screen(references, predictions, "--rescale")
+lines = iter(line for line in report(references, predictions, "--rescale") if " with " in line)
 for (copy, source, verdicts), entry in zip(cases, entries):
     assert entry["compared"] == entry["same_composition"] == len(references)
     found = {int(finding["reference"]): finding["verdict"] for finding in entry["findings"]}
@@ -40,10 +40,8 @@ for (copy, source, verdicts), entry in zip(cases, entries):
     for finding in entry["findings"]:
         at, scale = int(finding["reference"]), finding["scale"]
         check_finding(copy, references[at], finding)
-        label, name, distance, strain, factor = re.fullmatch(
-            r"  (.+) with (.+): atoms within (.+) Å, strain (.+)%, scaled by (.+)", next(lines)
-        ).groups()
-        assert (label, name, factor) == (finding["verdict"], finding["reference"], f"{scale:.4f}")
-        ranks.append((label != "match", float(distance), float(strain), round(max(scale, 1 / scale), 9), at))
+        verdict, name, distance, strain, factor = parse_finding(next(lines))
+        assert (verdict, name, factor) == (finding["verdict"], finding["reference"], f"{scale:.4f}")
+        ranks.append((verdict != "match", float(distance), float(strain), round(max(scale, 1 / scale), 9), at))
     assert ranks == sorted(ranks), ranks
 assert next(lines, None) is None

@@ -5,7 +5,7 @@ import sys
 
 sys.dont_write_bytecode = True
 from crystals import disguised, random_axes, repeated, sheet
-from program import run, screen
+from program import report, screen
 from recheck import check_finding
 
 # Each run takes a second or two, on a machine with nothing else to do.
@@ -25,7 +25,7 @@ for size, height, distance, transformation in [
     known, predicted = (rippled(random.Random(seed), size, height) for seed in [1, 2])
     [entry] = screen([known], [predicted], seconds=SECONDS)
     check_finding(predicted, known, entry["findings"][0])
-    assert run("known.jsonl", "predicted.jsonl") == [
+    assert report([known], [predicted]) == [
         "sheet (C): near match",
         f"  near match with sheet: atoms within {distance} Å, strain 0.00%",
         f"    axes (a, b, c) -> {transformation}",
