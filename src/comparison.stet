@@ -5,7 +5,8 @@ import ./cells { Scale }
 import ./composition { shares_are_equal }
 import ./integers { Basis, Steps, identity, nearest_int, steps }
 import ./pairing { Pairing }
-import ./search { Prepared, Settings, Untried }
+import ./search { Prepared, Untried }
+import ./settings { Settings }
 import ./soundness
 import ./standard
 import ./structures { Atom, Structure, whole_cell }

@@ -7,7 +7,7 @@ import printf
 import ./inputs { Batch, Role }
 import ./json_report
 import ./screening { Screening }
-import ./search { Settings }
+import ./settings { Settings }
 import ./structures { Structure }
 import ./text_report
 import ./transformations { Tolerance }

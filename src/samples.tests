@@ -5,7 +5,7 @@ import extra/space { Mat3 }
 import ./cells { Cell, Vector }
 import ./crystals { Crystal }
 import ./integers { Basis, identity, nearest_int, steps }
-import ./search { Settings }
+import ./settings { Settings }
 import ./standard
 import ./structures { Atom, Structure, whole_cell }
 import ./transformations { Tolerance }

@@ -6,7 +6,8 @@ import ./comparison { Closeness, Likeness, Outline, Subject, scale_for }
 import ./composition { Ratio, lowest_terms, ratio }
 import ./disorder { Disordered }
 import ./integers { Steps }
-import ./search { Settings, Untried }
+import ./search { Untried }
+import ./settings { Settings }
 import ./structures { Atom, Structure }
 import ./transformations
 

@@ -1,23 +1,13 @@
 // Tries a bounded set of ways to line two crystals up, and keeps the one that pairs them best.
-import ./assignment { Budget }
 import ./cells { Cell }
 import ./crystals { Crystal }
 import ./fitting
 import ./integers { Basis, identity, nearest_int }
 import ./pairing { Alignment, Overlay, Pairing }
+import ./settings { Settings }
 import ./standard { Site }
 import ./tiles { Tile }
 import ./transformations { Tolerance }
-
-// `max_repeat` is how many of one crystal's tiles may make up one of the other's. `budget` bounds
-// each try at pairing crowded atoms, and by default lasts a few seconds.
-pub data Settings {
-  close: Tolerance,
-  near: Tolerance,
-  max_repeat: Int,
-  rescales: Bool = false,  // A prediction is first given each reference's volume per atom.
-  budget: Budget = Budget { steps: 300_000_000 },
-}
 
 // A repeat that's exact but for the rounding of its coordinates is within this many Å.
 const exact = 0.001
