@@ -17,6 +17,60 @@ pub data Link { predicted: Placed, partner: Neighbor }
 // `shift` is in fractions of the reference's own cell, and leaves no gap wider than `distance`.
 pub data Pairing { alignment: Alignment, links: List<Link>, shift: Vector, distance: F64 }
 
+// Finds the closest pairing within `widest` Å, and says whether the budget let it try them all. Of
+// alignments that pair equally well, the first is kept. No like atoms of the reference are closer
+// than `spacing` Å.
+pub fn closest(
+  predicted: Crystal,
+  reference: Crystal,
+  spacing: F64,
+  alignments: [Alignment],
+  widest: F64,
+  budget: Budget,
+) -> (Pairing?, Bool) {
+  var best: Pairing? = none, is_complete = true
+  var sieve = Sieve.new(predicted)
+  for limit in widening_limits(widest, spacing) {
+    var left = budget
+    for alignment in alignments {
+      next = limit_after(best, limit) else break
+      overlay = Overlay.new(predicted, reference, alignment)
+      found = if is_crowded(spacing, next) {
+        overlay.best_crowded_pairing(next, edit left)
+      } else {
+        overlay.best_pairing(next, edit sieve)
+      }
+
+      if found is not none { best = found }
+    }
+
+    // Each try covers all that the narrower ones did, so only the last one's budget counts.
+    is_complete = not left.is_overdrawn()
+    if best is not none { break }
+  }
+
+  (best, is_complete)
+}
+
+// Whether an atom's nearest partner could be the wrong one, if like atoms are `spacing` Å apart.
+fn is_crowded(spacing: F64, limit: F64) -> Bool { spacing <= 4.0 * limit }
+
+// A wide limit leaves crowded atoms so many ways to be paired that the budget could go on poor
+// ones. So the first try is at one where they aren't crowded, or at about 0.05 Å, and the rest
+// widen it.
+fn widening_limits(widest: F64, spacing: F64) -> List<F64> {
+  var limits: List<F64> = [widest]
+  while is_crowded(spacing, limits[0]) and limits[0] > 0.05 { limits.insert(0, limits[0] / 1.5) }
+
+  limits
+}
+
+// The limit for the next try, or none if `best` can't be bettered.
+fn limit_after(best: Pairing?, limit: F64) -> F64? {
+  some(known) = best else return limit
+  if known.distance > least_gain { known.distance - least_gain } else { none }
+}
+
 // The predicted crystal's repeated cell, laid over the reference.
 pub type Overlay {
   predicted: read Crystal,
@@ -38,25 +92,17 @@ pub fn Overlay.new(predicted: Crystal, reference: Crystal, alignment: Alignment)
 
 // Finds the pairing whose widest gap is least, if that's no more than `limit`. One atom has to be
 // paired with some atom of its element, so it tries each of those. The rest get their nearest
-// partners, which is only sure to be best if the reference isn't crowded. `order` lists the
-// predicted atoms. It's rearranged to make later tries quicker, and never changes their results.
-pub fn Overlay.best_pairing(self, limit: F64, edit order: [Int]) -> Pairing? {
+// partners, which is only sure to be best if the reference isn't crowded.
+fn Overlay.best_pairing(self, limit: F64, edit sieve: Sieve) -> Pairing? {
   var best: Pairing? = none
-  var is_tried = List.filled(@reference.spots.size, false)
+  var is_twin = List.filled(@reference.spots.size, false)
   for target in @reference.anchors {
-    if is_tried[target] { continue }
+    if is_twin[target] { continue }
     widest = limit_after(best, limit) else break
-    anchor = @predicted.anchors[0]
-    shift = @shift_onto(anchor, target)
+    shift = @shift_onto(@predicted.anchors[0], target)
+    @mark_twins(shift, widest, edit is_twin)
+    if sieve.sift(self, shift, widest) == :ruled_out { continue }
 
-    // The atoms that the anchor's other copies land on would succeed or fail as this target does.
-    for cell in @copies[1..] {
-      landed = @landing(Placed { atom: anchor, cell }, shift)
-      twin = @reference.grid.nearest(landed, 2.0 * widest) else break
-      is_tried[twin.placed.atom] = true
-    }
-
-    if @is_too_wide(shift, widest, edit order) { continue }
     pairing = @pairing_at(target, widest) else continue
     if pairing.distance <= widest { best = pairing }
   }
@@ -64,36 +110,56 @@ pub fn Overlay.best_pairing(self, limit: F64, edit order: [Int]) -> Pairing? {
   best
 }
 
-// Whether some gaps to nearest partners already fit in no ball of radius `limit`. A few atoms
-// usually show that, and a sheet in a vacuum has a great many shifts that are nearly good enough.
-fn Overlay.is_too_wide(self, shift: Vector, limit: F64, edit order: [Int]) -> Bool {
+// When `shift` puts the anchor on a target, its other copies land near that target's twins, which
+// needn't be tried. Take any pairing within `limit` that joins the anchor to a twin. Moving the
+// prediction by one of its own cells leaves it the same crystal, so the same gaps can join the copy
+// to the twin instead. The anchor's partner is then within four limits of the target, and so is the
+// target itself, since the reference isn't crowded. So a twin does no better than its target.
+fn Overlay.mark_twins(self, shift: Vector, limit: F64, edit is_twin: [Bool]) {
+  for cell in @copies[1..] {
+    landed = @landing(Placed { atom: @predicted.anchors[0], cell }, shift)
+    twin = @reference.grid.nearest(landed, 2.0 * limit) else return
+    is_twin[twin.placed.atom] = true
+  }
+}
+
+// Rules out a shift from a few of its gaps, since a sheet in a vacuum has a great many shifts that
+// are nearly good enough. It looks first at the predicted atoms that were last out of place, as
+// they're likely to be again. That order saves time, and never changes a pairing.
+type Sieve { atoms: List<Int> }
+
+type Sifted = ruled_out | possible
+
+fn Sieve.new(predicted: Crystal) -> Sieve {
+  Sieve { atoms: List.filled_by(predicted.spots.size, atom => atom) }
+}
+
+// A shift is ruled out as soon as some gaps to nearest partners fit in no ball of radius `limit`.
+fn Sieve.sift(edit self, overlay: Overlay, shift: Vector, limit: F64) -> Sifted {
   var outliers: List<Vector> = [Vector.zero()], center = Vector.zero()
-  for cell in @copies {
-    for at in 0..order.size {
-      landed = @landing(Placed { atom: order[at], cell }, shift)
-      partner = @reference.grid.nearest(landed, 2.0 * limit) else return true
+  for cell in overlay.copies {
+    for at in 0..@atoms.size {
+      landed = overlay.landing(Placed { atom: @atoms[at], cell }, shift)
+      partner = overlay.reference.grid.nearest(landed, 2.0 * limit) else return :ruled_out
       if (partner.gap - center).length() <= limit { continue }
 
-      order[..at + 1].rotate_right(1)  // An atom that's out of place here is likely to be again.
+      @atoms[..at + 1].rotate_right(1)  // This brings it to the front.
       outliers.push(partner.gap)
       ball = balls.smallest_around(outliers)
-      if ball.radius > limit + transformations.rounding { return true }
+      if ball.radius > limit + transformations.rounding { return :ruled_out }
       center = ball.center
     }
   }
 
-  false
+  :possible
 }
-
-// Whether an atom's nearest partner could be the wrong one, if like atoms are `spacing` Å apart.
-pub fn is_crowded(spacing: F64, limit: F64) -> Bool { spacing <= 4.0 * limit }
 
 // Looking up an atom's neighbors and numbering them takes about this many steps for each.
 const steps_per_neighbor = 20
 
 // Does what `best_pairing` does, however crowded the reference is. If that overdraws the budget,
 // the result is only the best so far.
-pub fn Overlay.best_crowded_pairing(self, limit: F64, edit budget: Budget) -> Pairing? {
+fn Overlay.best_crowded_pairing(self, limit: F64, edit budget: Budget) -> Pairing? {
   var best: Pairing? = none
   for shift in @anchor_shifts() {
     widest = limit_after(best, limit) else break
@@ -141,12 +207,6 @@ fn Overlay.links_within(
   }
 
   links
-}
-
-// The limit for the next try, or none if `best` can't be bettered.
-pub fn limit_after(best: Pairing?, limit: F64) -> F64? {
-  some(known) = best else return limit
-  if known.distance > least_gain { known.distance - least_gain } else { none }
 }
 
 // Puts the predicted crystal's first anchor on `target`, and pairs the rest. If some shift brings

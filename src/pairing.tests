@@ -10,8 +10,8 @@ import ./structures { Structure }
 const as_they_are = Alignment { predicted_axes: identity, reference_axes: identity }
 
 fn Overlay.best(self, limit: F64) -> Pairing? {
-  var order = List.filled_by(@predicted.spots.size, atom => atom)
-  @best_pairing(limit, edit order)
+  var sieve = Sieve.new(@predicted)
+  @best_pairing(limit, edit sieve)
 }
 
 fn distance(predicted: Structure, reference: Structure, limit: F64) -> F64? {
@@ -94,8 +94,8 @@ test "the search's shortcuts never change its pairing" (
   loosest = overlay.best_of_all(0.25) else panic("the atoms are within their noise")
   limit = each(0.25, loosest.distance + 1e-9, 0.25 * rng.float())
   atoms = List.filled_by(crystals[0].spots.size, atom => atom)
-  var order = atoms
-  rng.shuffle(edit order)
-  expect overlay.best_pairing(limit, edit order) == overlay.best_of_all(limit)
-  expect order.sorted() == atoms
+  var sieve = Sieve.new(crystals[0])
+  rng.shuffle(edit sieve.atoms)
+  expect overlay.best_pairing(limit, edit sieve) == overlay.best_of_all(limit)
+  expect sieve.atoms.sorted() == atoms
 }

@@ -3,7 +3,7 @@ import ./cells { Cell }
 import ./crystals { Crystal }
 import ./fitting
 import ./integers { Basis, identity, nearest_int }
-import ./pairing { Alignment, Overlay, Pairing }
+import ./pairing { Alignment, Pairing }
 import ./settings { Settings }
 import ./standard { Site }
 import ./tiles { Tile }
@@ -64,29 +64,17 @@ pub fn search(
   settings: Settings,
 ) -> Outcome {
   (maps, has_all_fits) = cell_maps(predicted, reference, tolerance, settings.max_repeat)
-  var outcome = Outcome { best: none, untried: Untried { fits: not has_all_fits } }
   alignments = simplest_first(maps, predicted.crystal.cell, reference.crystal.cell)
-  var order = List.filled_by(predicted.crystal.spots.size, atom => atom)
-  for limit in pairing_limits(tolerance.distance + slack, reference.spacing) {
-    var budget = settings.budget
-    for alignment in alignments {
-      next = pairing.limit_after(outcome.best, limit) else break
-      overlay = Overlay.new(predicted.crystal, reference.crystal, alignment)
-      found = if pairing.is_crowded(reference.spacing, next) {
-        overlay.best_crowded_pairing(next, edit budget)
-      } else {
-        overlay.best_pairing(next, edit order)
-      }
+  (best, has_all_pairings) = pairing.closest(
+    predicted.crystal,
+    reference.crystal,
+    reference.spacing,
+    alignments,
+    tolerance.distance + slack,
+    settings.budget,
+  )
 
-      if found is not none { outcome.best = found }
-    }
-
-    // Each try covers all that the narrower ones did, so only the last one's budget counts.
-    outcome.untried.pairings = budget.is_overdrawn()
-    if outcome.best is not none { break }
-  }
-
-  outcome
+  Outcome { best, untried: Untried { fits: not has_all_fits, pairings: not has_all_pairings } }
 }
 
 pub fn is_within(
@@ -101,18 +89,6 @@ pub fn is_within(
   )
 
   found.distance <= limit.distance + slack and strain <= limit.strain + slack
-}
-
-// A wide limit leaves crowded atoms so many ways to be paired that the budget could go on poor
-// ones. So the first try is at one where they aren't crowded, or at about 0.05 Å, and the rest
-// widen it.
-fn pairing_limits(widest: F64, spacing: F64) -> List<F64> {
-  var limits: List<F64> = [widest]
-  while pairing.is_crowded(spacing, limits[0]) and limits[0] > 0.05 {
-    limits.insert(0, limits[0] / 1.5)
-  }
-
-  limits
 }
 
 // Lists the ways to line the cells up, and says whether that's all of them.
