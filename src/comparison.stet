@@ -160,8 +160,8 @@ pub fn compare(predicted: Subject, reference: Subject, settings: Settings) -> Co
     return Comparison { likeness: none, untried: Untried {} }
   }
 
-  (found, untried) = judge(predicted.prepared, reference.prepared, settings)
-  some((closeness, best)) = found else return Comparison { likeness: none, untried }
+  Judgment { found, untried } = judge(predicted.prepared, reference.prepared, settings)
+  some(Found { closeness, best }) = found else return Comparison { likeness: none, untried }
   transformation = as_written(best, predicted, reference)
   tolerance = closeness.tolerance(settings)
   if not transformation.passes_check(predicted.structure, reference.structure, tolerance) {
@@ -213,23 +213,27 @@ pub spec fn verdict_between(
   cell = cells.scaled(predicted.cell, scale_for(predicted, reference, settings))
   ours = search.prepare(cell, standard.sites(predicted.atoms), settings)
   theirs = search.prepare(reference.cell, standard.sites(reference.atoms), settings)
-  if judge(ours, theirs, settings).0 is some((closeness, _)) { closeness } else { none }
+  judge(ours, theirs, settings).found?.closeness
 }
 
-fn judge(
-  predicted: Prepared,
-  reference: Prepared,
-  settings: Settings,
-) -> ((Closeness, Pairing)?, Untried) {
+data Found { closeness: Closeness, best: Pairing }
+
+data Judgment { found: Found?, untried: Untried }
+
+// Searches for a match, and failing that for a near match.
+fn judge(predicted: Prepared, reference: Prepared, settings: Settings) -> Judgment {
   close = search.search(predicted, reference, settings.close, settings)
-  if close.best is some(best) { return ((:matched, best), close.untried) }
+  if close.best is some(best) {
+    return Judgment { found: Found { closeness: :matched, best }, untried: close.untried }
+  }
+
   near = search.search(predicted, reference, settings.near, settings)
   untried = close.untried.plus(near.untried)
-  best = near.best else return (none, untried)
+  best = near.best else return Judgment { found: none, untried }
 
   // This search may reach a match that the first one gave up on.
   is_match = close.untried.pairings and search.is_within(best, predicted, reference, settings.close)
-  ((if is_match { :matched } else { :near }, best), untried)
+  Judgment { found: Found { closeness: if is_match { :matched } else { :near }, best }, untried }
 }
 
 // Restates a pairing in terms of the axes, origins and atom order that the user wrote.
