@@ -1,7 +1,7 @@
 // Compares one predicted structure with one reference, and gives checked evidence for a match.
 part invariance
 
-import ./cells { Scale }
+import ./cells { Scale, Vector }
 import ./composition { shares_are_equal }
 import ./integers { Basis, Steps, identity, nearest_int, steps }
 import ./pairing { Pairing }
@@ -25,86 +25,89 @@ pub fn Closeness.tolerance(self, settings: Settings) -> Tolerance {
   }
 }
 
-// What a prediction's lengths are multiplied by before it's compared with this reference.
-pub fn scale_for(predicted: Structure, reference: Structure, settings: Settings) -> Scale? {
-  if not settings.rescales { return none }
-  (reference.volume_per_atom() / predicted.volume_per_atom()).cbrt()
+// A structure, with what's the same about it at any size.
+type Subject {
+  structure: Structure,
+  origin: Atom,       // Its standard form is measured from this atom.
+  empty_layer: F64?,  // Its thickest, which is only measured for rescaling.
 }
 
-// What's the same about a structure at any size. Its vacuum is only measured for rescaling.
-pub type Outline { origin: Atom, vacuum: F64? }
-
-pub spec fn Outline.is_of(self, structure: Structure, settings: Settings) -> Bool {
-  opaque
-  Outline.new(structure, settings) returns _ and identical(self, Outline.new(structure, settings))
-}
-
-pub fn Outline.new(structure: Structure, settings: Settings) -> Outline {
+fn Subject.new(structure: Structure, settings: Settings) -> Subject {
   origin = standard.origin_of(structure.atoms)
-  if not settings.rescales { return Outline { origin, vacuum: none } }
-  Outline {
-    origin,
-    vacuum: vacuum.thickest(structure.cell, standard.view(structure.atoms, origin)),
+  empty_layer: F64? = if settings.rescales {
+    vacuum.thickest(structure.cell, standard.view(structure.atoms, origin))
+  } else {
+    none
   }
+
+  Subject { structure, origin, empty_layer }
 }
 
-// Rescaling squeezes a sheet that has more vacuum than the reference, and then its atoms are so
-// crowded that it's slow to prepare. This rules most of those out first.
-pub fn Outline.could_pair(self, reference: Subject, settings: Settings) -> Bool {
-  (some(ours), some(theirs)) = (@vacuum, reference.outline.vacuum) else return true
-  vacuum.are_close(ours, theirs, reference.structure.volume_per_atom(), settings.near)
+fn Subject.prepare(self, scale: Scale?, settings: Settings) -> Prepared {
+  sites = standard.view(@structure.atoms, @origin)
+  search.prepare(cells.scaled(@structure.cell, scale), sites, settings)
 }
 
-// A structure that's ready to be compared with many others. The search sees it at `scale`.
-pub type Subject {
-  pub readonly structure: Structure,
-  pub readonly scale: Scale?,
-  pub readonly outline: Outline,
-  prepared: Prepared,
+// It was made from its own structure, with these settings.
+spec fn Subject.is_ready(self, settings: Settings) -> Bool {
+  opaque
+  Subject.new(@structure, settings) returns _ and identical(self, Subject.new(@structure, settings))
 }
 
-// It was prepared from its own structure, with these settings, at this scale.
-pub spec fn Subject.is_ready(self, settings: Settings, scale: Scale?) -> Bool {
+// It's what the search would make of the structure's standard form, at this scale.
+spec fn Subject.gives(self, prepared: Prepared, scale: Scale?, settings: Settings) -> Bool {
   opaque
   (cell, sites) = (cells.scaled(@structure.cell, scale), standard.sites(@structure.atoms))
-  identical(@scale, scale)
-    and @outline.is_of(@structure, settings)
-    and search.prepare(cell, sites, settings) returns _
-    and identical(@prepared, search.prepare(cell, sites, settings))
+  search.prepare(cell, sites, settings) returns _
+    and identical(prepared, search.prepare(cell, sites, settings))
 }
 
-pub fn Subject.new(structure: Structure, settings: Settings, scale: Scale? = none) -> Subject {
-  claim identical(result.structure, structure) and result.is_ready(settings, scale)
+// A reference is only seen at its own size, so it's prepared once for all of its comparisons.
+pub type Reference { subject: Subject, prepared: Prepared }
 
-  Subject.outlined(structure, Outline.new(structure, settings), settings, scale)
+pub fn Reference.new(structure: Structure, settings: Settings) -> Reference {
+  claim identical(result.structure(), structure) and result.is_ready(settings)
+
+  subject = Subject.new(structure, settings)
+  Reference { prepared: subject.prepare(none, settings), subject }
 }
 
-pub fn Subject.outlined(
-  structure: Structure,
-  outline: Outline,
-  settings: Settings,
-  scale: Scale?,
-) -> Subject {
-  proved require outline.is_of(structure, settings)
-  claim identical(result.structure, structure) and result.is_ready(settings, scale)
+pub fn Reference.structure(self) -> read Structure { @subject.structure }
 
-  prepared = prepare(structure, outline.origin, scale, settings)
-  Subject { structure, scale, outline, prepared }
+pub spec fn Reference.is_ready(self, settings: Settings) -> Bool {
+  @subject.is_ready(settings) and @subject.gives(@prepared, none, settings)
 }
 
-// Which smaller cells a crystal repeats is judged in Å, so each size has to be prepared afresh.
-pub fn Subject.set_scale(edit self, scale: Scale?, settings: Settings) {
-  proved require @is_ready(settings, @scale)
-  claim identical(@structure, old @structure) and @is_ready(settings, scale)
+// A prediction isn't prepared until a search needs it. Which smaller cells a crystal repeats is
+// judged in Å, so it's prepared afresh whenever its scale changes.
+pub type Prediction { subject: Subject, scale: Scale? = none, prepared: Prepared? = none }
 
-  if scale == @scale { return }
-  @prepared = prepare(@structure, @outline.origin, scale, settings)
+pub fn Prediction.new(structure: Structure, settings: Settings) -> Prediction {
+  claim identical(result.structure(), structure) and result.is_ready(settings)
+
+  Prediction { subject: Subject.new(structure, settings) }
+}
+
+pub fn Prediction.structure(self) -> read Structure { @subject.structure }
+
+pub spec fn Prediction.is_ready(self, settings: Settings) -> Bool {
+  @subject.is_ready(settings)
+    and if @prepared is some(prepared) { @subject.gives(prepared, @scale, settings) }
+}
+
+fn Prediction.prepare_at(edit self, scale: Scale?, settings: Settings) {
+  claim identical(@subject, old @subject) and @prepared is not none
+  claim if (old self).is_ready(settings) { @is_ready(settings) and identical(@scale, scale) }
+
+  if @prepared is not none and scale == @scale { return }
+  @prepared = @subject.prepare(scale, settings)
   @scale = scale
 }
 
-fn prepare(structure: Structure, origin: Atom, scale: Scale?, settings: Settings) -> Prepared {
-  sites = standard.view(structure.atoms, origin)
-  search.prepare(cells.scaled(structure.cell, scale), sites, settings)
+// What a prediction's lengths are multiplied by before it's compared with this reference.
+fn scale_for(predicted: Structure, reference: Structure, settings: Settings) -> Scale? {
+  if not settings.rescales { return none }
+  (reference.volume_per_atom() / predicted.volume_per_atom()).cbrt()
 }
 
 // Findings are sorted by these, which a NaN would upset.
@@ -141,50 +144,76 @@ pub spec fn Likeness.is_sound(
 
 pub data Comparison { likeness: Likeness?, untried: Untried }
 
-pub fn compare(predicted: Subject, reference: Subject, settings: Settings) -> Comparison {
-  require (predicted.scale is not none) == settings.rescales
+pub fn compare(edit predicted: Prediction, reference: Reference, settings: Settings) -> Comparison {
+  claim identical(predicted.structure(), (old predicted).structure())
   claim if result.likeness is some(likeness) {
-    likeness.is_sound(predicted.structure, reference.structure, settings)
+    likeness.is_sound(predicted.structure(), reference.structure(), settings)
   }
 
-  claim if predicted.is_ready(
-    settings,
-    scale_for(predicted.structure, reference.structure, settings),
-  ) and reference.is_ready(settings, none) {
-    result.likeness?.closeness
-      == verdict_between(predicted.structure, reference.structure, settings)
+  claim if (old predicted).is_ready(settings) and reference.is_ready(settings) {
+    predicted.is_ready(settings)
+      and result.likeness?.closeness
+        == verdict_between(predicted.structure(), reference.structure(), settings)
   }
 
-  if not composition.have_same_ratio(predicted.structure.atoms, reference.structure.atoms)
-      or not predicted.outline.could_pair(reference, settings) {
+  if not could_pair(predicted.subject, reference.subject, settings) {
     return Comparison { likeness: none, untried: Untried {} }
   }
 
-  Judgment { found, untried } = judge(predicted.prepared, reference.prepared, settings)
-  some(Found { closeness, best }) = found else return Comparison { likeness: none, untried }
-  transformation = as_written(best, predicted, reference)
-  tolerance = closeness.tolerance(settings)
-  if not transformation.passes_check(predicted.structure, reference.structure, tolerance) {
+  scale = scale_for(predicted.structure(), reference.structure(), settings)
+  predicted.prepare_at(scale, settings)
+  prepared = predicted.prepared else panic("it was just prepared")
+  Judgment { found, untried } = judge(prepared, reference.prepared, settings)
+  some(one) = found else return Comparison { likeness: none, untried }
+
+  (ours, theirs) = (predicted.subject.frame(prepared), reference.subject.frame(reference.prepared))
+  how = as_written(one.best, scale, ours, theirs)
+  Comparison {
+    likeness: checked(one, how, predicted.structure(), reference.structure(), settings),
+    untried,
+  }
+}
+
+// Rescaling squeezes a sheet that has more vacuum than the reference, and then its atoms are so
+// crowded that it's slow to prepare. Comparing the empty layers rules most of those out first.
+fn could_pair(predicted: Subject, reference: Subject, settings: Settings) -> Bool {
+  if (predicted.empty_layer, reference.empty_layer) is (some(ours), some(theirs))
+      and not vacuum.are_close(ours, theirs, reference.structure.volume_per_atom(), settings.near) {
+    return false
+  }
+
+  composition.have_same_ratio(predicted.structure.atoms, reference.structure.atoms)
+}
+
+fn checked(
+  found: Found,
+  take transformation: Transformation,
+  predicted: Structure,
+  reference: Structure,
+  settings: Settings,
+) -> Likeness {
+  claim result.closeness == found.closeness and identical(result.transformation, old transformation)
+  claim if shares_are_equal(predicted.atoms, reference.atoms)
+      and (result.transformation.scale is not none) == settings.rescales {
+    result.is_sound(predicted, reference, settings)
+  }
+
+  if not transformation.passes_check(predicted, reference, found.closeness.tolerance(settings)) {
     panic("the search found a transformation that fails its check")
   }
 
   // The search's distance is kept because order and origin can't sway it, even by a rounding error.
-  strain = transformation.strain(predicted.structure, reference.structure)
-  if not transformation.has_figures(
-    predicted.structure, reference.structure, best.distance, strain,
-  ) {
+  (distance, strain) = (found.best.distance, transformation.strain(predicted, reference))
+  if not transformation.has_figures(predicted, reference, distance, strain) {
     panic("the search's distance or strain isn't its transformation's")
   }
 
-  Comparison {
-    likeness: Likeness {
-      reference: reference.structure.name,
-      closeness,
-      distance: best.distance,
-      strain,
-      transformation,
-    },
-    untried,
+  Likeness {
+    reference: reference.name,
+    closeness: found.closeness,
+    distance,
+    strain,
+    transformation,
   }
 }
 
@@ -237,30 +266,29 @@ fn judge(predicted: Prepared, reference: Prepared, settings: Settings) -> Judgme
 }
 
 // Restates a pairing in terms of the axes, origins and atom order that the user wrote.
-fn as_written(best: Pairing, predicted: Subject, reference: Subject) -> Transformation {
-  reference_basis = reference.prepared.crystal.axes
+fn as_written(best: Pairing, scale: Scale?, predicted: Frame, reference: Frame) -> Transformation {
+  claim identical(result.scale, scale)
+
   (predicted_axes, reference_axes) = tidied(
-    predicted.prepared.crystal.axes.times(best.alignment.predicted_axes),
-    reference_basis.times(best.alignment.reference_axes),
+    predicted.axes.times(best.alignment.predicted_axes),
+    reference.axes.times(best.alignment.reference_axes),
   )
 
-  moved = reference_basis.floats().apply(best.shift) + reference.corner().position()
-  shift = reference_axes.inverse().apply(moved)
-    - predicted_axes.inverse().apply(predicted.corner().position())
+  moved = reference.axes.floats().apply(best.shift) + reference.origin
+  shift = reference_axes.inverse().apply(moved) - predicted_axes.inverse().apply(predicted.origin)
   whole_shift = steps(nearest_int(shift.x), nearest_int(shift.y), nearest_int(shift.z))
 
-  (ours, theirs) = (predicted.written_sites(), reference.written_sites())
   var pairs = best.links.map(link => {
-    partner = reference.written(theirs, link.partner.placed)
+    partner = reference.written(link.partner.placed)
     Pair {
-      predicted: predicted.written(ours, link.predicted),
+      predicted: predicted.written(link.predicted),
       reference: Placed { ..partner, cell: partner.cell.minus(reference_axes.apply(whole_shift)) },
     }
   })
 
   pairs.sort_by(pair => pair.predicted.atom)
   Transformation {
-    scale: predicted.scale,
+    scale,
     predicted_axes,
     reference_axes,
     shift: shift - whole_shift.floats(),
@@ -276,25 +304,22 @@ fn tidied(predicted: Basis, reference: Basis) -> (Basis, Basis) {
   (identity, reference.times(predicted.scaled_inverse()))
 }
 
-// The standard form's origin, inside the written cell.
-fn Subject.corner(self) -> standard.Site {
-  standard.site(@outline.origin, Atom { ..@outline.origin, x: 0, y: 0, z: 0 })
-}
+// Where the search's axes, origin and atoms are, in the structure as it was written.
+data Frame { axes: Basis, origin: Vector, atoms: List<Placed> }
 
-// For each site of the standard form, the written atom that it stands for.
-fn Subject.written_sites(self) -> List<Placed> {
-  corner = @corner()
+fn Subject.frame(self, prepared: Prepared) -> Frame {
+  corner = standard.site(@origin, Atom { ..@origin, x: 0, y: 0, z: 0 })
   atoms = @structure.atoms
   var placed = List.filled_by(atoms.size, at => {
     offset = steps(atoms[at].x - corner.x, atoms[at].y - corner.y, atoms[at].z - corner.z)
     Placed { atom: at, cell: offset.map(n => -n.floor_div(whole_cell)) }
   })
 
-  placed.sort_by(one => standard.site(atoms[one.atom], @outline.origin))
-  placed
+  placed.sort_by(one => standard.site(atoms[one.atom], @origin))
+  Frame { axes: prepared.crystal.axes, origin: corner.position(), atoms: placed }
 }
 
-fn Subject.written(self, sites: [Placed], spot: Placed) -> Placed {
-  site = sites[spot.atom]
-  Placed { ..site, cell: site.cell.plus(@prepared.crystal.axes.apply(spot.cell)) }
+fn Frame.written(self, spot: Placed) -> Placed {
+  atom = @atoms[spot.atom]
+  Placed { ..atom, cell: atom.cell.plus(@axes.apply(spot.cell)) }
 }

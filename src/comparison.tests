@@ -7,7 +7,8 @@ import ./samples {
 }
 
 fn likeness(predicted: Structure, reference: Structure) -> Likeness? {
-  compare(Subject.new(predicted, usual), Subject.new(reference, usual), usual).likeness
+  var prediction = Prediction.new(predicted, usual)
+  compare(edit prediction, Reference.new(reference, usual), usual).likeness
 }
 
 fn verdict(predicted: Structure, reference: Structure) -> Closeness? {

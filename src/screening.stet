@@ -2,7 +2,7 @@
 part screening_rules
 
 import parallel
-import ./comparison { Closeness, Likeness, Outline, Subject, scale_for }
+import ./comparison { Closeness, Likeness, Prediction, Reference }
 import ./composition { Ratio, lowest_terms, ratio }
 import ./disorder { Disordered }
 import ./integers { Steps }
@@ -71,23 +71,23 @@ fn prepare_references(
   predicted: [Structure],
   references: [Structure],
   settings: Settings,
-) -> Map<Ratio, List<Subject>> {
+) -> Map<Ratio, List<Reference>> {
   claim every structure in predicted { covers(result, structure, references, settings) }
   claim every _, group in result {
-    every known in group { is_close_to_any(predicted, known.structure, settings) }
+    every known in group { is_close_to_any(predicted, known.structure(), settings) }
   }
 
   wanted = grouped_by_ratio(predicted)
-  subjects = parallel.map(references, reference => subject_if_wanted(reference, wanted, settings))
-  var by_ratio = Map<Ratio, List<Subject>>()
-  spec prepared = subjects
-  for at, subject in take subjects {
+  prepared = parallel.map(references, reference => prepared_if_wanted(reference, wanted, settings))
+  var by_ratio = Map<Ratio, List<Reference>>()
+  spec all = prepared
+  for at, one in take prepared {
     invariant every _, group in by_ratio {
       every known in group { is_one_of(known, references, settings) }
     }
 
     invariant every _, group in by_ratio {
-      every known in group { is_close_to_any(predicted, known.structure, settings) }
+      every known in group { is_close_to_any(predicted, known.structure(), settings) }
     }
 
     invariant every structure in predicted {
@@ -96,14 +96,13 @@ fn prepare_references(
     }
 
     invariant every done in 0..at {
-      if prepared[done] is not none { is_filed(references[done], by_ratio) }
+      if all[done] is not none { is_filed(references[done], by_ratio) }
     }
 
     // A reference with a verdict was prepared, and goes in the group that its prediction looks in.
     prove every structure in predicted {
       if verdict_for(structure, references[at], settings) is not none {
-        prepared[at] is not none
-          and lowest_terms(references[at].atoms) == lowest_terms(structure.atoms)
+        all[at] is not none and lowest_terms(references[at].atoms) == lowest_terms(structure.atoms)
       }
     } by {
       composition.equal_shares_have_equal_terms(structure.atoms, references[at].atoms)
@@ -115,15 +114,15 @@ fn prepare_references(
           + if verdict_for(structure, references[at], settings) is none { 0 } else { 1 }
     }
 
-    some(known) = take subject else continue
-    prove identical(known.structure, references[at])
+    some(known) = take one else continue
+    prove identical(known.structure(), references[at])
     add_to_group(edit by_ratio, known)
   }
 
   by_ratio
 }
 
-fn add_to_group(edit by_ratio: Map<Ratio, List<Subject>>, take known: Subject) {
+fn add_to_group(edit by_ratio: Map<Ratio, List<Reference>>, take known: Reference) {
   // It's added once, to its own ratio's group, and nothing else is gained or lost.
   claim every _, group in by_ratio {
     every one in group {
@@ -133,7 +132,7 @@ fn add_to_group(edit by_ratio: Map<Ratio, List<Subject>>, take known: Subject) {
     }
   }
 
-  claim is_filed(known.structure, by_ratio)
+  claim is_filed(known.structure(), by_ratio)
   claim every reference: Structure {
     if is_filed(reference, old by_ratio) { is_filed(reference, by_ratio) }
   }
@@ -142,8 +141,8 @@ fn add_to_group(edit by_ratio: Map<Ratio, List<Subject>>, take known: Subject) {
     every settings: Settings {
       count_filed(structure, by_ratio, settings)
         == count_filed(structure, old by_ratio, settings)
-          + if lowest_terms(known.structure.atoms) == lowest_terms(structure.atoms)
-              and verdict_for(structure, known.structure, settings) is not none {
+          + if lowest_terms(known.structure().atoms) == lowest_terms(structure.atoms)
+              and verdict_for(structure, known.structure(), settings) is not none {
                 1
               } else {
                 0
@@ -151,7 +150,7 @@ fn add_to_group(edit by_ratio: Map<Ratio, List<Subject>>, take known: Subject) {
     }
   }
 
-  by_ratio.get_or_insert(ratio(known.structure.atoms), []).push(known)
+  by_ratio.get_or_insert(ratio(known.structure().atoms), []).push(known)
 }
 
 fn grouped_by_ratio(structures: [Structure]) -> Map<Ratio, List<Structure>> {
@@ -172,13 +171,13 @@ fn grouped_by_ratio(structures: [Structure]) -> Map<Ratio, List<Structure>> {
   groups
 }
 
-fn subject_if_wanted(
+fn prepared_if_wanted(
   reference: Structure,
   wanted: Map<Ratio, List<Structure>>,
   settings: Settings,
-) -> Subject? {
-  claim if result is some(subject) {
-    identical(subject.structure, reference) and subject.is_ready(settings, none)
+) -> Reference? {
+  claim if result is some(known) {
+    identical(known.structure(), reference) and known.is_ready(settings)
   }
 
   claim (result is not none) == any key, alike in wanted {
@@ -187,12 +186,12 @@ fn subject_if_wanted(
 
   alike = try wanted.get(ratio(reference.atoms))
   if not alike.any(one => is_close_in_volume(one, reference, settings)) { return none }
-  Subject.new(reference, settings)
+  Reference.new(reference, settings)
 }
 
 fn screen_one(
   predicted: Structure,
-  by_ratio: Map<Ratio, List<Subject>>,
+  by_ratio: Map<Ratio, List<Reference>>,
   counts: Map<Ratio, Int>,
   references: ProofOnly<List<Structure>>,
   settings: Settings,
@@ -218,24 +217,26 @@ fn screen_one(
   compare_with_each(predicted, candidates, count, settings)
 }
 
+// The candidates have the prediction's composition. Only those that are too far from it in volume
+// are skipped, and each of the rest counts as compared, however soon it's ruled out.
 fn compare_with_each(
   predicted: Structure,
-  candidates: [Subject],
+  candidates: [Reference],
   same_composition: Int,
   settings: Settings,
 ) -> Screening {
-  proved require every candidate in candidates { candidate.is_ready(settings, none) }
+  proved require every candidate in candidates { candidate.is_ready(settings) }
   claim every finding in result.findings {
     any candidate in candidates {
-      finding.is_sound(predicted, candidate.structure, settings)
-        and reports(finding, predicted, candidate.structure, settings)
+      finding.is_sound(predicted, candidate.structure(), settings)
+        and reports(finding, predicted, candidate.structure(), settings)
     }
   }
 
   claim every candidate in candidates {
-    verdict_for(predicted, candidate.structure, settings) is none
+    verdict_for(predicted, candidate.structure(), settings) is none
       or any finding in result.findings {
-        reports(finding, predicted, candidate.structure, settings)
+        reports(finding, predicted, candidate.structure(), settings)
       }
   }
 
@@ -243,58 +244,41 @@ fn compare_with_each(
   claim is_ranked(result.findings)
 
   // Preparing a cell that has collapsed is slow.
-  claim before Subject.outlined(_, _, _, _) {
-    any candidate in candidates { volumes_are_close(predicted, candidate.structure, settings) }
+  claim before search.prepare(_, _, _) {
+    any candidate in candidates {
+      volumes_are_close(predicted, candidate.structure(), settings)
+    }
   }
 
-  compared = candidates.count(known => is_close_in_volume(predicted, known.structure, settings))
-  var screening = Screening { findings: [], same_composition, compared, untried: Untried {} }
-  if compared == 0 { return screening }
-
-  outline = Outline.new(predicted, settings)
-  first = candidates.first_where(known => is_worth_searching(predicted, outline, known, settings))
-    else return screening
-
-  scale = scale_for(predicted, first.structure, settings)
-  var subject = Subject.outlined(predicted, outline, settings, scale)
+  var screening = Screening { findings: [], same_composition, compared: 0, untried: Untried {} }
+  var prediction: Prediction? = none  // It takes time to make, and often isn't needed.
   for at, reference in candidates {
-    // The subject is still the prediction, at the size of the last reference that was compared.
-    invariant identical(subject.structure, predicted) and subject.is_ready(settings, subject.scale)
+    invariant if prediction is some(made) {
+      identical(made.structure(), predicted) and made.is_ready(settings)
+    }
+
     invariant screening.findings.size == count_found(predicted, candidates[..at], settings)
 
     // Each candidate so far that has a verdict is among those findings.
     invariant every candidate in candidates[..at] {
-      verdict_for(predicted, candidate.structure, settings) is none
+      verdict_for(predicted, candidate.structure(), settings) is none
         or any finding in screening.findings {
-          reports(finding, predicted, candidate.structure, settings)
+          reports(finding, predicted, candidate.structure(), settings)
         }
     }
 
-    if not is_worth_searching(predicted, outline, reference, settings) { continue }
+    if not is_close_in_volume(predicted, reference.structure(), settings) { continue }
 
-    subject.set_scale(scale_for(predicted, reference.structure, settings), settings)
-    outcome = comparison.compare(subject, reference, settings)
+    var ours = prediction.take() else Prediction.new(predicted, settings)
+    outcome = comparison.compare(edit ours, reference, settings)
+    prediction = ours
+    screening.compared += 1
     screening.untried = screening.untried.plus(outcome.untried)
     if outcome.likeness is some(likeness) { screening.findings.push(likeness) }
   }
 
   put_in_order(edit screening.findings)
   screening
-}
-
-fn is_worth_searching(
-  predicted: Structure,
-  outline: Outline,
-  reference: Subject,
-  settings: Settings,
-) -> Bool {
-  proved require outline.is_of(predicted, settings)
-  proved require reference.is_ready(settings, none)
-  claim if result { volumes_are_close(predicted, reference.structure, settings) }
-  claim result or verdict_for(predicted, reference.structure, settings) is none
-
-  is_close_in_volume(predicted, reference.structure, settings)
-    and outline.could_pair(reference, settings)
 }
 
 // A strain changes the volume most when it stretches all three ways at once. Rescaling makes any

@@ -308,10 +308,10 @@ test "narrowing finds all that comparing with every reference does" (seed: u32) 
     references.push(with_cell(rough, rough.cell * (0.89 + rng.float() * 0.22)))
   }
 
-  subject = Subject.new(predicted, usual)
+  var prediction = Prediction.new(predicted, usual)
   var expected = List<Text>()
   for at, reference in references {
-    outcome = comparison.compare(subject, Subject.new(reference, usual), usual)
+    outcome = comparison.compare(edit prediction, Reference.new(reference, usual), usual)
     if outcome.likeness is not none { expected.push("{at}") }
   }
 

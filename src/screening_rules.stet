@@ -74,13 +74,13 @@ pub spec fn count_verdicts(
   references.count(reference => verdict_for(predicted, reference, settings) is not none)
 }
 
-spec fn count_found(predicted: Structure, candidates: [Subject], settings: Settings) -> Int {
-  candidates.count(known => verdict_for(predicted, known.structure, settings) is not none)
+spec fn count_found(predicted: Structure, candidates: [Reference], settings: Settings) -> Int {
+  candidates.count(known => verdict_for(predicted, known.structure(), settings) is not none)
 }
 
 spec fn count_filed(
   predicted: Structure,
-  by_ratio: Map<Ratio, List<Subject>>,
+  by_ratio: Map<Ratio, List<Reference>>,
   settings: Settings,
 ) -> Int {
   group = by_ratio.get(lowest_terms(predicted.atoms)) else return 0
@@ -130,7 +130,7 @@ spec fn is_close_to_any(predicted: [Structure], reference: Structure, settings: 
 // The groups hold only the collection's references, and among them all that have the prediction's
 // ratio and are close to it in volume.
 spec fn covers(
-  by_ratio: Map<Ratio, List<Subject>>,
+  by_ratio: Map<Ratio, List<Reference>>,
   predicted: Structure,
   references: [Structure],
   settings: Settings,
@@ -148,15 +148,15 @@ spec fn covers(
     }
 }
 
-spec fn is_one_of(known: Subject, references: [Structure], settings: Settings) -> Bool {
-  known.is_ready(settings, none)
-    and any reference in references { identical(known.structure, reference) }
+spec fn is_one_of(known: Reference, references: [Structure], settings: Settings) -> Bool {
+  known.is_ready(settings)
+    and any reference in references { identical(known.structure(), reference) }
 }
 
-spec fn is_filed(reference: Structure, by_ratio: Map<Ratio, List<Subject>>) -> Bool {
+spec fn is_filed(reference: Structure, by_ratio: Map<Ratio, List<Reference>>) -> Bool {
   any key, group in by_ratio {
     key == lowest_terms(reference.atoms)
-      and any known in group { identical(known.structure, reference) }
+      and any known in group { identical(known.structure(), reference) }
   }
 }
 
