@@ -7,9 +7,9 @@ import vectors { vec3 }
 import ./cells { Cell, Vector }
 import ./comparison { is_rewriting, is_rewritten }
 import ./elements { Element }
-import ./integers { Steps, steps }
+import ./integers { Steps, Wide, steps }
 import ./standard
-import ./structures { Atom, Coordinate, Invalid, Structure, whole_cell }
+import ./structures { Atom, Invalid, Structure, whole_cell }
 
 const places = 24
 const per_unit = 1e24
@@ -17,15 +17,11 @@ const per_unit = 1e24
 // A scale multiplies what the last place is worth, and beyond this it would blur the atoms.
 const largest_scale = 1e12
 
-// A position as it was written, before any scale.
-pub data Point { x: i128, y: i128, z: i128 }
+// The point is as it was written, before any scale, and is a count of its last kept place.
+pub data Located { element: Element, point: Wide }
 
-Point is Ordered
-
-pub data Located { element: Element, point: Point }
-
-pub fn parse_point(x: Str, y: Str, z: Str) -> Point? {
-  Point {
+pub fn parse_point(x: Str, y: Str, z: Str) -> Wide? {
+  Wide {
     x: try structures.rounded(x, places),
     y: try structures.rounded(y, places),
     z: try structures.rounded(z, places),
@@ -71,19 +67,13 @@ fn converted(listed: [Located], to_fractions: Cell) -> List<Atom>? {
 }
 
 // `start` is the origin's own fractional position.
-fn atom_at(one: Located, origin: Point, start: Steps, to_fractions: Cell) -> Atom? {
-  way = Point { x: one.point.x - origin.x, y: one.point.y - origin.y, z: one.point.z - origin.z }
-  at = start.plus(try in_fractions(way, to_fractions))
-  Atom {
-    element: one.element,
-    x: try Coordinate.of(at.x),
-    y: try Coordinate.of(at.y),
-    z: try Coordinate.of(at.z),
-  }
+fn atom_at(one: Located, origin: Wide, start: Steps, to_fractions: Cell) -> Atom? {
+  way = try in_fractions(one.point.minus(origin), to_fractions)
+  Atom.at(one.element, start.plus(way).wide())
 }
 
 // Returns none if it's farther than any two coordinates are apart.
-fn in_fractions(point: Point, to_fractions: Cell) -> Steps? {
+fn in_fractions(point: Wide, to_fractions: Cell) -> Steps? {
   written = vec3(F64(point.x), F64(point.y), F64(point.z)) / per_unit
   counts = (to_fractions.apply(written) * F64(whole_cell)).map(n => n.round())
   limit = 2001 * whole_cell

@@ -2,7 +2,7 @@
 // ones, which is known not to change a verdict.
 part of cartesian
 
-spec fn is_shifted(before: Located, shift: Point, after: Located) -> Bool {
+spec fn is_shifted(before: Located, shift: Wide, after: Located) -> Bool {
   after.element == before.element
     and after.point.x == before.point.x + shift.x
     and after.point.y == before.point.y + shift.y
@@ -15,7 +15,7 @@ pub proof fn order_and_origin_survive_conversion(
   cell: Cell,
   scale: Vector,
   before: [Located],
-  shift: Point,
+  shift: Wide,
   moved: [Located],
   after: [Located],
 ) {
@@ -39,7 +39,7 @@ proof fn conversions_agree(
   now: Structure,
   to_fractions: Cell,
   before: [Located],
-  shift: Point,
+  shift: Wide,
   moved: [Located],
   after: [Located],
 ) {
@@ -77,11 +77,11 @@ proof fn conversions_agree(
 // The same atom sorts first after a shift, and in any order.
 proof fn origins_agree(
   before: [Located],
-  shift: Point,
+  shift: Wide,
   moved: [Located],
   after: [Located],
-  first: Point,
-  second: Point,
+  first: Wide,
+  second: Wide,
 ) {
   require moved.size == before.size, is_permutation(after, moved)
   require every at, one in before { is_shifted(one, shift, moved[at]) }
@@ -100,6 +100,6 @@ spec fn is_converted(atoms: [Atom], listed: [Located], to_fractions: Cell) -> Bo
 }
 
 // Only used where the atom is known to be in range.
-spec fn placed(one: Located, origin: Point, start: Steps, to_fractions: Cell) -> Atom {
+spec fn placed(one: Located, origin: Wide, start: Steps, to_fractions: Cell) -> Atom {
   atom_at(one, origin, start, to_fractions) else Atom { element: 1, x: 0, y: 0, z: 0 }
 }

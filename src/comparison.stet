@@ -308,7 +308,7 @@ fn tidied(predicted: Basis, reference: Basis) -> (Basis, Basis) {
 data Frame { axes: Basis, origin: Vector, atoms: List<Placed> }
 
 fn Subject.frame(self, prepared: Prepared) -> Frame {
-  corner = standard.site(@origin, Atom { ..@origin, x: 0, y: 0, z: 0 })
+  corner = @origin.wrapped()
   atoms = @structure.atoms
   var placed = List.filled_by(atoms.size, at => {
     offset = steps(atoms[at].x - corner.x, atoms[at].y - corner.y, atoms[at].z - corner.z)

@@ -4,7 +4,7 @@ import ./cells { Cell }
 import ./elements { Element }
 import ./integers { Basis }
 import ./neighbors { Grid, Spot }
-import ./standard { Site }
+import ./structures { Site }
 import ./transformations { Placed }
 
 pub type Crystal {

@@ -3,10 +3,10 @@ part expansion_invariance
 
 import ./cells { Cell }
 import ./comparison { is_rewriting, is_rewritten }
-import ./integers { Steps, wide }
+import ./integers { Steps }
 import ./merging { Merged }
-import ./standard { Site }
-import ./structures { Atom, Invalid, Structure, whole_cell }
+import ./standard
+import ./structures { Atom, Invalid, Site, Structure, whole_cell }
 import ./symmetry { Operation }
 import ./transformations { Placed }
 
@@ -71,6 +71,6 @@ fn numbered(merged: [Site], places: [Placed]) -> List<Atom> {
 fn beside(site: Site, cell: Steps) -> Atom {
   claim if succeeds { inside(result) == site }
 
-  position = wide(site.x, site.y, site.z).plus(cell.wide().scale(whole_cell))
+  position = site.exact().plus(cell.wide().scale(whole_cell))
   Atom.at(site.element, position) else fail too_far()
 }

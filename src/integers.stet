@@ -31,11 +31,15 @@ pub fn Steps.floats(self) -> Vec3<F64> { vec3(F64(@x), F64(@y), F64(@z)) }
 // For exact coordinates, whose sums and multiples may not fit in an Int.
 pub data Wide { x: i128, y: i128, z: i128 }
 
+Wide is Ordered
+
 pub fn wide(x: i128, y: i128, z: i128) -> Wide { Wide { x, y, z } }
 
 pub fn Steps.wide(self) -> Wide { wide(@x, @y, @z) }
 
 pub fn Wide.plus(self, other: Wide) -> Wide { wide(@x + other.x, @y + other.y, @z + other.z) }
+
+pub fn Wide.minus(self, other: Wide) -> Wide { wide(@x - other.x, @y - other.y, @z - other.z) }
 
 pub fn Wide.scale(self, factor: i128) -> Wide { wide(@x * factor, @y * factor, @z * factor) }
 

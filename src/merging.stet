@@ -1,11 +1,9 @@
 // Merges the copies of a CIF's sites into atoms, or finds that the crystal is disordered. The gaps
 // between copies are exact, so neither their order nor the origin can sway that.
 import ./cells { Cell }
-import ./elements { Element }
 import ./integers { Basis, Wide, steps, wide }
 import ./neighbors { Grid, Spot }
-import ./standard { Site }
-import ./structures { Atom, whole_cell }
+import ./structures { Atom, Site, whole_cell }
 import ./transformations { Placed }
 
 // In Å. Copies of one element within the first are one atom, and no others may be within the
@@ -25,14 +23,12 @@ data Pile { site: Site, count: Int }
 
 type Piles { axes: Basis, cell: Cell, piles: List<Pile>, grid: Grid }
 
-const origin = Atom { element: 1, x: 0, y: 0, z: 0 }
-
 // Returns none if the crystal is disordered. The cell has to have passed `check_cell`.
 pub fn merge(cell: Cell, copies: [Atom]) -> Merged? {
   var pile_numbers = Map<Site, Int>()
   pile_of = copies.map(one => {
     next = pile_numbers.size
-    pile_numbers.get_or_insert(standard.site(one, origin), next)
+    pile_numbers.get_or_insert(one.wrapped(), next)
   })
 
   sites = pile_numbers.keys()
@@ -44,31 +40,24 @@ pub fn merge(cell: Cell, copies: [Atom]) -> Merged? {
   for at, site in sites {
     (first, way) = try piles.mean_around(at)
     ways.push((if first == at { atoms.size } else { ways[first].0 }, way))
-    if first == at {
-      atoms.push(site_at(site.element, wide(site.x, site.y, site.z).plus(way)))
-    }
+    if first == at { atoms.push(Site.at(site.element, site.exact().plus(way))) }
   }
 
   places = List.filled_by(copies.size, at => {
     (atom, way) = ways[pile_of[at]]
-    mean = wide(copies[at].x, copies[at].y, copies[at].z).plus(way)
+    mean = copies[at].exact().plus(way)
     Placed { atom, cell: mean.narrowed(n => n.floor_div(whole_cell)) }
   })
 
   Merged { atoms, places }
 }
 
-fn site_at(element: Element, position: Wide) -> Site {
-  inside = position.narrowed(n => n.floor_mod(whole_cell))
-  Site { element, x: inside.x, y: inside.y, z: inside.z }
-}
-
 fn Piles.new(written: Cell, sites: [Site], pile_of: [Int]) -> Piles {
   axes = cells.shortest_basis(written, integers.identity)
   from_written = axes.scaled_inverse()
   var piles = sites.map(site => {
-    position = from_written.apply_wide(wide(site.x, site.y, site.z))
-    Pile { site: site_at(site.element, position), count: 0 }
+    position = from_written.apply_wide(site.exact())
+    Pile { site: Site.at(site.element, position), count: 0 }
   })
 
   for pile in pile_of { piles[pile].count += 1 }

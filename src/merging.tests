@@ -3,6 +3,8 @@ import vectors { vec3 }
 import ./cells { Vector }
 import ./samples { atom_at, box, random_structure, random_vector }
 
+const origin = Atom { element: 1, x: 0, y: 0, z: 0 }
+
 // Where the atoms are along the first axis of a 10 Å cube, in Å, given the same of the copies.
 fn merged_along(copies: [(Int, F64)]) -> List<F64>? {
   atoms = copies.map(((element, along)) => atom_at(element, vec3(along / 10.0, 0.0, 0.0)))
@@ -98,9 +100,7 @@ test "reordering or shifting the copies does no more than that to the atoms" (se
 
   moved_back = merge(cell, moved).map(
     merged => merged.atoms
-      .map(atom => {
-        site_at(atom.element, wide(atom.x - shift.x, atom.y - shift.y, atom.z - shift.z))
-      })
+      .map(atom => Site.at(atom.element, atom.exact().minus(shift.exact())))
       .sorted()
   )
 

@@ -5,7 +5,7 @@ import ./fitting
 import ./integers { Basis, identity, nearest_int }
 import ./pairing { Alignment, Pairing }
 import ./settings { Settings }
-import ./standard { Site }
+import ./structures { Site }
 import ./tiles { Tile }
 import ./transformations { Tolerance }
 

@@ -1,6 +1,7 @@
 import vectors { vec3 }
 import ./samples { atom_at, diagonal, made, repeated, triclinic, usual }
 import ./structures { Structure }
+import ./standard
 
 fn repeats(max_repeat: Int) -> Settings { Settings { ..usual, max_repeat } }
 

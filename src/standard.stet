@@ -1,19 +1,8 @@
 // A standard form for a crystal's atoms, which is the same whatever their order and origin. The
 // search sees only this form, so neither can sway a verdict, even by a rounding error.
-import vectors { vec3 }
-import ./cells { Vector }
-import ./elements { Element }
-import ./structures { Atom, Atoms, whole_cell }
+import ./structures { Atom, Atoms, Site, whole_cell }
 
-pub type Fraction = Int where 0 <= it < whole_cell
-
-// An atom, measured from some origin and brought inside the cell.
-pub data Site { element: Element, x: Fraction, y: Fraction, z: Fraction }
-
-Site is Ordered
-
-pub fn Site.position(self) -> Vector { vec3(F64(@x), F64(@y), F64(@z)) / F64(whole_cell) }
-
+// This runs for every two atoms, so it stays in Ints, which are quicker than `Site.at`'s i128s.
 pub fn site(atom: Atom, origin: Atom) -> Site {
   Site {
     element: atom.element,

@@ -3,7 +3,7 @@ import decimal
 import vectors { vec3 }
 import ./cells { Cell, Vector }
 import ./elements { Element }
-import ./integers { Wide }
+import ./integers { Wide, wide }
 
 // Coordinates are exact, to this many decimal places, so that shifting the origin rounds nothing.
 const places = 15
@@ -31,7 +31,27 @@ pub fn Atom.at(element: Element, position: Wide) -> Atom? {
   }
 }
 
+pub fn Atom.exact(self) -> Wide { wide(@x, @y, @z) }
+
 pub fn Atom.position(self) -> Vector { vec3(F64(@x), F64(@y), F64(@z)) / F64(whole_cell) }
+
+pub fn Atom.wrapped(self) -> Site { Site.at(@element, @exact()) }
+
+type Fraction = Int where 0 <= it < whole_cell
+
+// An atom that has been moved into the cell, by whole cells.
+pub data Site { element: Element, x: Fraction, y: Fraction, z: Fraction }
+
+Site is Ordered
+
+pub fn Site.at(element: Element, position: Wide) -> Site {
+  inside = position.narrowed(n => n.floor_mod(whole_cell))
+  Site { element, x: inside.x, y: inside.y, z: inside.z }
+}
+
+pub fn Site.exact(self) -> Wide { wide(@x, @y, @z) }
+
+pub fn Site.position(self) -> Vector { vec3(F64(@x), F64(@y), F64(@z)) / F64(whole_cell) }
 
 pub type Atoms = List<Atom> where it.size > 0
 

@@ -1,5 +1,5 @@
 // Symmetry operations, such as "-y, x-y, 1/2+z". All of their arithmetic is exact.
-import ./integers { Basis, Steps, no_steps, steps, wide }
+import ./integers { Basis, Steps, no_steps, steps }
 import ./structures { Atom, Coordinate, Invalid, whole_cell }
 
 // It takes a position to `turn.apply(position) + shift`. The shift is in a Coordinate's units.
@@ -72,7 +72,7 @@ fn parse_constant(text: Str) -> Coordinate? {
 
 // Returns none if the copy is beyond the limit on a coordinate.
 pub fn Operation.copy_of(self, site: Atom) -> Atom? {
-  Atom.at(site.element, @turn.apply_wide(wide(site.x, site.y, site.z)).plus(@shift.wide()))
+  Atom.at(site.element, @turn.apply_wide(site.exact()).plus(@shift.wide()))
 }
 
 pub fn Operation.is_identity(self) -> Bool {

@@ -2,7 +2,7 @@
 import ./cells { Cell, Vector }
 import ./crystals { Crystal }
 import ./integers { no_steps }
-import ./standard { Site }
+import ./structures { Site }
 import ./transformations { Tolerance, rounding }
 
 // The layer's thickness, in edges of a cube that has the volume per atom, so that it's the same at

@@ -3,6 +3,7 @@ import vectors { vec3 }
 import ./integers { steps }
 import ./samples { SmallBasis, atom_at, box, disguised, made, random_structure, with_cell }
 import ./structures { Structure }
+import ./standard
 
 fn thickness(structure: Structure) -> F64 {
   thickest(structure.cell, standard.sites(structure.atoms)) * structure.volume_per_atom().cbrt()
