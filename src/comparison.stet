@@ -44,8 +44,8 @@ fn Subject.new(structure: Structure, settings: Settings) -> Subject {
 }
 
 fn Subject.prepare(self, scale: Scale?, settings: Settings) -> Prepared {
-  sites = standard.view(@structure.atoms, @origin)
-  search.prepare(cells.scaled(@structure.cell, scale), sites, settings)
+  form = standard.view(@structure.atoms, @origin)
+  search.prepare(cells.scaled(@structure.cell, scale), form, settings)
 }
 
 // It was made from its own structure, with these settings.
@@ -57,9 +57,9 @@ spec fn Subject.is_ready(self, settings: Settings) -> Bool {
 // It's what the search would make of the structure's standard form, at this scale.
 spec fn Subject.gives(self, prepared: Prepared, scale: Scale?, settings: Settings) -> Bool {
   opaque
-  (cell, sites) = (cells.scaled(@structure.cell, scale), standard.sites(@structure.atoms))
-  search.prepare(cell, sites, settings) returns _
-    and identical(prepared, search.prepare(cell, sites, settings))
+  (cell, form) = (cells.scaled(@structure.cell, scale), standard.form(@structure.atoms))
+  search.prepare(cell, form, settings) returns _
+    and identical(prepared, search.prepare(cell, form, settings))
 }
 
 // A reference is only seen at its own size, so it's prepared once for all of its comparisons.
@@ -231,8 +231,8 @@ pub spec fn verdict_between(
   if not shares_are_equal(predicted.atoms, reference.atoms) { return none }
   if settings.rescales
       and not vacuum.are_close(
-        vacuum.thickest(predicted.cell, standard.sites(predicted.atoms)),
-        vacuum.thickest(reference.cell, standard.sites(reference.atoms)),
+        vacuum.thickest(predicted.cell, standard.form(predicted.atoms)),
+        vacuum.thickest(reference.cell, standard.form(reference.atoms)),
         reference.volume_per_atom(),
         settings.near,
       ) {
@@ -240,8 +240,8 @@ pub spec fn verdict_between(
   }
 
   cell = cells.scaled(predicted.cell, scale_for(predicted, reference, settings))
-  ours = search.prepare(cell, standard.sites(predicted.atoms), settings)
-  theirs = search.prepare(reference.cell, standard.sites(reference.atoms), settings)
+  ours = search.prepare(cell, standard.form(predicted.atoms), settings)
+  theirs = search.prepare(reference.cell, standard.form(reference.atoms), settings)
   judge(ours, theirs, settings).found?.closeness
 }
 
@@ -315,7 +315,7 @@ fn Subject.frame(self, prepared: Prepared) -> Frame {
     Placed { atom: at, cell: offset.map(n => -n.floor_div(whole_cell)) }
   })
 
-  placed.sort_by(one => standard.site(atoms[one.atom], @origin))
+  placed.sort_by(one => standard.measured(atoms[one.atom], @origin))
   Frame { axes: prepared.crystal.axes, origin: corner.position(), atoms: placed }
 }
 

@@ -6,7 +6,7 @@ import ./comparison { is_rewriting, is_rewritten }
 import ./integers { Steps }
 import ./merging { Merged }
 import ./standard
-import ./structures { Atom, Invalid, Site, Structure, whole_cell }
+import ./structures { Atom, Invalid, Structure, Wrapped, whole_cell }
 import ./symmetry { Operation }
 import ./transformations { Placed }
 
@@ -48,7 +48,7 @@ fn too_far() -> Invalid {
 }
 
 // `places` has each copy's atom, in the written order.
-fn numbered(merged: [Site], places: [Placed]) -> List<Atom> {
+fn numbered(merged: [Wrapped], places: [Placed]) -> List<Atom> {
   claim if succeeds { is_permutation(result.map(inside), merged) }
 
   var firsts = List.filled(merged.size, places.size)
@@ -68,9 +68,9 @@ fn numbered(merged: [Site], places: [Placed]) -> List<Atom> {
   listed.map(pair => pair.1)
 }
 
-fn beside(site: Site, cell: Steps) -> Atom {
-  claim if succeeds { inside(result) == site }
+fn beside(atom: Wrapped, cell: Steps) -> Atom {
+  claim if succeeds { inside(result) == atom }
 
-  position = site.exact().plus(cell.wide().scale(whole_cell))
-  Atom.at(site.element, position) else fail too_far()
+  position = atom.exact().plus(cell.wide().scale(whole_cell))
+  Atom.at(atom.element, position) else fail too_far()
 }

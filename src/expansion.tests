@@ -52,6 +52,6 @@ test "reordering sites and operations gives the same atoms, or the same disorder
   before = atoms(cube, sites, operations)
   rng.shuffle(edit sites)
   rng.shuffle(edit operations)
-  expect atoms(cube, sites, operations).map(all => standard.sites(all))
-    == before.map(all => standard.sites(all))
+  expect atoms(cube, sites, operations).map(all => standard.form(all))
+    == before.map(all => standard.form(all))
 }

@@ -2,8 +2,8 @@
 // cells, which is known not to change a verdict.
 part of expansion
 
-spec fn inside(atom: Atom) -> Site {
-  Site {
+spec fn inside(atom: Atom) -> Wrapped {
+  Wrapped {
     element: atom.element,
     x: atom.x.floor_mod(whole_cell),
     y: atom.y.floor_mod(whole_cell),
@@ -38,11 +38,11 @@ pub proof fn order_survives_expansion(
   prove new_operations.sorted() == operations.sorted()
 
   if is_permutation(after.atoms.map(inside), before.atoms.map(inside)) {
-    same_sites_are_a_rewriting(before, after)
+    same_wrapped_atoms_are_a_rewriting(before, after)
   }
 }
 
-proof fn same_sites_are_a_rewriting(before: Structure, after: Structure) {
+proof fn same_wrapped_atoms_are_a_rewriting(before: Structure, after: Structure) {
   require identical(before.cell, after.cell)
   require is_permutation(after.atoms.map(inside), before.atoms.map(inside))
 
@@ -51,7 +51,7 @@ proof fn same_sites_are_a_rewriting(before: Structure, after: Structure) {
   can_be_lined_up(after.atoms, before.atoms.map(inside))
   moved = lined_up(after.atoms, before.atoms.map(inside))
 
-  // Atoms with the same site are whole cells apart.
+  // Atoms that wrap to the same place are whole cells apart.
   prove every at, atom in before.atoms { standard.is_moved(atom, moved[at], 0, 0, 0) } by {
     prove inside(moved[at]) == inside(atom)
   }
@@ -60,26 +60,26 @@ proof fn same_sites_are_a_rewriting(before: Structure, after: Structure) {
   prove is_rewritten(before, Steps { x: 0, y: 0, z: 0 }, moved, after)
 }
 
-// Puts the atoms in the order of their sites.
-spec fn lined_up(listed: [Atom], sites: [Site]) -> [Atom] {
-  decreases sites.size
+// Puts the atoms in the order of their wrapped forms.
+spec fn lined_up(listed: [Atom], wrapped: [Wrapped]) -> [Atom] {
+  decreases wrapped.size
 
-  last = sites.last() else return []
+  last = wrapped.last() else return []
   at = listed.find_where(atom => inside(atom) == last) else return []
-  lined_up(listed[..at] + listed[at + 1..], sites[..sites.size - 1]) + [listed[at]]
+  lined_up(listed[..at] + listed[at + 1..], wrapped[..wrapped.size - 1]) + [listed[at]]
 }
 
-proof fn can_be_lined_up(listed: [Atom], sites: [Site]) {
-  require is_permutation(listed.map(inside), sites)
-  decreases sites.size
+proof fn can_be_lined_up(listed: [Atom], wrapped: [Wrapped]) {
+  require is_permutation(listed.map(inside), wrapped)
+  decreases wrapped.size
 
-  claim is_permutation(listed, lined_up(listed, sites))
-  claim lined_up(listed, sites).map(inside) == sites
+  claim is_permutation(listed, lined_up(listed, wrapped))
+  claim lined_up(listed, wrapped).map(inside) == wrapped
 
-  last = sites.last() else return
-  permutation_has_same_items(listed.map(inside), sites)
+  last = wrapped.last() else return
+  permutation_has_same_items(listed.map(inside), wrapped)
   at = listed.find_where(atom => inside(atom) == last) else return
   rest = listed[..at] + listed[at + 1..]
   prove rest.map(inside) == listed.map(inside)[..at] + listed.map(inside)[at + 1..]
-  can_be_lined_up(rest, sites[..sites.size - 1])
+  can_be_lined_up(rest, wrapped[..wrapped.size - 1])
 }

@@ -3,7 +3,7 @@
 import ./cells { Cell }
 import ./integers { Basis, Wide, steps, wide }
 import ./neighbors { Grid, Spot }
-import ./structures { Atom, Site, whole_cell }
+import ./structures { Atom, Wrapped, whole_cell }
 import ./transformations { Placed }
 
 // In Å. Copies of one element within the first are one atom, and no others may be within the
@@ -11,36 +11,36 @@ import ./transformations { Placed }
 const same_atom = 0.1
 const too_close = 0.5
 
-// A distance that's exactly at one of those is within it, despite a float's error.
-const rounding = 1e-9
+// A distance that's exactly at one of those is within it, despite this much error in Å.
+const float_error = 1e-9
 
 // `places` has an entry for each copy: its atom, and the whole cells that bring the atom beside it.
-pub data Merged { atoms: List<Site>, places: List<Placed> }
+pub data Merged { atoms: List<Wrapped>, places: List<Placed> }
 
 // The copies that are at exactly the same position, give or take whole cells. The position is along
 // the shortest axes, where neighbors are quick to find however the cell is sheared.
-data Pile { site: Site, count: Int }
+data Pile { atom: Wrapped, count: Int }
 
 type Piles { axes: Basis, cell: Cell, piles: List<Pile>, grid: Grid }
 
 // Returns none if the crystal is disordered. The cell has to have passed `check_cell`.
 pub fn merge(cell: Cell, copies: [Atom]) -> Merged? {
-  var pile_numbers = Map<Site, Int>()
+  var pile_numbers = Map<Wrapped, Int>()
   pile_of = copies.map(one => {
     next = pile_numbers.size
     pile_numbers.get_or_insert(one.wrapped(), next)
   })
 
-  sites = pile_numbers.keys()
-  piles = Piles.new(cell, sites, pile_of)
+  distinct = pile_numbers.keys()
+  piles = Piles.new(cell, distinct, pile_of)
 
   // For each pile, its atom and the way to it. Every two piles of an atom are within `same_atom`,
   // or the crystal would be disordered, so they all see the same first pile and the same mean.
-  var atoms = List<Site>(), ways = List<(Int, Wide)>()
-  for at, site in sites {
+  var atoms = List<Wrapped>(), ways = List<(Int, Wide)>()
+  for at, one in distinct {
     (first, way) = try piles.mean_around(at)
     ways.push((if first == at { atoms.size } else { ways[first].0 }, way))
-    if first == at { atoms.push(Site.at(site.element, site.exact().plus(way))) }
+    if first == at { atoms.push(Wrapped.at(one.element, one.exact().plus(way))) }
   }
 
   places = List.filled_by(copies.size, at => {
@@ -52,12 +52,12 @@ pub fn merge(cell: Cell, copies: [Atom]) -> Merged? {
   Merged { atoms, places }
 }
 
-fn Piles.new(written: Cell, sites: [Site], pile_of: [Int]) -> Piles {
+fn Piles.new(written: Cell, distinct: [Wrapped], pile_of: [Int]) -> Piles {
   axes = cells.shortest_basis(written, integers.identity)
   from_written = axes.scaled_inverse()
-  var piles = sites.map(site => {
-    position = from_written.apply_wide(site.exact())
-    Pile { site: Site.at(site.element, position), count: 0 }
+  var piles = distinct.map(one => {
+    position = from_written.apply_wide(one.exact())
+    Pile { atom: Wrapped.at(one.element, position), count: 0 }
   })
 
   for pile in pile_of { piles[pile].count += 1 }
@@ -66,22 +66,22 @@ fn Piles.new(written: Cell, sites: [Site], pile_of: [Int]) -> Piles {
 }
 
 // A grid only finds neighbors of the same element, so it's told that they're all alike.
-fn Pile.spot(self) -> Spot { Spot { element: 1, position: @site.position() } }
+fn Pile.spot(self) -> Spot { Spot { element: 1, position: @atom.position() } }
 
 // Returns the first pile of this one's atom, and the way to that atom along the written axes.
 // Returns none if some other pile is too close.
 fn Piles.mean_around(self, at: Int) -> (Int, Wide)? {
-  ours = @piles[at].site
+  ours = @piles[at].atom
   var first = at, count = @piles[at].count, total = wide(0, 0, 0), is_disordered = false
 
   // The grid's own gaps are rounded, so it looks a little further.
   @grid.each_near(@piles[at].spot(), too_close + 0.001, found => {
     if found.placed.atom == at { return }
     other = @piles[found.placed.atom]
-    gap = steps(other.site.x - ours.x, other.site.y - ours.y, other.site.z - ours.z)
+    gap = steps(other.atom.x - ours.x, other.atom.y - ours.y, other.atom.z - ours.z)
       .plus(found.placed.cell.scale(whole_cell))
-    distance = @cell.apply(gap.floats()).length() / F64(whole_cell) - rounding
-    if distance <= same_atom and other.site.element == ours.element {
+    distance = @cell.apply(gap.floats()).length() / F64(whole_cell) - float_error
+    if distance <= same_atom and other.atom.element == ours.element {
       first = min(first, found.placed.atom)
       count += other.count
       total = total.plus(gap.wide().scale(other.count))

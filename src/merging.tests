@@ -33,7 +33,7 @@ test "copies merge across thousands of cells, if the cell is sheared enough" {
   cell = Cell { x: vec3(0.7, 0.0, 0.0), y: vec3(7000.0, 0.7, 0.0), z: vec3(0.0, 0.0, 3.0) }
   structures.check_cell(cell)
   merged = merge(cell, [origin, atom_at(1, vec3(0.0, 0.1, 0.0))]) else panic("they're one atom")
-  expect merged.atoms == [Site { element: 1, x: 0, y: whole_cell / 20, z: 0 }]
+  expect merged.atoms == [Wrapped { element: 1, x: 0, y: whole_cell / 20, z: 0 }]
   expect merged.places.map(place => place.cell) == [steps(-500, 0, 0), steps(500, 0, 0)]
 }
 
@@ -100,7 +100,7 @@ test "reordering or shifting the copies does no more than that to the atoms" (se
 
   moved_back = merge(cell, moved).map(
     merged => merged.atoms
-      .map(atom => Site.at(atom.element, atom.exact().minus(shift.exact())))
+      .map(atom => Wrapped.at(atom.element, atom.exact().minus(shift.exact())))
       .sorted()
   )
 

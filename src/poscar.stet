@@ -23,7 +23,7 @@ pub fn parse(text: Str, name: Str) -> Structure {
 
 fn Reader.cell_and_positions(edit self) -> (Cell, Positions) {
   _ = @words("a comment")
-  scale_line = Scale.of(leading_numbers(@words("a scale")))
+  scale_line = ScaleLine.of(leading_numbers(@words("a scale")))
   unscaled = Cell { x: @vector("an axis"), y: @vector("an axis"), z: @vector("an axis") }
   scale = scale_line.factors(unscaled)
   cell = Cell.from_scale(scale).times(unscaled)
@@ -79,9 +79,9 @@ fn leading_numbers(words: [Text]) -> List<F64> {
   numbers
 }
 
-type Scale = each_way(Vector) | to_volume(F64)
+type ScaleLine = each_way(Vector) | to_volume(F64)
 
-fn Scale.of(numbers: [F64]) -> Scale {
+fn ScaleLine.of(numbers: [F64]) -> ScaleLine {
   match numbers {
     [factor] if factor > 0.0 => :each_way(vec3(factor, factor, factor))
     [negated] if negated < 0.0 => :to_volume(-negated)
@@ -90,7 +90,7 @@ fn Scale.of(numbers: [F64]) -> Scale {
   }
 }
 
-fn Scale.factors(self, unscaled: Cell) -> Vector {
+fn ScaleLine.factors(self, unscaled: Cell) -> Vector {
   match self {
     :each_way(factors) => factors
     :to_volume(volume) => vec3(1.0, 1.0, 1.0) * (volume / cells.volume(unscaled)).cbrt()

@@ -84,8 +84,8 @@ test "a Cartesian file's order and origin make no difference to the standard for
   shift = [rng.between(-99 * width, 99 * width), rng.below(width), -rng.below(width)]
   var moved = points.map(point => [point[0] + shift[0], point[1] + shift[1], point[2] + shift[2]])
   rng.shuffle(edit moved)
-  expect standard.sites(parse(cartesian_file(moved), "POSCAR").atoms)
-    == standard.sites(parse(cartesian_file(points), "POSCAR").atoms)
+  expect standard.form(parse(cartesian_file(moved), "POSCAR").atoms)
+    == standard.form(parse(cartesian_file(points), "POSCAR").atoms)
 }
 
 fn refusal(text: Str) -> Text {

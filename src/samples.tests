@@ -105,7 +105,7 @@ pub fn reordered(structure: Structure, edit rng: Rng) -> Structure {
 }
 
 pub fn crystal_of(structure: Structure) -> Crystal {
-  Crystal.new(structure.cell, standard.sites(structure.atoms))
+  Crystal.new(structure.cell, standard.form(structure.atoms))
 }
 
 // The same crystal, written with other axes.

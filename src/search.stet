@@ -5,7 +5,7 @@ import ./fitting
 import ./integers { Basis, identity, nearest_int }
 import ./pairing { Alignment, Pairing }
 import ./settings { Settings }
-import ./structures { Site }
+import ./structures { Wrapped }
 import ./tiles { Tile }
 import ./transformations { Tolerance }
 
@@ -22,8 +22,8 @@ const slack = transformations.rounding / 10.0
 // No two atoms of one element are closer than `spacing` Å.
 pub data Prepared { crystal: Crystal, tiles: List<Tile>, spacing: F64 }
 
-pub fn prepare(cell: Cell, sites: [Site], settings: Settings) -> Prepared {
-  crystal = Crystal.new(cell, sites)
+pub fn prepare(cell: Cell, form: [Wrapped], settings: Settings) -> Prepared {
+  crystal = Crystal.new(cell, form)
   spacing = crystal.spacing(most: 4.1 * settings.near.distance)  // Any more is never crowded.
   Prepared { tiles: tiles.tiles_of(crystal, repeat_limits(settings)), spacing, crystal }
 }

@@ -6,8 +6,8 @@ import ./standard
 fn repeats(max_repeat: Int) -> Settings { Settings { ..usual, max_repeat } }
 
 fn best(predicted: Structure, reference: Structure, max_repeat: Int = 8) -> Pairing? {
-  ours = prepare(predicted.cell, standard.sites(predicted.atoms), usual)
-  theirs = prepare(reference.cell, standard.sites(reference.atoms), usual)
+  ours = prepare(predicted.cell, standard.form(predicted.atoms), usual)
+  theirs = prepare(reference.cell, standard.form(reference.atoms), usual)
   search(ours, theirs, usual.close, repeats(max_repeat)).best
 }
 
@@ -37,9 +37,9 @@ test "an exact repeat is found however large it is" {
 
 test "a cell with no tiles of its own is matched by repeating the other, up to the limit" {
   large = repeated(lopsided(), diagonal(3, 1, 1))
-  ours = prepare(large.cell, standard.sites(large.atoms), usual)
+  ours = prepare(large.cell, standard.form(large.atoms), usual)
   undivided = Prepared { ..ours, tiles: ours.tiles[1..].list() }
-  theirs = prepare(lopsided().cell, standard.sites(lopsided().atoms), usual)
+  theirs = prepare(lopsided().cell, standard.form(lopsided().atoms), usual)
   expect search(undivided, theirs, usual.close, repeats(3)).best is not none
   expect search(theirs, undivided, usual.close, repeats(3)).best is not none
   expect search(undivided, theirs, usual.close, repeats(2)).best is none

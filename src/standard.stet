@@ -1,10 +1,10 @@
 // A standard form for a crystal's atoms, which is the same whatever their order and origin. The
 // search sees only this form, so neither can sway a verdict, even by a rounding error.
-import ./structures { Atom, Atoms, Site, whole_cell }
+import ./structures { Atom, Atoms, Wrapped, whole_cell }
 
-// This runs for every two atoms, so it stays in Ints, which are quicker than `Site.at`'s i128s.
-pub fn site(atom: Atom, origin: Atom) -> Site {
-  Site {
+// This runs for every two atoms, so it stays in Ints, which are quicker than `Wrapped.at`'s i128s.
+pub fn measured(atom: Atom, origin: Atom) -> Wrapped {
+  Wrapped {
     element: atom.element,
     x: (atom.x - origin.x).floor_mod(whole_cell),
     y: (atom.y - origin.y).floor_mod(whole_cell),
@@ -13,8 +13,8 @@ pub fn site(atom: Atom, origin: Atom) -> Site {
 }
 
 // The crystal as it looks from one of its atoms.
-pub fn view(atoms: [Atom], origin: Atom) -> List<Site> {
-  atoms.map(atom => site(atom, origin)).sorted()
+pub fn view(atoms: [Atom], origin: Atom) -> List<Wrapped> {
+  atoms.map(atom => measured(atom, origin)).sorted()
 }
 
 // Of the lightest element's atoms, picks the one whose view sorts first.
@@ -41,7 +41,7 @@ pub fn origin_of(atoms: Atoms) -> Atom {
   best
 }
 
-pub fn sites(atoms: Atoms) -> List<Site> { view(atoms, origin_of(atoms)) }
+pub fn form(atoms: Atoms) -> List<Wrapped> { view(atoms, origin_of(atoms)) }
 
 // `after` is `before` moved by (x, y, z), give or take whole cells.
 pub spec fn is_moved(before: Atom, after: Atom, x: Int, y: Int, z: Int) -> Bool {
@@ -64,7 +64,7 @@ pub proof fn order_and_origin_are_ignored(
   require every at, atom in atoms { is_moved(atom, moved[at], x, y, z) }
   require is_permutation(reordered, moved)
 
-  claim sites(reordered) == sites(atoms)
+  claim form(reordered) == form(atoms)
 
   // Each list's best view is among the other's views, so neither sorts before the other.
   first = origin_of(atoms)
@@ -94,17 +94,18 @@ proof fn views_agree(
   claim view(reordered, moved[from]) == view(atoms, atoms[from])
 
   prove every at in 0..atoms.size {
-    site(moved[at], moved[from]) == site(atoms[at], atoms[from])
+    measured(moved[at], moved[from]) == measured(atoms[at], atoms[from])
   } by {
-    sites_agree(atoms[at], moved[at], atoms[from], moved[from], x, y, z)
+    measurements_agree(atoms[at], moved[at], atoms[from], moved[from], x, y, z)
   }
 
-  prove moved.map(atom => site(atom, moved[from])) == atoms.map(atom => site(atom, atoms[from]))
+  prove moved.map(atom => measured(atom, moved[from]))
+    == atoms.map(atom => measured(atom, atoms[from]))
 
-  permutation_map(reordered, moved, atom => site(atom, moved[from]))
+  permutation_map(reordered, moved, atom => measured(atom, moved[from]))
 }
 
-proof fn sites_agree(
+proof fn measurements_agree(
   atom: Atom,
   moved: Atom,
   origin: Atom,
@@ -115,5 +116,5 @@ proof fn sites_agree(
 ) {
   require is_moved(atom, moved, x, y, z), is_moved(origin, moved_origin, x, y, z)
 
-  claim site(moved, moved_origin) == site(atom, origin)
+  claim measured(moved, moved_origin) == measured(atom, origin)
 }

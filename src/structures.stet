@@ -35,23 +35,23 @@ pub fn Atom.exact(self) -> Wide { wide(@x, @y, @z) }
 
 pub fn Atom.position(self) -> Vector { vec3(F64(@x), F64(@y), F64(@z)) / F64(whole_cell) }
 
-pub fn Atom.wrapped(self) -> Site { Site.at(@element, @exact()) }
+pub fn Atom.wrapped(self) -> Wrapped { Wrapped.at(@element, @exact()) }
 
 type Fraction = Int where 0 <= it < whole_cell
 
 // An atom that has been moved into the cell, by whole cells.
-pub data Site { element: Element, x: Fraction, y: Fraction, z: Fraction }
+pub data Wrapped { element: Element, x: Fraction, y: Fraction, z: Fraction }
 
-Site is Ordered
+Wrapped is Ordered
 
-pub fn Site.at(element: Element, position: Wide) -> Site {
+pub fn Wrapped.at(element: Element, position: Wide) -> Wrapped {
   inside = position.narrowed(n => n.floor_mod(whole_cell))
-  Site { element, x: inside.x, y: inside.y, z: inside.z }
+  Wrapped { element, x: inside.x, y: inside.y, z: inside.z }
 }
 
-pub fn Site.exact(self) -> Wide { wide(@x, @y, @z) }
+pub fn Wrapped.exact(self) -> Wide { wide(@x, @y, @z) }
 
-pub fn Site.position(self) -> Vector { vec3(F64(@x), F64(@y), F64(@z)) / F64(whole_cell) }
+pub fn Wrapped.position(self) -> Vector { vec3(F64(@x), F64(@y), F64(@z)) / F64(whole_cell) }
 
 pub type Atoms = List<Atom> where it.size > 0
 

@@ -13,7 +13,7 @@ pub const identity = Operation { turn: integers.identity, shift: no_steps }
 const largest_factor = 1000
 
 // How far a shift may be from the one that a group calls for.
-const slack = whole_cell / 1000
+const shift_tolerance = whole_cell / 1000
 
 const signs = ascii_set("+-")
 
@@ -79,10 +79,10 @@ pub fn Operation.is_identity(self) -> Bool {
   @turn == integers.identity and are_alike(@shift, no_steps)
 }
 
-// Whether two shifts are the same, to within whole cells and the slack.
+// Whether two shifts are the same, to within whole cells and the tolerance.
 fn are_alike(first: Steps, second: Steps) -> Bool {
   gap = first.minus(second)
-  [gap.x, gap.y, gap.z].all(n => (n + slack).floor_mod(whole_cell) <= 2 * slack)
+  [gap.x, gap.y, gap.z].all(n => (n + shift_tolerance).floor_mod(whole_cell) <= 2 * shift_tolerance)
 }
 
 fn Operation.within_cell(self) -> Operation {
@@ -97,7 +97,7 @@ fn Operation.after(self, first: Operation) -> Operation {
   }.within_cell()
 }
 
-// Whether they form a group, to within whole cells and the slack.
+// Whether they form a group, to within whole cells and the tolerance.
 pub fn is_group(operations: [Operation]) -> Bool {
   // A set that's closed is a group if each of its operations can be undone.
   members = Set.of(operations.map(one => one.within_cell()))

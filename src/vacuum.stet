@@ -2,14 +2,14 @@
 import ./cells { Cell, Vector }
 import ./crystals { Crystal }
 import ./integers { no_steps }
-import ./structures { Site }
+import ./structures { Wrapped }
 import ./transformations { Tolerance, rounding }
 
 // The layer's thickness, in edges of a cube that has the volume per atom, so that it's the same at
 // any size. It's 1 if no layer is thicker than that.
-pub fn thickest(cell: Cell, sites: [Site]) -> F64 {
-  crystal = Crystal.new(cell, sites)
-  edge = (cells.volume(cell) / F64(sites.size)).cbrt()
+pub fn thickest(cell: Cell, form: [Wrapped]) -> F64 {
+  crystal = Crystal.new(cell, form)
+  edge = (cells.volume(cell) / F64(form.size)).cbrt()
   reciprocal = cells.inverse(crystal.cell).transpose()
 
   // An empty layer lies along planes of the lattice, and is no thicker than their spacing.

@@ -6,7 +6,7 @@ import ./structures { Structure }
 import ./standard
 
 fn thickness(structure: Structure) -> F64 {
-  thickest(structure.cell, standard.sites(structure.atoms)) * structure.volume_per_atom().cbrt()
+  thickest(structure.cell, standard.form(structure.atoms)) * structure.volume_per_atom().cbrt()
 }
 
 test "two sheets have the wider of their gaps, however the cell is written" (
