@@ -1,6 +1,6 @@
 // Reads the crystal in a data block of a CIF.
-import vectors { vec3 }
-import ./cells { Cell }
+import ./cif_cell
+import ./cif_columns { find, number_at, required, value_at, without_uncertainty }
 import ./cif_syntax { Block, Column }
 import ./disorder { Disordered }
 import ./elements { Element }
@@ -45,7 +45,7 @@ pub fn parse(block: Block, name: Str) -> Structure {
     fail Invalid { reason: "a crystal comes before the first data_ line" }
   }
 
-  cell = read_cell(block)
+  cell = cif_cell.read_cell(block)
   sites = read_sites(block)
   is_partly_occupied = site_numbers(block, "_atom_site_occupancy").any(n => n < full_occupancy)
   has_attached = site_numbers(block, "_atom_site_attached_hydrogens").any(n => n > 0.0)
@@ -67,75 +67,6 @@ pub fn parse(block: Block, name: Str) -> Structure {
       "a site has attached hydrogens with no positions"
     },
   }
-}
-
-fn find(block: Block, tag: Str) -> read Column? {
-  if block.columns.count(column => column.tag.bytes.equals_no_case_ascii(tag)) > 1 {
-    fail Invalid { reason: "{tag} is given more than once" }
-  }
-
-  block.columns.first_where(column => column.tag.bytes.equals_no_case_ascii(tag))
-}
-
-fn required(block: Block, tag: Str) -> read Column {
-  find(block, tag) else fail Invalid { reason: "{tag} is missing" }
-}
-
-fn value_at(column: Column, row: Int) -> Str {
-  (column.values[row] else fail Invalid { reason: "a value of {column.tag} is missing" }).trim()
-}
-
-// Leaves off an uncertainty, such as the "(2)" of "5.640(2)".
-fn without_uncertainty(text: Str) -> Str {
-  (number, some(rest)) = text.cut('(') else return text
-  digits = rest.strip_suffix(")") else return text
-  if digits.is_empty() or not digits.bytes.all(c => c.is_digit()) { text } else { number }
-}
-
-fn number_at(column: Column, row: Int) -> F64 {
-  text = value_at(column, row)
-  without_uncertainty(text).to_float()
-    else fail Invalid { reason: "{column.tag}: \"{text}\" isn't a number" }
-}
-
-fn single_number(block: Block, tag: Str) -> F64 {
-  column = required(block, tag)
-  if column.values.size > 1 { fail Invalid { reason: "{tag} has more than one value" } }
-  number_at(column, 0)
-}
-
-// The first axis lies along x, and the second in the plane of x and y.
-fn read_cell(block: Block) -> Cell {
-  (a, b, c) = (length(block, "a"), length(block, "b"), length(block, "c"))
-  (alpha, beta, gamma) = (cosine(block, "alpha"), cosine(block, "beta"), cosine(block, "gamma"))
-  sine = (1.0 - gamma * gamma).sqrt()
-  lean = (alpha - beta * gamma) / sine
-  height = (1.0 - beta * beta - lean * lean).sqrt()
-  if height.is_nan() { fail Invalid { reason: "no cell has these angles" } }
-
-  cell = Cell {
-    x: vec3(a, 0.0, 0.0),
-    y: vec3(gamma, sine, 0.0) * b,
-    z: vec3(beta, lean, height) * c,
-  }
-
-  structures.check_cell(cell)
-  cell
-}
-
-fn length(block: Block, axis: Str) -> F64 {
-  number = single_number(block, "_cell_length_{axis}")
-  if number < 0.0 { fail Invalid { reason: "_cell_length_{axis} is negative" } }
-  number
-}
-
-fn cosine(block: Block, angle: Str) -> F64 {
-  degrees = single_number(block, "_cell_angle_{angle}")
-  if not (0.0 < degrees < 180.0) {
-    fail Invalid { reason: "_cell_angle_{angle} has to be between 0 and 180 degrees" }
-  }
-
-  (90.0 - degrees).to_radians().sin()  // This is exactly 0 for a right angle.
 }
 
 // Finds a column that has a row for each site.

@@ -1,4 +1,5 @@
 import random
+import vectors { vec3 }
 import ./samples { atom_at, box }
 
 const sample = """
