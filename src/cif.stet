@@ -1,6 +1,7 @@
 // Reads the crystal in a data block of a CIF.
 import ./cif_cell
 import ./cif_columns { find, number_at, required, value_at, without_uncertainty }
+import ./cif_skipping { Sign }
 import ./cif_syntax { Block, Column }
 import ./disorder { Disordered }
 import ./elements { Element }
@@ -13,31 +14,10 @@ const full_occupancy = 0.99
 
 const hydrogen: Element = 1
 
-pub fn is_skipped(block: Block) -> Bool {
-  not is_always_read(block) and not may_hide_a_crystal(block)
-}
-
-// A text that never ends may have swallowed crystals, so its block is never skipped.
-fn is_always_read(block: Block) -> Bool {
-  block.takes_the_rest or block.columns.any(column => starts_with_crystal_tag(column.tag))
-}
-
-// A text that lacks its closing `;` runs on to where the next one opens. What that one holds is
-// then out of place, which damages the block.
-fn may_hide_a_crystal(block: Block) -> Bool {
-  block.flaw is not none and block.texts.any(text => {
-    text.split_in(cif_syntax.line_ends).any(line => starts_with_crystal_tag(line.trim_start()))
-  })
-}
-
-fn starts_with_crystal_tag(text: Str) -> Bool {
-  ["_cell", "_atom_site"].any(prefix => text.bytes.starts_with_no_case_ascii(prefix))
-}
-
 // Fails with Disordered only if there's nothing else wrong with the block.
 pub fn parse(block: Block, name: Str) -> Structure {
   if block.flaw is some(flaw) {
-    if is_always_read(block) or not may_hide_a_crystal(block) { fail Invalid { reason: flaw } }
+    if cif_skipping.sign_of_a_crystal(block) != Sign.tag_in_a_text { fail Invalid { reason: flaw } }
     fail Invalid { reason: "{flaw}, and a text with no closing \";\" may have swallowed a crystal" }
   }
 

@@ -3,6 +3,7 @@ import cores
 import io
 import parallel
 import ./cif
+import ./cif_skipping { is_skipped }
 import ./cif_syntax { Block }
 import ./disorder { Disordered }
 import ./json_line
@@ -116,10 +117,9 @@ type ParsedBlock = valid(Structure) | disordered(Disordered) | invalid(Text)
 
 fn Batch.add_cif(edit self, take blocks: List<Block>, name: Str) {
   // Each block that isn't skipped gives a crystal or a problem, and it's a problem if none does.
-  claim @size()
-    == (old self).size() + max(1, (old blocks).count(block => not cif.is_skipped(block)))
+  claim @size() == (old self).size() + max(1, (old blocks).count(block => not is_skipped(block)))
 
-  blocks.retain(block => not cif.is_skipped(block))
+  blocks.retain(block => not is_skipped(block))
   if blocks.is_empty() {
     return @problems.push("{name}: the file has no data block with a crystal")
   }
