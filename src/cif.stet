@@ -2,12 +2,12 @@
 import ./cif_cell
 import ./cif_columns { find, number_at, required, value_at, without_uncertainty }
 import ./cif_skipping { Sign }
+import ./cif_symmetry
 import ./cif_syntax { Block, Column }
 import ./disorder { Disordered }
 import ./elements { Element }
 import ./expansion
 import ./structures { Atom, Coordinate, Invalid, Structure }
-import ./symmetry { Operation }
 
 // A site with less than this is only partly occupied.
 const full_occupancy = 0.99
@@ -29,7 +29,7 @@ pub fn parse(block: Block, name: Str) -> Structure {
   sites = read_sites(block)
   is_partly_occupied = site_numbers(block, "_atom_site_occupancy").any(n => n < full_occupancy)
   has_attached = site_numbers(block, "_atom_site_attached_hydrogens").any(n => n > 0.0)
-  expanded = expansion.atoms(cell, sites, read_operations(block))
+  expanded = expansion.atoms(cell, sites, cif_symmetry.read_operations(block))
   if expanded is some(atoms) and not is_partly_occupied and not has_attached {
     return Structure.new(name, cell, atoms)
   }
@@ -95,64 +95,4 @@ fn site_numbers(block: Block, tag: Str) -> List<F64> {
   }
 
   numbers
-}
-
-fn read_operations(block: Block) -> List<Operation> {
-  listed = find(block, "_space_group_symop_operation_xyz")
-    else find(block, "_symmetry_equiv_pos_as_xyz")
-    else find(block, "_space_group_symop.operation_xyz")
-    else find(block, "_symmetry_equiv.pos_as_xyz")
-
-  operations: List<Operation> = if listed is some(column) {
-    List.filled_by(column.values.size, row => symmetry.parse(value_at(column, row)))
-  } else {
-    [symmetry.identity]
-  }
-
-  if not symmetry.is_group(operations) {
-    fail Invalid { reason: "the symmetry operations don't form a group" }
-  }
-
-  if operations.all(operation => operation.is_identity()) {
-    check_is_p1(block)
-    check_is_ordinary(block)
-  }
-
-  operations
-}
-
-// Without its operations, a crystal of any other space group would be missing most of its atoms.
-fn check_is_p1(block: Block) {
-  for column in block.columns {
-    // Newer dictionaries write a dot for one of the underscores.
-    tag = column.tag.lower_ascii().replace(".", "_")
-    is_name =
-      tag.starts_with("_space_group_name_") or tag.starts_with("_symmetry_space_group_name_")
-    is_number = tag == "_space_group_it_number" or tag == "_symmetry_int_tables_number"
-    if not is_name and not is_number { continue }
-
-    for value in column.values {
-      group = (value else continue).trim()
-      if not is_p1(group) {
-        fail Invalid { reason: "the space group is \"{group}\", but its operations aren't listed" }
-      }
-    }
-  }
-}
-
-// Magnetic and superspace operations aren't read, so the atoms that they'd add would be missing.
-fn check_is_ordinary(block: Block) {
-  for column in block.columns {
-    tag = column.tag.lower_ascii()
-    if tag.contains("space_group") and ["magn", "ssg", "super"].any(word => tag.contains(word)) {
-      kind = "magnetic or modulated symmetry"
-      fail Invalid { reason: "{column.tag} gives {kind}, but no ordinary operations are listed" }
-    }
-  }
-}
-
-// C1^1 and C1.1 are its Schoenflies symbol.
-fn is_p1(group: Str) -> Bool {
-  symbol = group.words().list().join("").replace("_", "").upper_ascii()
-  symbol is "" | "P1" | "C1^1" | "C1.1" or symbol.to_int() == 1
 }
