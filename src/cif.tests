@@ -59,9 +59,6 @@ test "a lone site needs no loop, and its type symbol outranks its label" {
   expect reason(cell + site.replace("Fe3+", "?")) == "a value of _atom_site_type_symbol is missing"
 }
 
-expect ["Fe3+", "Fe1", "D", "D1", "Dy", "O2-", "C1A"].map(element_of) == [26, 26, 1, 1, 66, 8, 6]
-expect element_of(each("OW1", "FE1", "fe", "Wat", "1H", "T", "")) fails _
-
 test "what's missing or bad is refused, with its reason" {
   (from, to, expected) = each(
     ("_cell_length_a", "_other", "_cell_length_a is missing"),

@@ -9,7 +9,7 @@ import ./transformations { Placed }
 // In Å. Copies of one element within the first are one atom, and no others may be within the
 // second.
 const same_atom = 0.1
-const too_close = 0.5
+pub const too_close = 0.5
 
 // A distance that's exactly at one of those is within it, despite this much error in Å.
 const float_error = 1e-9
