@@ -24,8 +24,8 @@
 ## Other rules
 
 ### Comparing
-- Without `--rescale`, findings that are equally close go by their strain. Of equally close
-  pairings, one with no strain is preferred, and then the one with the smallest cell.
+- Of equally close pairings, one with no strain is preferred, and then the one with the smallest
+  cell.
 - A reference that's ruled out by its empty layers counts as compared, and is never cut short.
 - With `--rescale`, the limits on a cell are for the cell as it's written, and not as it's scaled.
 - A distance or a strain that's exactly at a tolerance is within it.
@@ -57,8 +57,8 @@
 - A tag for magnetic or modulated symmetry counts whatever its value, even `?`.
 - A cell's angles are between 0 and 180 degrees. Any number is an occupancy, even one over 1. A
   negative count of attached hydrogens means none.
-- An operation may multiply x, y or z by a whole number up to 1,000, as in `x+2y`. Operations needn't
-  suit the cell's shape. One that's `x,y,z` to within whole cells and 0.001 counts as `x,y,z`.
+- An operation may multiply x, y or z by a whole number up to 1,000, as in `x+2y`. It needn't suit
+  the cell's shape. One that's `x,y,z` to within whole cells and 0.001 counts as `x,y,z`.
 - The limit of ±1,000 holds for every copy of a site, and for the mean beside each copy. Every copy
   counts toward a mean, even if a site or an operation is listed twice. Copies that are exactly
   0.1 Å or 0.5 Å apart are within that distance.
