@@ -52,9 +52,7 @@ proof fn same_wrapped_atoms_are_a_rewriting(before: Structure, after: Structure)
   moved = lined_up(after.atoms, before.atoms.map(inside))
 
   // Atoms that wrap to the same place are whole cells apart.
-  prove every at, atom in before.atoms { standard.is_moved(atom, moved[at], 0, 0, 0) } by {
-    prove inside(moved[at]) == inside(atom)
-  }
+  prove every at, atom in before.atoms { standard.is_moved(atom, moved[at], 0, 0, 0) }
 
   // The origin stays where it was.
   prove is_rewritten(before, Steps { x: 0, y: 0, z: 0 }, moved, after)
